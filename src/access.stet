@@ -1,6 +1,7 @@
 // Who is calling, and which rows they may reach. A statement takes each table from one of these
 // functions, so a handler can only write what its caller's role allows.
 
+import error
 import json { Json }
 import keys
 import sql { Row }
@@ -8,6 +9,7 @@ import server/auth
 import server/http
 import server/row_ids { Id }
 import server/tables
+import server/verbs { NoDatabase }
 
 // ## Callers
 
@@ -41,6 +43,26 @@ pub fn account_id(user: http.SignedIn<Text>) -> Id<Accounts> {
   Id<Accounts>(user.id.to_int() else panic("sign_in names each caller by their account's id"))
 }
 
+fn require_role(user: http.SignedIn<Text>, allowed: [Role]) {
+  claim succeeds == allowed.any(role => Int(role) == user.role)
+
+  if not allowed.any(role => Int(role) == user.role) {
+    fail error.forbidden("your role may not do that", code: "wrong_role")
+  }
+}
+
+// A handler that takes one of these only runs for a caller in that role.
+
+pub check Admin {}
+
+pub Admin is verbs.Caller<Text> {
+  checks = ["admin"]
+  fn admit(take by: http.SignedIn<Text>, _given: (), edit _tx: NoDatabase) -> Admin {
+    require_role(by, [:admin])
+    Admin {}
+  }
+}
+
 // ## Tables
 // Anyone who's signed in may read any record. An `Id` line lets a change's reply name its row.
 
@@ -57,3 +79,8 @@ pub Accounts is row_ids.Table {
 }
 
 pub fn accounts() -> sql.Rows<Accounts> { Accounts.rows().read_only() }
+
+// This leaves out the admin's own account, whose token is a setting.
+pub fn Admin.accounts(self) -> sql.Writable<Accounts, sql.Everyone> {
+  Accounts.rows().where("role <> 'admin'")
+}

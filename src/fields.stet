@@ -1,0 +1,10 @@
+// Inputs that several routes take.
+import unicode
+import server/owned
+
+pub type Name = Text
+  where 1 <= it.char_count() <= 100 and unicode.trim(it) == it,
+    "must have 1 to 100 characters, with no space at either end"
+
+// A list's `after` and `limit`, from the query string.
+pub type Paging = owned.Wanted<100>

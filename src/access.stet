@@ -63,6 +63,16 @@ pub Admin is verbs.Caller<Text> {
   }
 }
 
+pub check Supervisor { pub id: Id<Accounts> }
+
+pub Supervisor is verbs.Caller<Text> {
+  checks = ["supervisor"]
+  fn admit(take by: http.SignedIn<Text>, _given: (), edit _tx: NoDatabase) -> Supervisor {
+    require_role(by, [:supervisor])
+    Supervisor { id: account_id(by) }
+  }
+}
+
 // ## Tables
 // Anyone who's signed in may read any record. An `Id` line lets a change's reply name its row.
 
@@ -84,3 +94,14 @@ pub fn accounts() -> sql.Rows<Accounts> { Accounts.rows().read_only() }
 pub fn Admin.accounts(self) -> sql.Writable<Accounts, sql.Everyone> {
   Accounts.rows().where("role <> 'admin'")
 }
+
+pub type Presses {}
+Presses is tables.Shared { name = "press" }
+
+pub Presses is row_ids.Table {
+  Key = Int
+  fn column() -> row_ids.Column { Presses.whole().ids_in("id") }
+}
+
+pub fn presses() -> sql.Rows<Presses> { Presses.rows().read_only() }
+pub fn Supervisor.presses(self) -> sql.Writable<Presses, sql.Everyone> { Presses.rows() }

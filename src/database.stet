@@ -23,5 +23,12 @@ pub Migrations is db.Schema {
         insert into account (name, role) values ('admin', 'admin')
         """,
     ),
+    db.step(
+      "create_press",
+      """
+        create table press (id bigserial primary key, name text not null);
+        create unique index press_name_taken on press (lower(name))
+        """,
+    ),
   ]
 }

@@ -73,6 +73,16 @@ pub Supervisor is verbs.Caller<Text> {
   }
 }
 
+pub check Toolroom { pub id: Id<Accounts> }
+
+pub Toolroom is verbs.Caller<Text> {
+  checks = ["toolroom"]
+  fn admit(take by: http.SignedIn<Text>, _given: (), edit _tx: NoDatabase) -> Toolroom {
+    require_role(by, [:toolroom])
+    Toolroom { id: account_id(by) }
+  }
+}
+
 // ## Tables
 // Anyone who's signed in may read any record. An `Id` line lets a change's reply name its row.
 
@@ -105,3 +115,14 @@ pub Presses is row_ids.Table {
 
 pub fn presses() -> sql.Rows<Presses> { Presses.rows().read_only() }
 pub fn Supervisor.presses(self) -> sql.Writable<Presses, sql.Everyone> { Presses.rows() }
+
+pub type Molds {}
+Molds is tables.Shared { name = "mold" }
+
+pub Molds is row_ids.Table {
+  Key = Int
+  fn column() -> row_ids.Column { Molds.whole().ids_in("id") }
+}
+
+pub fn molds() -> sql.Rows<Molds> { Molds.rows().read_only() }
+pub fn Toolroom.molds(self) -> sql.Writable<Molds, sql.Everyone> { Molds.rows() }

@@ -30,5 +30,21 @@ pub Migrations is db.Schema {
         create unique index press_name_taken on press (lower(name))
         """,
     ),
+    db.step(
+      "create_mold",
+      """
+        create table mold (
+          id bigserial primary key,
+          name text not null,
+          cavities bigint not null check (cavities > 0),
+          shot_limit bigint not null check (shot_limit > 0),
+          tracked_from timestamptz not null,
+          last_change_at timestamptz not null,
+          opening_lifetime_shots bigint not null,
+          opening_shots_since_maintenance bigint not null,
+          check (opening_shots_since_maintenance between 0 and opening_lifetime_shots));
+        create unique index mold_name_taken on mold (lower(name))
+        """,
+    ),
   ]
 }

@@ -11,11 +11,13 @@ import server/http
 import ./access
 import ./accounts
 import ./database
+import ./molds
 import ./presses
 
 fn add_routes(edit router: http.Router<Text>) {
   accounts.add_routes(edit router)
   presses.add_routes(edit router)
+  molds.add_routes(edit router)
   router.health("/healthz", () => true)
 }
 

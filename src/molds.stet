@@ -1,0 +1,70 @@
+// The molds, and their shot limits.
+import error
+import json { Json }
+import sql { Row }
+import server/db { Page, Tx }
+import server/http { Created, SignedIn }
+import server/row
+import server/row_ids { Id }
+import server/verbs { Verbs }
+import ./access { Molds, Toolroom }
+import ./fields { Cavities, Name, Paging, ShotCount, Shots }
+
+pub fn add_routes(edit router: http.Router<Text>) {
+  router.read("GET /molds", list_molds)
+  router.query("GET /molds/:id", show_mold)
+  router.change("POST /molds", add_mold)
+}
+
+// The shots that a mold had made before the register began to track it.
+data Opening is Json { lifetime_shots: ShotCount, shots_since_maintenance: ShotCount }
+  where shots_since_maintenance <= lifetime_shots,
+    "can't have more shots since maintenance than in its lifetime"
+
+Opening is Row {
+  lifetime_shots as "opening_lifetime_shots"
+  shots_since_maintenance as "opening_shots_since_maintenance"
+}
+
+data Mold is Row {
+  id: Id<Molds>,
+  name: Text,
+  cavities: Int,
+  tracked_from: Moment,
+  opening: Opening,
+  shot_limit: Int,
+}
+
+Mold is Json { writes_null = true }
+
+fn list_molds(_: SignedIn<Text>, paging: Paging) -> Page<Mold> {
+  db.page<Mold>(access.molds(), "id", paging.page())
+}
+
+fn find_mold(edit tx: Tx, id: Int) -> Mold { error.found(tx.find<Mold>(access.molds(), id)) }
+
+fn show_mold(_: SignedIn<Text>, edit tx: Tx, id: Int) -> Mold { find_mold(edit tx, id) }
+
+data NewMold is Json {
+  name: Name,
+  cavities: Cavities,
+  shot_limit: Shots,
+  tracked_from: Moment? = none,
+  opening: Opening = Opening { lifetime_shots: 0, shots_since_maintenance: 0 },
+}
+
+fn add_mold(toolroom: Toolroom, edit tx: Tx, new: NewMold) -> Created<Mold> {
+  now = row.required(tx.one<Moment>("select now()"))
+  tracked_from = fields.past_or_now(new.tracked_from, now)
+  id = row.required(tx.execute_one<Int>("""
+    insert into {toolroom.molds()} (
+      name, cavities, shot_limit, tracked_from, last_change_at,
+      opening_lifetime_shots, opening_shots_since_maintenance)
+    values (
+      {new.name}, {new.cavities}, {new.shot_limit}, {tracked_from}, {now},
+      {new.opening.lifetime_shots}, {new.opening.shots_since_maintenance})
+    returning id
+    """))
+
+  Created(find_mold(edit tx, id))
+}

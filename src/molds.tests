@@ -1,0 +1,41 @@
+import keys { FakeKeys }
+import server/scenarios
+import ./plant { hire, with_server }
+
+with scenarios, Keys, KeyChecks = plant.fake_keys()
+
+test "the toolroom registers a mold, and anyone who's signed in can read it" {
+  with_server(() => {
+    (tom, ann) = (hire("tom", "toolroom"), hire("ann", "operator"))
+    cap = `{"name":"Cap","cavities":4,"shot_limit":1000}`
+    expect ann.post("/molds", cap).status() == 403
+    expect tom.post("/molds", cap).status() == 201
+    expect tom.post("/molds", cap).status() == 409
+
+    mold = ann.get("/molds/1")
+    expect mold.int_at("cavities") == 4 and mold.int_at("shot_limit") == 1000
+    expect mold.is_time_near("tracked_from", 0s)
+    expect ann.get("/molds").json_at("items.0") == mold.body
+    expect ann.get("/molds/2").status() == 404
+  })
+}
+
+test "a mold that can't exist is refused" {
+  with_server(() => {
+    tom = hire("tom", "toolroom")
+    refusals = [
+      (`{"name":"Cap","cavities":0,"shot_limit":1000}`, 400),
+      (`{"name":"Cap","cavities":4,"shot_limit":0}`, 400),
+      (`{"name":"Cap","cavities":4,"shot_limit":9,"opening":{"lifetime_shots":5}}`, 400),
+      (
+        `{"name":"Cap","cavities":4,"shot_limit":9,"opening":{"lifetime_shots":5,"shots_since_maintenance":6}}`,
+        400,
+      ),
+      (`{"name":"Cap","cavities":4,"shot_limit":9,"tracked_from":"2099-01-01T00:00:00Z"}`, 422),
+    ]
+
+    for (body, status) in refusals { expect tom.post("/molds", body).status() == status }
+
+    expect tom.get("/molds").int_at("items.size") == 0
+  })
+}

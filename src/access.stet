@@ -6,10 +6,12 @@ import json { Json }
 import keys
 import sql { Row }
 import server/auth
+import server/db { Tx }
 import server/http
 import server/row_ids { Id }
 import server/tables
 import server/verbs { NoDatabase }
+import ./fields { Cavities, Shots }
 
 // ## Callers
 
@@ -126,3 +128,50 @@ pub Molds is row_ids.Table {
 
 pub fn molds() -> sql.Rows<Molds> { Molds.rows().read_only() }
 pub fn Toolroom.molds(self) -> sql.Writable<Molds, sql.Everyone> { Molds.rows() }
+
+// Fails with 404 if there's no such mold. Molds are never deleted, so the answer lasts.
+pub fn require_mold(id: Int) {
+  _ = error.found(db.one<Int>("select id from {molds()} where id = {id}"))
+}
+
+// ## A mold's records
+// All writes to one mold's records take turns, so what one has checked is still true when it
+// commits. Each function that gives those rows for writing asks for the lock.
+
+pub check LockedMold {
+  pub id: Int,
+  pub cavities: Cavities,
+  pub shot_limit: Shots,
+  pub tracked_from: Moment,
+  pub now: Moment,  // Later than any earlier change to this mold, even if the clock has gone back.
+}
+
+data MoldAtLock is Row { cavities: Cavities, shot_limit: Shots, tracked_from: Moment, now: Moment }
+
+// Waits for the mold's other writers, and holds them off until the transaction ends.
+pub fn lock_mold(edit tx: Tx, id: Int) -> LockedMold {
+  MoldAtLock { cavities, shot_limit, tracked_from, now } = error.found(
+    tx.execute_one<MoldAtLock>("""
+      update {Molds.rows()}
+      set last_change_at = greatest(now(), last_change_at + interval '1 microsecond')
+      where id = {id}
+      returning cavities, shot_limit, tracked_from, last_change_at as now
+      """)
+  )
+
+  LockedMold { id, cavities, shot_limit, tracked_from, now }
+}
+
+pub type LimitChanges {}
+LimitChanges is tables.Shared { name = "limit_change" }
+
+pub LimitChanges is row_ids.Table {
+  Key = Int
+  fn column() -> row_ids.Column { LimitChanges.whole().ids_in("id") }
+}
+
+pub fn limit_changes() -> sql.Rows<LimitChanges> { LimitChanges.rows().read_only() }
+
+pub fn Toolroom.limit_changes(self, mold: LockedMold) -> sql.Writable<LimitChanges, sql.Everyone> {
+  LimitChanges.rows().restrict_to("mold_id = {mold.id}")
+}

@@ -46,5 +46,19 @@ pub Migrations is db.Schema {
         create unique index mold_name_taken on mold (lower(name))
         """,
     ),
+    db.step(
+      "create_limit_change",
+      """
+        create table limit_change (
+          id bigserial primary key,
+          mold_id bigint not null references mold,
+          previous_limit bigint not null,
+          shot_limit bigint not null,
+          reason text not null,
+          recorded_by bigint not null references account,
+          recorded_at timestamptz not null);
+        create index limit_change_by_mold on limit_change (mold_id, id)
+        """,
+    ),
   ]
 }

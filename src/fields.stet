@@ -7,6 +7,10 @@ pub type Name = Text
   where 1 <= it.char_count() <= 100 and unicode.trim(it) == it,
     "must have 1 to 100 characters, with no space at either end"
 
+pub type Reason = Text
+  where not unicode.trim(it).is_empty() and it.char_count() <= 2000,
+    "must have 1 to 2000 characters, and not be blank"
+
 // A list's `after` and `limit`, from the query string.
 pub type Paging = owned.Wanted<100>
 

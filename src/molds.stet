@@ -1,4 +1,4 @@
-// The molds, and their shot limits.
+// The molds.
 import error
 import json { Json }
 import sql { Row }

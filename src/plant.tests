@@ -2,7 +2,7 @@
 import json
 import keys { FakeKeys }
 import server/db { Schema }
-import server/scenarios { TestClient, as_user }
+import server/scenarios { Reply, TestClient, as_user }
 import server/test_db
 import ./database
 import ./main
@@ -27,4 +27,45 @@ pub fn hire(name: Str, role: Str) -> TestClient {
   body = json.object().put("name", name).put("role", role).finish()
   id = admin().post("/accounts", body).int_at("id")
   with_token(name, admin().post("/accounts/{id}/token", "").text_at("token"))
+}
+
+// Ann is account 2, Tom is 3 and Sue is 4.
+pub data Plant { ann: TestClient, tom: TestClient, sue: TestClient }
+
+// Starts the server with an operator, a toolmaker, a supervisor, presses 1 and 2, and mold 1. That
+// has four cavities and a limit of 1000 shots, and has been tracked since February.
+pub fn with_plant(scene: fn(Plant)) { with_server(() => scene(set_up())) }
+
+pub fn set_up() -> Plant {
+  plant = Plant {
+    ann: hire("ann", "operator"),
+    tom: hire("tom", "toolroom"),
+    sue: hire("sue", "supervisor"),
+  }
+
+  for press in [`{"name":"P1"}`, `{"name":"P2"}`] {
+    expect plant.sue.post("/presses", press).status() == 201
+  }
+
+  expect plant.add_mold("Cap", 1000) == 1
+  plant
+}
+
+// The tests' clock starts on the first of March.
+pub fn february(day: Int) -> Text { "2027-02-{day.zero_pad(2)}T00:00:00.000Z" }
+
+pub fn Plant.add_mold(self, name: Str, shot_limit: Int) -> Int {
+  body = json.object()
+    .put("name", name)
+    .put("cavities", 4)
+    .put("shot_limit", shot_limit)
+    .put("tracked_from", february(1))
+  @tom.post("/molds", body.finish()).int_at("id")
+}
+
+pub fn Plant.mold(self) -> Reply { @ann.get("/molds/1") }
+
+pub fn Plant.set_limit(self, shot_limit: Int) -> Reply {
+  body = json.object().put("shot_limit", shot_limit).put("reason", "inspected")
+  @tom.post("/molds/1/limit-changes", body.finish())
 }

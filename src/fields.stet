@@ -21,6 +21,8 @@ const max_cavities = 10_000
 pub type Shots = Int where 1 <= it <= max_shots
 pub type ShotCount = Int where 0 <= it <= max_shots
 pub type Cavities = Int where 1 <= it <= max_cavities
+pub type CavityCount = Int where 0 <= it <= max_cavities
+pub type Parts = Int where 0 <= it <= max_shots * max_cavities
 
 // When something happened. A caller who records it late says when, and otherwise it's now.
 pub fn past_or_now(given: Moment?, now: Moment) -> Moment {

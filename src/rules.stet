@@ -1,0 +1,55 @@
+// Whether a run is accepted. Nothing here reads the database: callers pass in the facts.
+must not panic
+
+import ./fields { CavityCount, Parts, Shots }
+
+// What the operator counted.
+pub data Counts { shots: Shots, good_parts: Parts, scrap_parts: Parts }
+
+// How a mold stands between one maintenance and the next.
+pub data Wear { shot_limit: Shots, released_shots: Size, shots_since_maintenance: Size }
+
+pub type Refusal =
+  | parts_mismatch(expected: Int)
+  | over_limit(uncovered: Int)  // The shots that a release would still have to cover.
+
+// Only `accept` can make one of these.
+pub check Accepted { pub counts: Counts, pub open_cavities: CavityCount }
+
+spec fn reconciles(run: Counts, open_cavities: Int) -> Bool {
+  run.good_parts + run.scrap_parts == run.shots * open_cavities
+}
+
+// How far past its limit the run would leave the mold. It's negative if there's room to spare.
+spec fn excess(run: Counts, wear: Wear) -> Int {
+  wear.shots_since_maintenance + run.shots - wear.shot_limit
+}
+
+pub fn accept(run: Counts, open_cavities: CavityCount, wear: Wear) -> Accepted {
+  claim succeeds == (reconciles(run, open_cavities) and excess(run, wear) <= wear.released_shots)
+  claim if succeeds {
+    result.counts == run and result.open_cavities == open_cavities
+  }
+
+  // A refusal has the number that would put it right.
+  claim if not reconciles(run, open_cavities) {
+    fails Refusal.parts_mismatch(expected) and expected == run.shots * open_cavities
+  } else if fails {
+    fails Refusal.over_limit(uncovered) and uncovered == excess(run, wear) - wear.released_shots
+  }
+
+  // A mold with no release never passes its limit, and no part comes from a blocked cavity.
+  claim if succeeds and wear.released_shots == 0 {
+    wear.shots_since_maintenance + run.shots <= wear.shot_limit
+  }
+
+  claim if succeeds and open_cavities == 0 { run.good_parts == 0 and run.scrap_parts == 0 }
+
+  expected = run.shots * open_cavities
+  if run.good_parts + run.scrap_parts != expected { fail Refusal.parts_mismatch(expected) }
+
+  shots_left = wear.shot_limit + wear.released_shots - wear.shots_since_maintenance
+  if run.shots > shots_left { fail Refusal.over_limit(run.shots - shots_left) }
+
+  Accepted { counts: run, open_cavities }
+}

@@ -85,6 +85,16 @@ pub Toolroom is verbs.Caller<Text> {
   }
 }
 
+pub check RunLogger { pub id: Id<Accounts> }
+
+pub RunLogger is verbs.Caller<Text> {
+  checks = ["operator or supervisor"]
+  fn admit(take by: http.SignedIn<Text>, _given: (), edit _tx: NoDatabase) -> RunLogger {
+    require_role(by, [:operator, :supervisor])
+    RunLogger { id: account_id(by) }
+  }
+}
+
 // ## Tables
 // Anyone who's signed in may read any record. An `Id` line lets a change's reply name its row.
 
@@ -162,6 +172,19 @@ pub fn lock_mold(edit tx: Tx, id: Int) -> LockedMold {
   LockedMold { id, cavities, shot_limit, tracked_from, now }
 }
 
+// When something happened to the mold. What came before `tracked_from` is in its opening counts.
+pub fn LockedMold.time_of(self, given: Moment?) -> Moment {
+  claim succeeds == (@tracked_from <= (given else @now) <= @now)
+  claim if succeeds { result == (given else @now) }
+
+  time = fields.past_or_now(given, @now)
+  if time < @tracked_from {
+    fail error.new(422, "the mold is only tracked from {@tracked_from}", code: "before_tracking")
+  }
+
+  time
+}
+
 pub type LimitChanges {}
 LimitChanges is tables.Shared { name = "limit_change" }
 
@@ -174,4 +197,18 @@ pub fn limit_changes() -> sql.Rows<LimitChanges> { LimitChanges.rows().read_only
 
 pub fn Toolroom.limit_changes(self, mold: LockedMold) -> sql.Writable<LimitChanges, sql.Everyone> {
   LimitChanges.rows().restrict_to("mold_id = {mold.id}")
+}
+
+pub type Runs {}
+Runs is tables.Shared { name = "run" }
+
+pub Runs is row_ids.Table {
+  Key = Int
+  fn column() -> row_ids.Column { Runs.whole().ids_in("id") }
+}
+
+pub fn runs() -> sql.Rows<Runs> { Runs.rows().read_only() }
+
+pub fn RunLogger.runs(self, mold: LockedMold) -> sql.Writable<Runs, sql.Everyone> {
+  Runs.rows().restrict_to("mold_id = {mold.id}")
 }

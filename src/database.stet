@@ -60,5 +60,24 @@ pub Migrations is db.Schema {
         create index limit_change_by_mold on limit_change (mold_id, id)
         """,
     ),
+    db.step(
+      "create_run",
+      """
+        create table run (
+          id bigserial primary key,
+          mold_id bigint not null references mold,
+          press_id bigint not null references press,
+          started_at timestamptz not null,
+          shots bigint not null check (shots > 0),
+          open_cavities bigint not null,
+          good_parts bigint not null check (good_parts >= 0),
+          scrap_parts bigint not null check (scrap_parts >= 0),
+          recorded_by bigint not null references account,
+          recorded_at timestamptz not null,
+          constraint parts_reconcile check (good_parts + scrap_parts = shots * open_cavities));
+        create index run_by_mold on run (mold_id, id);
+        create index run_by_time on run (mold_id, started_at)
+        """,
+    ),
   ]
 }

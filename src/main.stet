@@ -11,6 +11,7 @@ import server/http
 import ./access
 import ./accounts
 import ./database
+import ./runs
 import ./shot_limits
 import ./molds
 import ./presses
@@ -20,6 +21,7 @@ fn add_routes(edit router: http.Router<Text>) {
   presses.add_routes(edit router)
   molds.add_routes(edit router)
   shot_limits.add_routes(edit router)
+  runs.add_routes(edit router)
   router.health("/healthz", () => true)
 }
 

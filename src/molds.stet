@@ -9,6 +9,7 @@ import server/row_ids { Id }
 import server/verbs { Verbs }
 import ./access { Molds, Toolroom }
 import ./fields { Cavities, Name, Paging, ShotCount, Shots }
+import ./wear
 
 pub fn add_routes(edit router: http.Router<Text>) {
   router.read("GET /molds", list_molds)
@@ -33,15 +34,23 @@ data Mold is Row {
   tracked_from: Moment,
   opening: Opening,
   shot_limit: Int,
+  lifetime_shots: Int,
+  shots_since_maintenance: Int,
+  released_shots: Int,
+  shots_to_limit: Int,
 }
 
 Mold is Json { writes_null = true }
 
-fn list_molds(_: SignedIn<Text>, paging: Paging) -> Page<Mold> {
-  db.page<Mold>(access.molds(), "id", paging.page())
+fn molds() -> sql.Rows<Mold> {
+  "select * from {access.molds()} join {wear.standings()} using (id)"
 }
 
-fn find_mold(edit tx: Tx, id: Int) -> Mold { error.found(tx.find<Mold>(access.molds(), id)) }
+fn list_molds(_: SignedIn<Text>, paging: Paging) -> Page<Mold> {
+  db.page<Mold>(molds(), "id", paging.page())
+}
+
+fn find_mold(edit tx: Tx, id: Int) -> Mold { error.found(tx.find<Mold>(molds(), id)) }
 
 fn show_mold(_: SignedIn<Text>, edit tx: Tx, id: Int) -> Mold { find_mold(edit tx, id) }
 

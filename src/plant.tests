@@ -1,5 +1,5 @@
 // Helpers for the tests that run the real server.
-import json
+import json { Json }
 import keys { FakeKeys }
 import server/db { Schema }
 import server/scenarios { Reply, TestClient, as_user }
@@ -69,3 +69,29 @@ pub fn Plant.set_limit(self, shot_limit: Int) -> Reply {
   body = json.object().put("shot_limit", shot_limit).put("reason", "inspected")
   @tom.post("/molds/1/limit-changes", body.finish())
 }
+
+// The body of a run on press 1 with no scrap.
+pub fn run_body(shots: Int, open_cavities: Int = 4, started_at: Text? = none) -> Text {
+  json.encode(RunBody { shots, good_parts: shots * open_cavities, started_at })
+}
+
+pub data RunBody is Json {
+  press_id: Int = 1,
+  shots: Int,
+  good_parts: Int,
+  scrap_parts: Int = 0,
+  started_at: Text? = none,
+}
+
+// Ann logs a run of mold 1.
+pub fn Plant.run(self, shots: Int, open_cavities: Int = 4, started_at: Text? = none) -> Reply {
+  @ann.post("/molds/1/runs", run_body(shots, open_cavities, started_at))
+}
+
+// Mold 1's shots since maintenance, and in its lifetime.
+pub fn Plant.shots(self) -> (Int, Int) {
+  mold = @mold()
+  (mold.int_at("shots_since_maintenance"), mold.int_at("lifetime_shots"))
+}
+
+pub fn refusal(reply: Reply) -> Text { "{reply.status()} {reply.text_at("code")}" }

@@ -212,3 +212,17 @@ pub fn runs() -> sql.Rows<Runs> { Runs.rows().read_only() }
 pub fn RunLogger.runs(self, mold: LockedMold) -> sql.Writable<Runs, sql.Everyone> {
   Runs.rows().restrict_to("mold_id = {mold.id}")
 }
+
+pub type Blockages {}
+Blockages is tables.Shared { name = "blockage" }
+
+pub Blockages is row_ids.Table {
+  Key = Int
+  fn column() -> row_ids.Column { Blockages.whole().ids_in("id") }
+}
+
+pub fn blockages() -> sql.Rows<Blockages> { Blockages.rows().read_only() }
+
+pub fn Toolroom.blockages(self, mold: LockedMold) -> sql.Writable<Blockages, sql.Everyone> {
+  Blockages.rows().restrict_to("mold_id = {mold.id}")
+}

@@ -1,6 +1,20 @@
 // The tables, and the rules that the database keeps whichever program writes to it.
 import server/db
+import server/db_rules
 import server/idempotency_sql
+
+// Each run since this blockage began still has the open cavities that it was accepted with.
+const fits_runs: Literal = """
+  not exists (
+    select 1 from run join mold on mold.id = run.mold_id
+    where run.mold_id = new.mold_id and run.started_at >= new.blocked_at
+      and run.open_cavities <> mold.cavities - (
+        select count(*) from blockage
+        where blockage.mold_id = run.mold_id
+          and tstzrange(blockage.blocked_at, blockage.unblocked_at) @> run.started_at))
+  """
+
+const contradicts_a_run: Literal = "that would change the open cavities of an accepted run"
 
 pub type Migrations {}
 
@@ -78,6 +92,34 @@ pub Migrations is db.Schema {
         create index run_by_mold on run (mold_id, id);
         create index run_by_time on run (mold_id, started_at)
         """,
+    ),
+    db.step(
+      "create_blockage",
+      """
+        create table blockage (
+          id bigserial primary key,
+          mold_id bigint not null references mold,
+          cavity bigint not null check (cavity > 0),
+          reason text not null,
+          blocked_at timestamptz not null,
+          unblocked_at timestamptz check (unblocked_at > blocked_at),
+          unblocked_by bigint references account,
+          recorded_by bigint not null references account,
+          recorded_at timestamptz not null,
+          -- Ranges of one number stand in for `=`, which would need the btree_gist extension.
+          constraint blocked_once exclude using gist (
+            int8range(mold_id, mold_id, '[]') with &&,
+            int8range(cavity, cavity, '[]') with &&,
+            tstzrange(blocked_at, unblocked_at) with &&));
+        create index blockage_by_mold on blockage (mold_id, id)
+        """,
+    ),
+    db_rules.on_insert("new_blockage_fits_runs", "blockage", fits_runs, message: contradicts_a_run),
+    db_rules.on_update(
+      "blockage_still_fits_runs",
+      "blockage",
+      fits_runs,
+      message: contradicts_a_run,
     ),
   ]
 }

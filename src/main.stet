@@ -11,6 +11,7 @@ import server/http
 import ./access
 import ./accounts
 import ./database
+import ./blockages
 import ./runs
 import ./shot_limits
 import ./molds
@@ -22,6 +23,7 @@ fn add_routes(edit router: http.Router<Text>) {
   molds.add_routes(edit router)
   shot_limits.add_routes(edit router)
   runs.add_routes(edit router)
+  blockages.add_routes(edit router)
   router.health("/healthz", () => true)
 }
 

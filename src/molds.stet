@@ -38,12 +38,18 @@ data Mold is Row {
   shots_since_maintenance: Int,
   released_shots: Int,
   shots_to_limit: Int,
+  blocked_cavities: List<Int>,
 }
 
 Mold is Json { writes_null = true }
 
 fn molds() -> sql.Rows<Mold> {
-  "select * from {access.molds()} join {wear.standings()} using (id)"
+  """
+    select *, array(
+      select cavity from {access.blockages()}
+      where blockage.mold_id = mold.id and unblocked_at is null order by cavity) as blocked_cavities
+    from {access.molds()} join {wear.standings()} using (id)
+    """
 }
 
 fn list_molds(_: SignedIn<Text>, paging: Paging) -> Page<Mold> {

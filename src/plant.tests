@@ -95,3 +95,27 @@ pub fn Plant.shots(self) -> (Int, Int) {
 }
 
 pub fn refusal(reply: Reply) -> Text { "{reply.status()} {reply.text_at("code")}" }
+
+data BlockageBody is Json {
+  cavity: Int,
+  reason: Text = "flash",
+  blocked_at: Text?,
+  unblocked_at: Text?,
+}
+
+pub fn blockage_body(cavity: Int, from: Text? = none, until: Text? = none) -> Text {
+  json.encode(BlockageBody { cavity, blocked_at: from, unblocked_at: until })
+}
+
+pub fn Plant.block(self, cavity: Int, from: Text? = none, until: Text? = none) -> Reply {
+  @tom.post("/molds/1/blockages", blockage_body(cavity, from, until))
+}
+
+// A body with a time in it, if there is one.
+fn timed(field: Str, time: Text?) -> json.Writer {
+  if time is some(text) { json.object().put(field, text) } else { json.object() }
+}
+
+pub fn Plant.unblock(self, id: Int, time: Text? = none) -> Reply {
+  @tom.post("/molds/1/blockages/{id}/unblock", timed("unblocked_at", time).finish())
+}

@@ -8,6 +8,7 @@ import server/row
 import server/row_ids { Id }
 import server/verbs { Verbs }
 import ./access { LockedMold, RunLogger, Runs }
+import ./blockages
 import ./fields { Paging, Parts, Shots }
 import ./rules { Accepted, Counts, Refusal }
 import ./wear
@@ -51,8 +52,9 @@ fn log_run(logger: RunLogger, edit tx: Tx, mold_id: Int, new: NewRun) -> Created
   require_press(edit tx, new.press_id)
 
   counts = Counts { shots: new.shots, good_parts: new.good_parts, scrap_parts: new.scrap_parts }
+  open_cavities = blockages.open_cavities(edit tx, mold, started_at)
   so_far = wear.of(edit tx, mold)
-  accepted = rules.accept(counts, mold.cavities, so_far) catch refusal { fail explain(refusal) }
+  accepted = rules.accept(counts, open_cavities, so_far) catch refusal { fail explain(refusal) }
   Created(save(edit tx, logger, mold, new.press_id, started_at, accepted))
 }
 

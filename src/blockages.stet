@@ -1,0 +1,99 @@
+// Cavities that are blocked off. A blockage covers the runs that start from `blocked_at` until just
+// before `unblocked_at`. The database refuses one that would contradict a run that's been accepted.
+import error
+import json { Json }
+import sql { Row }
+import server/db { Page, Tx }
+import server/http { Created, SignedIn }
+import server/row
+import server/row_ids { Id }
+import server/verbs { Verbs }
+import ./access { Blockages, LockedMold, Toolroom }
+import ./fields { Cavities, CavityCount, Paging, Reason }
+
+pub fn add_routes(edit router: http.Router<Text>) {
+  router.read("GET /molds/:mold_id/blockages", list_blockages)
+  router.change("POST /molds/:mold_id/blockages", block)
+  router.change("POST /molds/:mold_id/blockages/:id/unblock", unblock)
+}
+
+data Blockage is Row {
+  id: Id<Blockages>,
+  mold_id: Int,
+  cavity: Int,
+  reason: Text,
+  blocked_at: Moment,
+  unblocked_at: Moment?,
+  unblocked_by: Int?,
+  recorded_by: Int,
+  recorded_at: Moment,
+}
+
+Blockage is Json { writes_null = true }
+
+pub fn open_cavities(edit tx: Tx, mold: LockedMold, time: Moment) -> CavityCount {
+  row.required(tx.one<CavityCount>("""
+    select {mold.cavities} - count(*) from {access.blockages()}
+    where mold_id = {mold.id} and tstzrange(blocked_at, unblocked_at) @> {time}::timestamptz
+    """))
+}
+
+fn list_blockages(_: SignedIn<Text>, mold_id: Int, paging: Paging) -> Page<Blockage> {
+  access.require_mold(mold_id)
+  db.page<Blockage>(access.blockages().where("mold_id = {mold_id}"), "id desc", paging.page())
+}
+
+// Cavities are numbered from 1. One that has already been reopened has an `unblocked_at`.
+data NewBlockage is Json {
+  cavity: Cavities,
+  reason: Reason,
+  blocked_at: Moment? = none,
+  unblocked_at: Moment? = none,
+}
+
+fn block(toolroom: Toolroom, edit tx: Tx, mold_id: Int, new: NewBlockage) -> Created<Blockage> {
+  mold = access.lock_mold(edit tx, mold_id)
+  if new.cavity > mold.cavities {
+    fail error.new(422, "the mold's last cavity is {mold.cavities}", code: "unknown_cavity")
+  }
+
+  blocked_at = mold.time_of(new.blocked_at)
+  if new.unblocked_at is some(time) { require_order(blocked_at, mold.time_of(time)) }
+  unblocked_by = new.unblocked_at.map(_ => toolroom.id)
+
+  Created(
+    tx.execute_one<Blockage>("""
+      insert into {toolroom.blockages(mold)} (
+        mold_id, cavity, reason, blocked_at, unblocked_at, unblocked_by, recorded_by, recorded_at)
+      values (
+        {mold.id}, {new.cavity}, {new.reason}, {blocked_at}, {new.unblocked_at}, {unblocked_by},
+        {toolroom.id}, {mold.now})
+      on conflict do nothing returning *
+      """)
+      else fail error.conflict("that cavity is already blocked then", code: "already_blocked")
+  )
+}
+
+data Unblocking is Json { unblocked_at: Moment? = none }
+
+fn unblock(toolroom: Toolroom, edit tx: Tx, mold_id: Int, id: Int, new: Unblocking) -> Blockage {
+  mold = access.lock_mold(edit tx, mold_id)
+  blockages = toolroom.blockages(mold)
+  blockage = error.found(tx.find<Blockage>(blockages, id))
+  if blockage.unblocked_at is not none {
+    fail error.conflict("that blockage has already ended", code: "already_unblocked")
+  }
+
+  unblocked_at = mold.time_of(new.unblocked_at)
+  require_order(blockage.blocked_at, unblocked_at)
+  row.required(tx.execute_one<Blockage>("""
+    update {blockages} set unblocked_at = {unblocked_at}, unblocked_by = {toolroom.id}
+    where id = {id} returning *
+    """))
+}
+
+fn require_order(blocked_at: Moment, unblocked_at: Moment) {
+  if unblocked_at <= blocked_at {
+    fail error.new(422, "a blockage has to end after it begins", code: "ends_before_start")
+  }
+}

@@ -1,0 +1,92 @@
+import keys { FakeKeys }
+import tasks
+import time
+import server/scenarios
+import ./plant { february, refusal, run_body, with_plant }
+
+with scenarios, Keys, KeyChecks = plant.fake_keys()
+
+test "a blocked cavity makes no parts until it's unblocked" {
+  with_plant(floor => {
+    expect floor.run(10).status() == 201
+    expect floor.block(3).status() == 201
+    expect floor.mold().json_at("blocked_cavities") == "[3]"
+    expect refusal(floor.run(10, 4)) == "422 parts_mismatch"
+    expect floor.run(10, 3).int_at("open_cavities") == 3
+
+    expect floor.unblock(1).int_at("unblocked_by") == 3
+    expect floor.mold().json_at("blocked_cavities") == "[]"
+    expect refusal(floor.run(10, 3)) == "422 parts_mismatch"
+    expect floor.run(10, 4).status() == 201
+    expect floor.ann.get("/molds/1/blockages").int_at("items.size") == 1
+  })
+}
+
+test "a run that's logged late is judged by the cavities that were open when it started" {
+  with_plant(floor => {
+    expect floor.block(1, february(10), february(20)).status() == 201
+    expect floor.block(2, february(15)).status() == 201
+    for (day, open) in [(9, 4), (10, 3), (15, 2), (19, 2), (20, 3)] {
+      expect refusal(floor.run(10, open + 1, february(day))) == "422 parts_mismatch"
+      expect floor.run(10, open, february(day)).status() == 201
+    }
+  })
+}
+
+test "a blockage can't be backdated over an accepted run" {
+  with_plant(floor => {
+    expect floor.run(10, 4, february(10)).status() == 201
+    expect floor.block(1, february(10)).status() == 409
+    expect floor.block(1, february(5), february(10)).status() == 201
+
+    id = floor.block(2, february(11)).int_at("id")
+    expect floor.run(10, 3, february(15)).status() == 201
+    expect floor.unblock(id, february(15)).status() == 409
+    expect floor.unblock(id, february(16)).status() == 200
+  })
+}
+
+test "a blockage that can't have happened is refused" {
+  with_plant(floor => {
+    expect floor.block(0).status() == 400
+    expect refusal(floor.block(5)) == "422 unknown_cavity"
+    expect refusal(floor.block(1, february(9), february(9))) == "422 ends_before_start"
+    expect floor.block(1, february(9)).status() == 201
+    expect refusal(floor.block(1)) == "409 already_blocked"
+    expect refusal(floor.unblock(1, february(8))) == "422 ends_before_start"
+
+    expect floor.add_mold("Lid", 1000) == 2
+    expect floor.tom.post("/molds/2/blockages/1/unblock", `{}`).status() == 404
+    expect floor.ann.post("/molds/2/runs", run_body(10, 4)).status() == 201
+
+    expect floor.unblock(1).status() == 200
+    expect refusal(floor.unblock(1)) == "409 already_unblocked"
+  })
+}
+
+test "shots with every cavity blocked still wear the mold" {
+  with_plant(floor => {
+    for cavity in 1..=4 { expect floor.block(cavity).status() == 201 }
+    expect floor.run(10, 0).status() == 201
+    expect floor.shots() == (10, 10)
+  })
+}
+
+test "a run and a blockage that arrive at once agree on which came first" {
+  with_plant(floor => {
+    replies = simulate(only: [], () => tasks.map_index(2, i => if i == 0 {
+      floor.run(10, 4)
+    } else {
+      floor.block(1)
+    }))
+
+    expect replies[1].status() == 201
+    if replies[0].status() == 201 {
+      expect time.parse(replies[0].text_at("started_at")) is some(ran)
+        and time.parse(replies[1].text_at("blocked_at")) is some(blocked)
+        and ran < blocked
+    } else {
+      expect refusal(replies[0]) == "422 parts_mismatch"
+    }
+  })
+}

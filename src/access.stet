@@ -85,13 +85,13 @@ pub Toolroom is verbs.Caller<Text> {
   }
 }
 
-pub check RunLogger { pub id: Id<Accounts> }
+pub check RunLogger { pub id: Id<Accounts>, pub is_supervisor: Bool }
 
 pub RunLogger is verbs.Caller<Text> {
   checks = ["operator or supervisor"]
   fn admit(take by: http.SignedIn<Text>, _given: (), edit _tx: NoDatabase) -> RunLogger {
     require_role(by, [:operator, :supervisor])
-    RunLogger { id: account_id(by) }
+    RunLogger { id: account_id(by), is_supervisor: by.role == Int(Role.supervisor) }
   }
 }
 
@@ -225,4 +225,18 @@ pub fn blockages() -> sql.Rows<Blockages> { Blockages.rows().read_only() }
 
 pub fn Toolroom.blockages(self, mold: LockedMold) -> sql.Writable<Blockages, sql.Everyone> {
   Blockages.rows().restrict_to("mold_id = {mold.id}")
+}
+
+pub type Maintenances {}
+Maintenances is tables.Shared { name = "maintenance" }
+
+pub Maintenances is row_ids.Table {
+  Key = Int
+  fn column() -> row_ids.Column { Maintenances.whole().ids_in("id") }
+}
+
+pub fn maintenances() -> sql.Rows<Maintenances> { Maintenances.rows().read_only() }
+
+pub fn Toolroom.maintenances(self, mold: LockedMold) -> sql.Writable<Maintenances, sql.Everyone> {
+  Maintenances.rows().restrict_to("mold_id = {mold.id}")
 }

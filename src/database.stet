@@ -121,5 +121,18 @@ pub Migrations is db.Schema {
       fits_runs,
       message: contradicts_a_run,
     ),
+    db.step(
+      "create_maintenance",
+      """
+        create table maintenance (
+          id bigserial primary key,
+          mold_id bigint not null references mold,
+          work text not null,
+          done_at timestamptz not null,
+          recorded_by bigint not null references account,
+          recorded_at timestamptz not null);
+        create index maintenance_by_mold on maintenance (mold_id, id)
+        """,
+    ),
   ]
 }

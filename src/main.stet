@@ -11,6 +11,7 @@ import server/http
 import ./access
 import ./accounts
 import ./database
+import ./maintenance
 import ./blockages
 import ./runs
 import ./shot_limits
@@ -24,6 +25,7 @@ fn add_routes(edit router: http.Router<Text>) {
   shot_limits.add_routes(edit router)
   runs.add_routes(edit router)
   blockages.add_routes(edit router)
+  maintenance.add_routes(edit router)
   router.health("/healthz", () => true)
 }
 

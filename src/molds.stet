@@ -35,6 +35,7 @@ data Mold is Row {
   opening: Opening,
   shot_limit: Int,
   lifetime_shots: Int,
+  maintained_at: Moment?,
   shots_since_maintenance: Int,
   released_shots: Int,
   shots_to_limit: Int,

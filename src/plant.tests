@@ -119,3 +119,7 @@ fn timed(field: Str, time: Text?) -> json.Writer {
 pub fn Plant.unblock(self, id: Int, time: Text? = none) -> Reply {
   @tom.post("/molds/1/blockages/{id}/unblock", timed("unblocked_at", time).finish())
 }
+
+pub fn Plant.maintain(self, time: Text? = none) -> Reply {
+  @tom.post("/molds/1/maintenance", timed("done_at", time).put("work", "cleaned").finish())
+}

@@ -10,6 +10,7 @@ import server/verbs { Verbs }
 import ./access { LockedMold, RunLogger, Runs }
 import ./blockages
 import ./fields { Paging, Parts, Shots }
+import ./maintenance
 import ./rules { Accepted, Counts, Refusal }
 import ./wear
 
@@ -51,9 +52,17 @@ fn log_run(logger: RunLogger, edit tx: Tx, mold_id: Int, new: NewRun) -> Created
   started_at = mold.time_of(new.started_at)
   require_press(edit tx, new.press_id)
 
+  // Such a run doesn't count toward today's limit, so an early date would be a way around that.
+  if not logger.is_supervisor and maintenance.was_done_after(edit tx, mold, started_at) {
+    fail error.forbidden(
+      "only a supervisor may log a run from before the last maintenance",
+      code: "before_maintenance",
+    )
+  }
+
   counts = Counts { shots: new.shots, good_parts: new.good_parts, scrap_parts: new.scrap_parts }
   open_cavities = blockages.open_cavities(edit tx, mold, started_at)
-  so_far = wear.of(edit tx, mold)
+  so_far = wear.in_period_of(edit tx, mold, started_at)
   accepted = rules.accept(counts, open_cavities, so_far) catch refusal { fail explain(refusal) }
   Created(save(edit tx, logger, mold, new.press_id, started_at, accepted))
 }

@@ -1,5 +1,8 @@
 // How worn each mold is. Every count is added up from the records when it's asked for, so there's
 // no stored total that could drift from them.
+//
+// A *period* runs from one maintenance until just before the next. The first has no beginning and
+// includes the mold's opening count, and the current one has no end.
 import sql { Row }
 import server/db { Tx }
 import server/row
@@ -9,31 +12,43 @@ import ./rules { Wear }
 pub data Standing is Row {
   id: Int,
   lifetime_shots: Int,
+  maintained_at: Moment?,  // When the period began.
   shots_since_maintenance: Int,
   released_shots: Int,
   shots_to_limit: Int,  // Negative once the mold is past its limit.
 }
 
-pub fn standings() -> sql.Rows<Standing> {
+// Each mold in the period that includes `time`, or else in its current one.
+pub fn standings(time: Moment? = none) -> sql.Rows<Standing> {
   """
     select mold.id,
-      mold.opening_lifetime_shots + made.shots as lifetime_shots,
+      mold.opening_lifetime_shots + (
+        select coalesce(sum(run.shots), 0)::bigint from {access.runs()} where run.mold_id = mold.id
+      ) as lifetime_shots,
+      period.begins as maintained_at,
       counted.shots as shots_since_maintenance,
       0::bigint as released_shots,
       mold.shot_limit - counted.shots as shots_to_limit
     from {access.molds()}
     cross join lateral (
-      select coalesce(sum(run.shots), 0)::bigint as shots from {access.runs()}
-      where run.mold_id = mold.id) made
-    cross join lateral (select mold.opening_shots_since_maintenance + made.shots as shots) counted
+      select max(done_at) filter (where done_at <= coalesce({time}::timestamptz, 'infinity')) as begins,
+        coalesce(min(done_at) filter (where done_at > {time}::timestamptz), 'infinity') as ends
+      from {access.maintenances()} where maintenance.mold_id = mold.id) period
+    cross join lateral (
+      select coalesce(sum(run.shots), 0)::bigint
+        + case when period.begins is null then mold.opening_shots_since_maintenance else 0 end as shots
+      from {access.runs()}
+      where run.mold_id = mold.id
+        and run.started_at >= coalesce(period.begins, '-infinity') and run.started_at < period.ends) counted
     """
 }
 
 data Counted is Row { shots_since_maintenance: Size, released_shots: Size }
 
-pub fn of(edit tx: Tx, mold: LockedMold) -> Wear {
+// This counts the whole period, so a run that's logged late also has to fit beside later ones.
+pub fn in_period_of(edit tx: Tx, mold: LockedMold, time: Moment) -> Wear {
   Counted { shots_since_maintenance, released_shots } = row.required(tx.one<Counted>("""
-    select shots_since_maintenance, released_shots from {standings()} where id = {mold.id}
+    select shots_since_maintenance, released_shots from {standings(time)} where id = {mold.id}
     """))
 
   Wear { shot_limit: mold.shot_limit, released_shots, shots_since_maintenance }

@@ -1,0 +1,55 @@
+// Maintenance. Recording it changes no count and no run: it begins a new period (wear.stet).
+import json { Json }
+import sql { Row }
+import server/db { Page, Tx }
+import server/http { Created, SignedIn }
+import server/row
+import server/row_ids { Id }
+import server/verbs { Verbs }
+import ./access { LockedMold, Maintenances, Toolroom }
+import ./fields { Paging, Reason }
+
+pub fn add_routes(edit router: http.Router<Text>) {
+  router.read("GET /molds/:mold_id/maintenance", list_maintenance)
+  router.change("POST /molds/:mold_id/maintenance", record_maintenance)
+}
+
+data Maintenance is Row {
+  id: Id<Maintenances>,
+  mold_id: Int,
+  work: Text,
+  done_at: Moment,
+  recorded_by: Int,
+  recorded_at: Moment,
+}
+
+Maintenance is Json { writes_null = true }
+
+pub fn was_done_after(edit tx: Tx, mold: LockedMold, time: Moment) -> Bool {
+  tx.one<Int>("""
+    select id from {access.maintenances()} where mold_id = {mold.id} and done_at > {time} limit 1
+    """)
+    is not none
+}
+
+fn list_maintenance(_: SignedIn<Text>, mold_id: Int, paging: Paging) -> Page<Maintenance> {
+  access.require_mold(mold_id)
+  db.page<Maintenance>(access.maintenances().where("mold_id = {mold_id}"), "id desc", paging.page())
+}
+
+data NewMaintenance is Json { work: Reason, done_at: Moment? = none }
+
+fn record_maintenance(
+  toolroom: Toolroom,
+  edit tx: Tx,
+  mold_id: Int,
+  new: NewMaintenance,
+) -> Created<Maintenance> {
+  mold = access.lock_mold(edit tx, mold_id)
+  done_at = mold.time_of(new.done_at)
+  Created(row.required(tx.execute_one<Maintenance>("""
+    insert into {toolroom.maintenances(mold)} (mold_id, work, done_at, recorded_by, recorded_at)
+    values ({mold.id}, {new.work}, {done_at}, {toolroom.id}, {mold.now})
+    returning *
+    """)))
+}

@@ -240,3 +240,17 @@ pub fn maintenances() -> sql.Rows<Maintenances> { Maintenances.rows().read_only(
 pub fn Toolroom.maintenances(self, mold: LockedMold) -> sql.Writable<Maintenances, sql.Everyone> {
   Maintenances.rows().restrict_to("mold_id = {mold.id}")
 }
+
+pub type Releases {}
+Releases is tables.Shared { name = "shot_release" }
+
+pub Releases is row_ids.Table {
+  Key = Int
+  fn column() -> row_ids.Column { Releases.whole().ids_in("id") }
+}
+
+pub fn releases() -> sql.Rows<Releases> { Releases.rows().read_only() }
+
+pub fn Toolroom.releases(self, mold: LockedMold) -> sql.Writable<Releases, sql.Everyone> {
+  Releases.rows().restrict_to("mold_id = {mold.id}")
+}

@@ -134,5 +134,19 @@ pub Migrations is db.Schema {
         create index maintenance_by_mold on maintenance (mold_id, id)
         """,
     ),
+    db.step(
+      "create_shot_release",
+      """
+        create table shot_release (
+          id bigserial primary key,
+          mold_id bigint not null references mold,
+          extra_shots bigint not null check (extra_shots > 0),
+          reason text not null,
+          applies_at timestamptz not null,
+          recorded_by bigint not null references account,
+          recorded_at timestamptz not null);
+        create index shot_release_by_mold on shot_release (mold_id, id)
+        """,
+    ),
   ]
 }

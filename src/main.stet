@@ -11,6 +11,7 @@ import server/http
 import ./access
 import ./accounts
 import ./database
+import ./releases
 import ./maintenance
 import ./blockages
 import ./runs
@@ -26,6 +27,7 @@ fn add_routes(edit router: http.Router<Text>) {
   runs.add_routes(edit router)
   blockages.add_routes(edit router)
   maintenance.add_routes(edit router)
+  releases.add_routes(edit router)
   router.health("/healthz", () => true)
 }
 

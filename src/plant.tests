@@ -123,3 +123,8 @@ pub fn Plant.unblock(self, id: Int, time: Text? = none) -> Reply {
 pub fn Plant.maintain(self, time: Text? = none) -> Reply {
   @tom.post("/molds/1/maintenance", timed("done_at", time).put("work", "cleaned").finish())
 }
+
+pub fn Plant.release(self, extra_shots: Int, time: Text? = none) -> Reply {
+  body = timed("applies_at", time).put("extra_shots", extra_shots).put("reason", "rush order")
+  @tom.post("/molds/1/releases", body.finish())
+}

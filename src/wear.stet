@@ -25,21 +25,24 @@ pub fn standings(time: Moment? = none) -> sql.Rows<Standing> {
       mold.opening_lifetime_shots + (
         select coalesce(sum(run.shots), 0)::bigint from {access.runs()} where run.mold_id = mold.id
       ) as lifetime_shots,
-      period.begins as maintained_at,
+      nullif(period.begins, '-infinity') as maintained_at,
       counted.shots as shots_since_maintenance,
-      0::bigint as released_shots,
+      (select coalesce(sum(extra_shots), 0)::bigint from {access.releases()}
+        where shot_release.mold_id = mold.id
+          and applies_at >= period.begins and applies_at < period.ends) as released_shots,
       mold.shot_limit - counted.shots as shots_to_limit
     from {access.molds()}
+    cross join (select coalesce({time}::timestamptz, 'infinity') as time) asked
     cross join lateral (
-      select max(done_at) filter (where done_at <= coalesce({time}::timestamptz, 'infinity')) as begins,
-        coalesce(min(done_at) filter (where done_at > {time}::timestamptz), 'infinity') as ends
+      select coalesce(max(done_at) filter (where done_at <= asked.time), '-infinity') as begins,
+        coalesce(min(done_at) filter (where done_at > asked.time), 'infinity') as ends
       from {access.maintenances()} where maintenance.mold_id = mold.id) period
     cross join lateral (
-      select coalesce(sum(run.shots), 0)::bigint
-        + case when period.begins is null then mold.opening_shots_since_maintenance else 0 end as shots
+      select coalesce(sum(run.shots), 0)::bigint + case
+        when period.begins = '-infinity' then mold.opening_shots_since_maintenance else 0 end as shots
       from {access.runs()}
       where run.mold_id = mold.id
-        and run.started_at >= coalesce(period.begins, '-infinity') and run.started_at < period.ends) counted
+        and run.started_at >= period.begins and run.started_at < period.ends) counted
     """
 }
 

@@ -1,0 +1,60 @@
+import keys { FakeKeys }
+import tasks
+import server/scenarios
+import ./plant { february, hire, refusal, run_body, with_plant }
+
+with scenarios, Keys, KeyChecks = plant.fake_keys()
+
+test "releases add up, and have to cover all of the excess" {
+  with_plant(floor => {
+    expect floor.run(900).status() == 201
+    granted = floor.release(49)
+    expect floor.ann.get("/molds/1/releases").json_at("items") == "[{granted.body}]"
+    expect refusal(floor.run(150)) == "409 over_limit"
+
+    expect floor.release(1).status() == 201
+    expect floor.run(150).status() == 201
+    expect floor.mold().int_at("released_shots") == 50
+    expect floor.mold().int_at("shots_to_limit") == -50
+
+    // Its shots are used up.
+    expect refusal(floor.run(1)) == "409 over_limit"
+  })
+}
+
+test "a release is for one mold, and ends at its next maintenance" {
+  with_plant(floor => {
+    expect floor.release(500).status() == 201 and floor.add_mold("Lid", 1000) == 2
+    expect refusal(floor.ann.post("/molds/2/runs", run_body(1001))) == "409 over_limit"
+
+    expect floor.maintain().status() == 201
+    expect floor.mold().int_at("released_shots") == 0
+    expect refusal(floor.run(1001)) == "409 over_limit"
+  })
+}
+
+test "a late run takes a release for its own period" {
+  with_plant(floor => {
+    late = run_body(1100, started_at: february(5))
+    expect floor.maintain(february(10)).status() == 201
+    expect floor.release(100, february(10)).status() == 201
+    expect refusal(floor.sue.post("/molds/1/runs", late)) == "409 over_limit"
+
+    expect floor.release(100, february(9)).status() == 201
+    expect floor.sue.post("/molds/1/runs", late).status() == 201
+    expect floor.mold().int_at("released_shots") == 100 and floor.shots() == (0, 1100)
+  })
+}
+
+test "two operators who submit at once can't both use one release" {
+  with_plant(floor => {
+    operators = [floor.ann, hire("bo", "operator")]
+    expect floor.run(1000).status() == 201 and floor.release(100).status() == 201
+    statuses = simulate(only: [], () => {
+      tasks.map_index(2, i => operators[i].post("/molds/1/runs", run_body(60)).status())
+    })
+
+    expect statuses.sorted() == [201, 409]
+    expect floor.shots() == (1060, 1060)
+  })
+}

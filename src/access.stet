@@ -147,6 +147,8 @@ pub fn require_mold(id: Int) {
 // ## A mold's records
 // All writes to one mold's records take turns, so what one has checked is still true when it
 // commits. Each function that gives those rows for writing asks for the lock.
+//
+// Only a table's "history" has its voided records, so no count can include one by mistake.
 
 pub check LockedMold {
   pub id: Int,
@@ -207,7 +209,8 @@ pub Runs is row_ids.Table {
   fn column() -> row_ids.Column { Runs.whole().ids_in("id") }
 }
 
-pub fn runs() -> sql.Rows<Runs> { Runs.rows().read_only() }
+pub fn run_history() -> sql.Rows<Runs> { Runs.rows().read_only() }
+pub fn runs() -> sql.Rows<Runs> { run_history().where("voided_at is null") }
 
 pub fn RunLogger.runs(self, mold: LockedMold) -> sql.Writable<Runs, sql.Everyone> {
   Runs.rows().restrict_to("mold_id = {mold.id}")
@@ -253,4 +256,9 @@ pub fn releases() -> sql.Rows<Releases> { Releases.rows().read_only() }
 
 pub fn Toolroom.releases(self, mold: LockedMold) -> sql.Writable<Releases, sql.Everyone> {
   Releases.rows().restrict_to("mold_id = {mold.id}")
+}
+
+// For corrections. An operator who could void a run could make room under the limit.
+pub fn Supervisor.runs(self, mold: LockedMold) -> sql.Writable<Runs, sql.Everyone> {
+  Runs.rows().restrict_to("mold_id = {mold.id}")
 }

@@ -7,7 +7,7 @@ import server/idempotency_sql
 const fits_runs: Literal = """
   not exists (
     select 1 from run join mold on mold.id = run.mold_id
-    where run.mold_id = new.mold_id and run.started_at >= new.blocked_at
+    where run.mold_id = new.mold_id and run.voided_at is null and run.started_at >= new.blocked_at
       and run.open_cavities <> mold.cavities - (
         select count(*) from blockage
         where blockage.mold_id = run.mold_id
@@ -86,8 +86,13 @@ pub Migrations is db.Schema {
           open_cavities bigint not null,
           good_parts bigint not null check (good_parts >= 0),
           scrap_parts bigint not null check (scrap_parts >= 0),
+          replaces_id bigint unique references run,
           recorded_by bigint not null references account,
           recorded_at timestamptz not null,
+          voided_at timestamptz,
+          voided_by bigint references account,
+          void_reason text,
+          check (num_nulls(voided_at, voided_by, void_reason) in (0, 3)),
           constraint parts_reconcile check (good_parts + scrap_parts = shots * open_cavities));
         create index run_by_mold on run (mold_id, id);
         create index run_by_time on run (mold_id, started_at)

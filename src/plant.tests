@@ -128,3 +128,24 @@ pub fn Plant.release(self, extra_shots: Int, time: Text? = none) -> Reply {
   body = timed("applies_at", time).put("extra_shots", extra_shots).put("reason", "rush order")
   @tom.post("/molds/1/releases", body.finish())
 }
+
+// `record` is a path under mold 1, such as "runs/1".
+pub fn void_as(client: TestClient, record: Str) -> Reply {
+  client.post("/molds/1/{record}/void", `{"reason":"wrong mold"}`)
+}
+
+pub fn Plant.correct_run(
+  self,
+  id: Int,
+  shots: Int,
+  good_parts: Int,
+  scrap_parts: Int = 0,
+) -> Reply {
+  body = json.object()
+    .put("press_id", 1)
+    .put("shots", shots)
+    .put("good_parts", good_parts)
+    .put("scrap_parts", scrap_parts)
+    .put("reason", "typo")
+  @sue.post("/molds/1/runs/{id}/correction", body.finish())
+}

@@ -1,7 +1,7 @@
 // Whether a run is accepted. Nothing here reads the database: callers pass in the facts.
 must not panic
 
-import ./fields { CavityCount, Parts, Shots }
+import ./fields { CavityCount, Parts, ShotCount, Shots }
 
 // What the operator counted.
 pub data Counts { shots: Shots, good_parts: Parts, scrap_parts: Parts }
@@ -25,8 +25,17 @@ spec fn excess(run: Counts, wear: Wear) -> Int {
   wear.shots_since_maintenance + run.shots - wear.shot_limit
 }
 
-pub fn accept(run: Counts, open_cavities: CavityCount, wear: Wear) -> Accepted {
-  claim succeeds == (reconciles(run, open_cavities) and excess(run, wear) <= wear.released_shots)
+// For a correction, `wear` leaves out the run that it replaces, which had `replaced_shots`. One
+// that adds no shots isn't held to the limit, or a mold whose limit was lowered could never be put
+// right.
+pub fn accept(
+  run: Counts,
+  open_cavities: CavityCount,
+  wear: Wear,
+  replaced_shots: ShotCount = 0,
+) -> Accepted {
+  spec is_covered = excess(run, wear) <= wear.released_shots
+  claim succeeds == (reconciles(run, open_cavities) and (is_covered or run.shots <= replaced_shots))
   claim if succeeds {
     result.counts == run and result.open_cavities == open_cavities
   }
@@ -38,9 +47,11 @@ pub fn accept(run: Counts, open_cavities: CavityCount, wear: Wear) -> Accepted {
     fails Refusal.over_limit(uncovered) and uncovered == excess(run, wear) - wear.released_shots
   }
 
-  // A mold with no release never passes its limit, and no part comes from a blocked cavity.
+  // With no release, a mold never passes its limit or gets further past it. No part comes from a
+  // blocked cavity.
   claim if succeeds and wear.released_shots == 0 {
-    wear.shots_since_maintenance + run.shots <= wear.shot_limit
+    wear.shots_since_maintenance + run.shots
+      <= max(wear.shot_limit, wear.shots_since_maintenance + replaced_shots)
   }
 
   claim if succeeds and open_cavities == 0 { run.good_parts == 0 and run.scrap_parts == 0 }
@@ -49,7 +60,9 @@ pub fn accept(run: Counts, open_cavities: CavityCount, wear: Wear) -> Accepted {
   if run.good_parts + run.scrap_parts != expected { fail Refusal.parts_mismatch(expected) }
 
   shots_left = wear.shot_limit + wear.released_shots - wear.shots_since_maintenance
-  if run.shots > shots_left { fail Refusal.over_limit(run.shots - shots_left) }
+  if run.shots > shots_left and run.shots > replaced_shots {
+    fail Refusal.over_limit(run.shots - shots_left)
+  }
 
   Accepted { counts: run, open_cavities }
 }

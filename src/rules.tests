@@ -19,3 +19,9 @@ test "a run may land on the limit, and one shot more needs a release" {
 test "a release has to cover what the mold was already over by" {
   expect accept(run, 4, wear(1050, released_shots: 100)) fails :over_limit(50)
 }
+
+test "a correction is only held to the limit if it adds shots" {
+  expect accept(run, 4, wear(1050), replaced_shots: 100).counts == run
+  expect accept(run, 4, wear(1050), replaced_shots: 99) fails :over_limit(150)
+  expect accept(run, 3, wear(0), replaced_shots: 100) fails :parts_mismatch(300)
+}

@@ -7,16 +7,19 @@ import server/http { Created, SignedIn }
 import server/row
 import server/row_ids { Id }
 import server/verbs { Verbs }
-import ./access { LockedMold, RunLogger, Runs }
+import ./access { Accounts, LockedMold, RunLogger, Runs, Supervisor }
 import ./blockages
-import ./fields { Paging, Parts, Shots }
+import ./fields { Paging, Parts, Reason, Shots }
 import ./maintenance
-import ./rules { Accepted, Counts, Refusal }
+import ./rules { Counts, Refusal }
+import ./voiding { Voiding }
 import ./wear
 
 pub fn add_routes(edit router: http.Router<Text>) {
   router.read("GET /molds/:mold_id/runs", list_runs)
   router.change("POST /molds/:mold_id/runs", log_run)
+  router.change("POST /molds/:mold_id/runs/:id/void", void_run)
+  router.change("POST /molds/:mold_id/runs/:id/correction", correct_run)
 }
 
 data Run is Row {
@@ -24,19 +27,23 @@ data Run is Row {
   mold_id: Int,
   press_id: Int,
   started_at: Moment,
-  shots: Int,
+  shots: Shots,
   open_cavities: Int,
   good_parts: Int,
   scrap_parts: Int,
+  replaces_id: Int?,
   recorded_by: Int,
   recorded_at: Moment,
+  voided_at: Moment?,
+  voided_by: Int?,
+  void_reason: Text?,
 }
 
 Run is Json { writes_null = true }
 
 fn list_runs(_: SignedIn<Text>, mold_id: Int, paging: Paging) -> Page<Run> {
   access.require_mold(mold_id)
-  db.page<Run>(access.runs().where("mold_id = {mold_id}"), "id desc", paging.page())
+  db.page<Run>(access.run_history().where("mold_id = {mold_id}"), "id desc", paging.page())
 }
 
 data NewRun is Json {
@@ -50,7 +57,6 @@ data NewRun is Json {
 fn log_run(logger: RunLogger, edit tx: Tx, mold_id: Int, new: NewRun) -> Created<Run> {
   mold = access.lock_mold(edit tx, mold_id)
   started_at = mold.time_of(new.started_at)
-  require_press(edit tx, new.press_id)
 
   // Such a run doesn't count toward today's limit, so an early date would be a way around that.
   if not logger.is_supervisor and maintenance.was_done_after(edit tx, mold, started_at) {
@@ -60,11 +66,79 @@ fn log_run(logger: RunLogger, edit tx: Tx, mold_id: Int, new: NewRun) -> Created
     )
   }
 
-  counts = Counts { shots: new.shots, good_parts: new.good_parts, scrap_parts: new.scrap_parts }
-  open_cavities = blockages.open_cavities(edit tx, mold, started_at)
-  so_far = wear.in_period_of(edit tx, mold, started_at)
-  accepted = rules.accept(counts, open_cavities, so_far) catch refusal { fail explain(refusal) }
-  Created(save(edit tx, logger, mold, new.press_id, started_at, accepted))
+  Created(accept_and_save(edit tx, logger.runs(mold), mold, Entry {
+    press_id: new.press_id,
+    started_at,
+    counts: Counts { shots: new.shots, good_parts: new.good_parts, scrap_parts: new.scrap_parts },
+    recorded_by: logger.id,
+  }))
+}
+
+fn void_run(supervisor: Supervisor, edit tx: Tx, mold_id: Int, id: Int, given: Voiding) -> Run {
+  mold = access.lock_mold(edit tx, mold_id)
+  voiding.void(edit tx, supervisor.runs(mold), id, mold, supervisor.id, given.reason)
+}
+
+data Correction is Json {
+  press_id: Int,
+  shots: Shots,
+  good_parts: Parts,
+  scrap_parts: Parts,
+  reason: Reason,
+}
+
+// Voids a run and logs another at the same time in its place. If that's refused, the first stands.
+fn correct_run(
+  supervisor: Supervisor,
+  edit tx: Tx,
+  mold_id: Int,
+  id: Int,
+  new: Correction,
+) -> Created<Run> {
+  mold = access.lock_mold(edit tx, mold_id)
+  runs = supervisor.runs(mold)
+  mistake: Run = voiding.void(edit tx, runs, id, mold, supervisor.id, new.reason)
+  Created(accept_and_save(edit tx, runs, mold, Entry {
+    press_id: new.press_id,
+    started_at: mistake.started_at,
+    counts: Counts { shots: new.shots, good_parts: new.good_parts, scrap_parts: new.scrap_parts },
+    recorded_by: supervisor.id,
+    replaces: mistake,
+  }))
+}
+
+data Entry {
+  press_id: Int,
+  started_at: Moment,
+  counts: Counts,
+  recorded_by: Id<Accounts>,
+  replaces: Run? = none,
+}
+
+fn accept_and_save(
+  edit tx: Tx,
+  runs: sql.Writable<Runs, sql.Everyone>,
+  mold: LockedMold,
+  entry: Entry,
+) -> Run {
+  require_press(edit tx, entry.press_id)
+  open_cavities = blockages.open_cavities(edit tx, mold, entry.started_at)
+  so_far = wear.in_period_of(edit tx, mold, entry.started_at)
+  replaced_shots = entry.replaces?.shots else 0
+  run = rules.accept(entry.counts, open_cavities, so_far, replaced_shots) catch refusal {
+    fail explain(refusal)
+  }
+
+  row.required(tx.execute_one<Run>("""
+    insert into {runs} (
+      mold_id, press_id, started_at, shots, open_cavities, good_parts, scrap_parts,
+      replaces_id, recorded_by, recorded_at)
+    values (
+      {mold.id}, {entry.press_id}, {entry.started_at}, {run.counts.shots}, {run.open_cavities},
+      {run.counts.good_parts}, {run.counts.scrap_parts},
+      {entry.replaces?.id}, {entry.recorded_by}, {mold.now})
+    returning *
+    """))
 }
 
 fn require_press(edit tx: Tx, id: Int) {
@@ -85,23 +159,4 @@ fn explain(refusal: Refusal) -> error.Error {
       code: "over_limit",
     )
   }
-}
-
-fn save(
-  edit tx: Tx,
-  logger: RunLogger,
-  mold: LockedMold,
-  press_id: Int,
-  started_at: Moment,
-  run: Accepted,
-) -> Run {
-  row.required(tx.execute_one<Run>("""
-    insert into {logger.runs(mold)} (
-      mold_id, press_id, started_at, shots, open_cavities, good_parts, scrap_parts,
-      recorded_by, recorded_at)
-    values (
-      {mold.id}, {press_id}, {started_at}, {run.counts.shots}, {run.open_cavities},
-      {run.counts.good_parts}, {run.counts.scrap_parts}, {logger.id}, {mold.now})
-    returning *
-    """))
 }

@@ -224,7 +224,8 @@ pub Blockages is row_ids.Table {
   fn column() -> row_ids.Column { Blockages.whole().ids_in("id") }
 }
 
-pub fn blockages() -> sql.Rows<Blockages> { Blockages.rows().read_only() }
+pub fn blockage_history() -> sql.Rows<Blockages> { Blockages.rows().read_only() }
+pub fn blockages() -> sql.Rows<Blockages> { blockage_history().where("voided_at is null") }
 
 pub fn Toolroom.blockages(self, mold: LockedMold) -> sql.Writable<Blockages, sql.Everyone> {
   Blockages.rows().restrict_to("mold_id = {mold.id}")
@@ -238,7 +239,8 @@ pub Maintenances is row_ids.Table {
   fn column() -> row_ids.Column { Maintenances.whole().ids_in("id") }
 }
 
-pub fn maintenances() -> sql.Rows<Maintenances> { Maintenances.rows().read_only() }
+pub fn maintenance_history() -> sql.Rows<Maintenances> { Maintenances.rows().read_only() }
+pub fn maintenances() -> sql.Rows<Maintenances> { maintenance_history().where("voided_at is null") }
 
 pub fn Toolroom.maintenances(self, mold: LockedMold) -> sql.Writable<Maintenances, sql.Everyone> {
   Maintenances.rows().restrict_to("mold_id = {mold.id}")
@@ -252,7 +254,8 @@ pub Releases is row_ids.Table {
   fn column() -> row_ids.Column { Releases.whole().ids_in("id") }
 }
 
-pub fn releases() -> sql.Rows<Releases> { Releases.rows().read_only() }
+pub fn release_history() -> sql.Rows<Releases> { Releases.rows().read_only() }
+pub fn releases() -> sql.Rows<Releases> { release_history().where("voided_at is null") }
 
 pub fn Toolroom.releases(self, mold: LockedMold) -> sql.Writable<Releases, sql.Everyone> {
   Releases.rows().restrict_to("mold_id = {mold.id}")

@@ -10,11 +10,14 @@ import server/row_ids { Id }
 import server/verbs { Verbs }
 import ./access { Blockages, LockedMold, Toolroom }
 import ./fields { Cavities, CavityCount, Paging, Reason }
+import ./voiding { Voiding }
 
 pub fn add_routes(edit router: http.Router<Text>) {
   router.read("GET /molds/:mold_id/blockages", list_blockages)
   router.change("POST /molds/:mold_id/blockages", block)
   router.change("POST /molds/:mold_id/blockages/:id/unblock", unblock)
+  router.change("POST /molds/:mold_id/blockages/:id/void", void_blockage)
+  router.change("POST /molds/:mold_id/blockages/:id/correction", correct_blockage)
 }
 
 data Blockage is Row {
@@ -27,6 +30,9 @@ data Blockage is Row {
   unblocked_by: Int?,
   recorded_by: Int,
   recorded_at: Moment,
+  voided_at: Moment?,
+  voided_by: Int?,
+  void_reason: Text?,
 }
 
 Blockage is Json { writes_null = true }
@@ -40,7 +46,11 @@ pub fn open_cavities(edit tx: Tx, mold: LockedMold, time: Moment) -> CavityCount
 
 fn list_blockages(_: SignedIn<Text>, mold_id: Int, paging: Paging) -> Page<Blockage> {
   access.require_mold(mold_id)
-  db.page<Blockage>(access.blockages().where("mold_id = {mold_id}"), "id desc", paging.page())
+  db.page<Blockage>(
+    access.blockage_history().where("mold_id = {mold_id}"),
+    "id desc",
+    paging.page(),
+  )
 }
 
 // Cavities are numbered from 1. One that has already been reopened has an `unblocked_at`.
@@ -53,6 +63,10 @@ data NewBlockage is Json {
 
 fn block(toolroom: Toolroom, edit tx: Tx, mold_id: Int, new: NewBlockage) -> Created<Blockage> {
   mold = access.lock_mold(edit tx, mold_id)
+  Created(add(edit tx, toolroom, mold, new))
+}
+
+fn add(edit tx: Tx, toolroom: Toolroom, mold: LockedMold, new: NewBlockage) -> Blockage {
   if new.cavity > mold.cavities {
     fail error.new(422, "the mold's last cavity is {mold.cavities}", code: "unknown_cavity")
   }
@@ -61,17 +75,15 @@ fn block(toolroom: Toolroom, edit tx: Tx, mold_id: Int, new: NewBlockage) -> Cre
   if new.unblocked_at is some(time) { require_order(blocked_at, mold.time_of(time)) }
   unblocked_by = new.unblocked_at.map(_ => toolroom.id)
 
-  Created(
-    tx.execute_one<Blockage>("""
-      insert into {toolroom.blockages(mold)} (
-        mold_id, cavity, reason, blocked_at, unblocked_at, unblocked_by, recorded_by, recorded_at)
-      values (
-        {mold.id}, {new.cavity}, {new.reason}, {blocked_at}, {new.unblocked_at}, {unblocked_by},
-        {toolroom.id}, {mold.now})
-      on conflict do nothing returning *
-      """)
-      else fail error.conflict("that cavity is already blocked then", code: "already_blocked")
-  )
+  tx.execute_one<Blockage>("""
+    insert into {toolroom.blockages(mold)} (
+      mold_id, cavity, reason, blocked_at, unblocked_at, unblocked_by, recorded_by, recorded_at)
+    values (
+      {mold.id}, {new.cavity}, {new.reason}, {blocked_at}, {new.unblocked_at}, {unblocked_by},
+      {toolroom.id}, {mold.now})
+    on conflict do nothing returning *
+    """)
+    else fail error.conflict("that cavity is already blocked then", code: "already_blocked")
 }
 
 data Unblocking is Json { unblocked_at: Moment? = none }
@@ -80,6 +92,7 @@ fn unblock(toolroom: Toolroom, edit tx: Tx, mold_id: Int, id: Int, new: Unblocki
   mold = access.lock_mold(edit tx, mold_id)
   blockages = toolroom.blockages(mold)
   blockage = error.found(tx.find<Blockage>(blockages, id))
+  if blockage.voided_at is not none { fail voiding.already_voided() }
   if blockage.unblocked_at is not none {
     fail error.conflict("that blockage has already ended", code: "already_unblocked")
   }
@@ -90,6 +103,34 @@ fn unblock(toolroom: Toolroom, edit tx: Tx, mold_id: Int, id: Int, new: Unblocki
     update {blockages} set unblocked_at = {unblocked_at}, unblocked_by = {toolroom.id}
     where id = {id} returning *
     """))
+}
+
+fn void_blockage(
+  toolroom: Toolroom,
+  edit tx: Tx,
+  mold_id: Int,
+  id: Int,
+  given: Voiding,
+) -> Blockage {
+  mold = access.lock_mold(edit tx, mold_id)
+  voiding.void(edit tx, toolroom.blockages(mold), id, mold, toolroom.id, given.reason)
+}
+
+// Voids a blockage and adds another in its place, which begins when it did unless the caller says
+// otherwise. Runs are only checked against the outcome, so the wrong cavity can be put right under
+// them.
+fn correct_blockage(
+  toolroom: Toolroom,
+  edit tx: Tx,
+  mold_id: Int,
+  id: Int,
+  new: NewBlockage,
+) -> Created<Blockage> {
+  mold = access.lock_mold(edit tx, mold_id)
+  mistake: Blockage =
+    voiding.void(edit tx, toolroom.blockages(mold), id, mold, toolroom.id, new.reason)
+  blocked_at = new.blocked_at else mistake.blocked_at
+  Created(add(edit tx, toolroom, mold, NewBlockage { ..new, blocked_at }))
 }
 
 fn require_order(blocked_at: Moment, unblocked_at: Moment) {

@@ -10,7 +10,7 @@ const fits_runs: Literal = """
     where run.mold_id = new.mold_id and run.voided_at is null and run.started_at >= new.blocked_at
       and run.open_cavities <> mold.cavities - (
         select count(*) from blockage
-        where blockage.mold_id = run.mold_id
+        where blockage.mold_id = run.mold_id and blockage.voided_at is null
           and tstzrange(blockage.blocked_at, blockage.unblocked_at) @> run.started_at))
   """
 
@@ -111,11 +111,15 @@ pub Migrations is db.Schema {
           unblocked_by bigint references account,
           recorded_by bigint not null references account,
           recorded_at timestamptz not null,
+          voided_at timestamptz,
+          voided_by bigint references account,
+          void_reason text,
+          check (num_nulls(voided_at, voided_by, void_reason) in (0, 3)),
           -- Ranges of one number stand in for `=`, which would need the btree_gist extension.
           constraint blocked_once exclude using gist (
             int8range(mold_id, mold_id, '[]') with &&,
             int8range(cavity, cavity, '[]') with &&,
-            tstzrange(blocked_at, unblocked_at) with &&));
+            tstzrange(blocked_at, unblocked_at) with &&) where (voided_at is null));
         create index blockage_by_mold on blockage (mold_id, id)
         """,
     ),
@@ -135,7 +139,11 @@ pub Migrations is db.Schema {
           work text not null,
           done_at timestamptz not null,
           recorded_by bigint not null references account,
-          recorded_at timestamptz not null);
+          recorded_at timestamptz not null,
+          voided_at timestamptz,
+          voided_by bigint references account,
+          void_reason text,
+          check (num_nulls(voided_at, voided_by, void_reason) in (0, 3)));
         create index maintenance_by_mold on maintenance (mold_id, id)
         """,
     ),
@@ -149,7 +157,11 @@ pub Migrations is db.Schema {
           reason text not null,
           applies_at timestamptz not null,
           recorded_by bigint not null references account,
-          recorded_at timestamptz not null);
+          recorded_at timestamptz not null,
+          voided_at timestamptz,
+          voided_by bigint references account,
+          void_reason text,
+          check (num_nulls(voided_at, voided_by, void_reason) in (0, 3)));
         create index shot_release_by_mold on shot_release (mold_id, id)
         """,
     ),

@@ -8,10 +8,12 @@ import server/row_ids { Id }
 import server/verbs { Verbs }
 import ./access { LockedMold, Maintenances, Toolroom }
 import ./fields { Paging, Reason }
+import ./voiding { Voiding }
 
 pub fn add_routes(edit router: http.Router<Text>) {
   router.read("GET /molds/:mold_id/maintenance", list_maintenance)
   router.change("POST /molds/:mold_id/maintenance", record_maintenance)
+  router.change("POST /molds/:mold_id/maintenance/:id/void", void_maintenance)
 }
 
 data Maintenance is Row {
@@ -21,6 +23,9 @@ data Maintenance is Row {
   done_at: Moment,
   recorded_by: Int,
   recorded_at: Moment,
+  voided_at: Moment?,
+  voided_by: Int?,
+  void_reason: Text?,
 }
 
 Maintenance is Json { writes_null = true }
@@ -34,7 +39,11 @@ pub fn was_done_after(edit tx: Tx, mold: LockedMold, time: Moment) -> Bool {
 
 fn list_maintenance(_: SignedIn<Text>, mold_id: Int, paging: Paging) -> Page<Maintenance> {
   access.require_mold(mold_id)
-  db.page<Maintenance>(access.maintenances().where("mold_id = {mold_id}"), "id desc", paging.page())
+  db.page<Maintenance>(
+    access.maintenance_history().where("mold_id = {mold_id}"),
+    "id desc",
+    paging.page(),
+  )
 }
 
 data NewMaintenance is Json { work: Reason, done_at: Moment? = none }
@@ -52,4 +61,17 @@ fn record_maintenance(
     values ({mold.id}, {new.work}, {done_at}, {toolroom.id}, {mold.now})
     returning *
     """)))
+}
+
+// The periods on either side become one. That may show the mold to be past its limit, and is still
+// allowed, since it's the truth.
+fn void_maintenance(
+  toolroom: Toolroom,
+  edit tx: Tx,
+  mold_id: Int,
+  id: Int,
+  given: Voiding,
+) -> Maintenance {
+  mold = access.lock_mold(edit tx, mold_id)
+  voiding.void(edit tx, toolroom.maintenances(mold), id, mold, toolroom.id, given.reason)
 }

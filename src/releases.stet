@@ -9,10 +9,12 @@ import server/row_ids { Id }
 import server/verbs { Verbs }
 import ./access { Releases, Toolroom }
 import ./fields { Paging, Reason, Shots }
+import ./voiding { Voiding }
 
 pub fn add_routes(edit router: http.Router<Text>) {
   router.read("GET /molds/:mold_id/releases", list_releases)
   router.change("POST /molds/:mold_id/releases", grant_release)
+  router.change("POST /molds/:mold_id/releases/:id/void", void_release)
 }
 
 data Release is Row {
@@ -23,13 +25,16 @@ data Release is Row {
   applies_at: Moment,
   recorded_by: Int,
   recorded_at: Moment,
+  voided_at: Moment?,
+  voided_by: Int?,
+  void_reason: Text?,
 }
 
 Release is Json { writes_null = true }
 
 fn list_releases(_: SignedIn<Text>, mold_id: Int, paging: Paging) -> Page<Release> {
   access.require_mold(mold_id)
-  db.page<Release>(access.releases().where("mold_id = {mold_id}"), "id desc", paging.page())
+  db.page<Release>(access.release_history().where("mold_id = {mold_id}"), "id desc", paging.page())
 }
 
 // `applies_at` picks an earlier period, to cover a run that's logged after the mold was maintained.
@@ -49,4 +54,11 @@ fn grant_release(
     values ({mold.id}, {new.extra_shots}, {new.reason}, {applies_at}, {toolroom.id}, {mold.now})
     returning *
     """)))
+}
+
+// The toolroom can always stop a mold, so this is allowed even if runs have used the release. They
+// stand.
+fn void_release(toolroom: Toolroom, edit tx: Tx, mold_id: Int, id: Int, given: Voiding) -> Release {
+  mold = access.lock_mold(edit tx, mold_id)
+  voiding.void(edit tx, toolroom.releases(mold), id, mold, toolroom.id, given.reason)
 }

@@ -24,5 +24,9 @@ pub fn void<R: Row + Owned, T: sql.Named>(
     update {rows} set voided_at = {mold.now}, voided_by = {who}, void_reason = {reason}
     where id = {id} and voided_at is null returning *
     """)
-    else fail error.conflict("that record has already been voided", code: "already_voided")
+    else fail already_voided()
+}
+
+pub fn already_voided() -> error.Error {
+  error.conflict("that record has already been voided", code: "already_voided")
 }

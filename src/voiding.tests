@@ -1,7 +1,7 @@
 import keys { FakeKeys }
 import tasks
 import server/scenarios
-import ./plant { february, refusal, void_as, with_plant }
+import ./plant { blockage_body, february, refusal, void_as, with_plant }
 
 with scenarios, Keys, KeyChecks = plant.fake_keys()
 
@@ -61,5 +61,54 @@ test "of two corrections of one run at once, one is saved" {
     statuses =
       simulate(only: [], () => tasks.map_index(2, _ => floor.correct_run(1, 90, 360).status()))
     expect statuses.sorted() == [201, 409] and floor.shots() == (90, 90)
+  })
+}
+
+test "voiding maintenance brings back the shots that it had cleared" {
+  with_plant(floor => {
+    expect floor.run(800).status() == 201 and floor.maintain().status() == 201
+    expect floor.run(700).status() == 201
+    expect void_as(floor.tom, "maintenance/1").int_at("voided_by") == 3
+    expect floor.shots() == (1500, 1500)
+    expect floor.mold().json_at("maintained_at") == "null"
+    expect refusal(floor.run(1)) == "409 over_limit"
+    expect floor.ann.get("/molds/1/maintenance").text_at("items.0.void_reason") == "wrong mold"
+  })
+}
+
+test "a voided release covers no more runs, and those that it covered stand" {
+  with_plant(floor => {
+    expect floor.release(5000).status() == 201 and floor.run(1100).status() == 201
+    expect void_as(floor.tom, "releases/1").status() == 200
+    expect refusal(floor.run(1)) == "409 over_limit"
+    expect floor.shots() == (1100, 1100)
+    expect floor.ann.get("/molds/1/releases").int_at("items.0.voided_by") == 3
+  })
+}
+
+test "a blockage can be voided only once no run relies on it" {
+  with_plant(floor => {
+    expect floor.block(1, february(5)).status() == 201 and floor.run(10, 3).status() == 201
+    expect void_as(floor.tom, "blockages/1").status() == 409
+    expect void_as(floor.sue, "runs/1").status() == 200
+    expect void_as(floor.tom, "blockages/1").status() == 200
+
+    expect refusal(floor.unblock(1)) == "409 already_voided"
+    expect floor.mold().json_at("blocked_cavities") == "[]"
+    expect floor.run(10, 4).status() == 201 and floor.block(1).status() == 201
+    expect floor.ann.get("/molds/1/blockages").int_at("items.size") == 2
+  })
+}
+
+test "the wrong cavity can be put right under the runs that relied on its blockage" {
+  with_plant(floor => {
+    expect floor.block(1, february(5)).status() == 201
+    expect floor.run(10, 3, february(6)).status() == 201
+
+    path = "/molds/1/blockages/1/correction"
+    expect floor.tom.post(path, blockage_body(2, february(7))).status() == 409
+    expect floor.mold().json_at("blocked_cavities") == "[1]"
+    expect floor.tom.post(path, blockage_body(2)).text_at("blocked_at") == february(5)
+    expect floor.mold().json_at("blocked_cavities") == "[2]"
   })
 }

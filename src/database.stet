@@ -165,5 +165,19 @@ pub Migrations is db.Schema {
         create index shot_release_by_mold on shot_release (mold_id, id)
         """,
     ),
+    db_rules.on_update(
+      "mold_in_use_keeps_its_details",
+      "mold",
+      """
+        new.cavities = old.cavities and new.tracked_from = old.tracked_from
+          and new.opening_lifetime_shots = old.opening_lifetime_shots
+          and new.opening_shots_since_maintenance = old.opening_shots_since_maintenance
+        or not exists (select 1 from run where mold_id = new.id and voided_at is null)
+          and not exists (select 1 from blockage where mold_id = new.id and voided_at is null)
+          and not exists (select 1 from maintenance where mold_id = new.id and voided_at is null)
+          and not exists (select 1 from shot_release where mold_id = new.id and voided_at is null)
+        """,
+      message: "only the name can change while the mold has records that aren't voided",
+    ),
   ]
 }

@@ -15,6 +15,7 @@ pub fn add_routes(edit router: http.Router<Text>) {
   router.read("GET /molds", list_molds)
   router.query("GET /molds/:id", show_mold)
   router.change("POST /molds", add_mold)
+  router.change("PATCH /molds/:id", correct_mold)
 }
 
 // The shots that a mold had made before the register began to track it.
@@ -83,4 +84,23 @@ fn add_mold(toolroom: Toolroom, edit tx: Tx, new: NewMold) -> Created<Mold> {
     """))
 
   Created(find_mold(edit tx, id))
+}
+
+data Details is Json, Row { name: Name, cavities: Cavities, tracked_from: Moment, opening: Opening }
+
+// Once other records rest on a mold's details, the database lets only its name change.
+fn correct_mold(toolroom: Toolroom, edit tx: Tx, id: Int, patch: http.Patch<Details>) -> Mold {
+  mold = access.lock_mold(edit tx, id)
+  current = row.required(tx.one<Details>("select * from {access.molds()} where id = {id}"))
+  new = patch.applied_to(current)
+  tracked_from = fields.past_or_now(new.tracked_from, mold.now)
+  tx.must_change("""
+    update {toolroom.molds()}
+    set name = {new.name}, cavities = {new.cavities}, tracked_from = {tracked_from},
+      opening_lifetime_shots = {new.opening.lifetime_shots},
+      opening_shots_since_maintenance = {new.opening.shots_since_maintenance}
+    where id = {id}
+    """)
+
+  find_mold(edit tx, id)
 }

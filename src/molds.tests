@@ -1,6 +1,6 @@
 import keys { FakeKeys }
 import server/scenarios
-import ./plant { hire, with_server }
+import ./plant { hire, void_as, with_plant, with_server }
 
 with scenarios, Keys, KeyChecks = plant.fake_keys()
 
@@ -37,5 +37,30 @@ test "a mold that can't exist is refused" {
     for (body, status) in refusals { expect tom.post("/molds", body).status() == status }
 
     expect tom.get("/molds").int_at("items.size") == 0
+  })
+}
+
+test "a mold's details can be corrected until other records rest on them" {
+  with_plant(floor => {
+    corrected = floor.tom.patch("/molds/1", `{"cavities":8,"opening":{"lifetime_shots":50}}`)
+    expect corrected.int_at("cavities") == 8 and floor.shots() == (0, 50)
+    expect floor.tom.patch("/molds/1", `{"opening":{"shots_since_maintenance":51}}`).status() == 400
+    expect floor.tom.patch("/molds/1", `{"shot_limit":5000}`).status() == 400
+
+    expect floor.run(10, 8).status() == 201
+    for change in [
+      `{"cavities":4}`,
+      `{"opening":{"lifetime_shots":0}}`,
+      `{"tracked_from":"2027-02-02T00:00:00Z"}`,
+    ] {
+      expect floor.tom.patch("/molds/1", change).status() == 409
+    }
+
+    expect floor.tom.patch("/molds/1", `{"name":"Cap 28"}`).text_at("name") == "Cap 28"
+    expect void_as(floor.sue, "runs/1").status() == 200
+    expect floor.tom.patch("/molds/1", `{"cavities":4}`).status() == 200
+
+    expect floor.block(4).status() == 201
+    expect floor.tom.patch("/molds/1", `{"cavities":2}`).status() == 409
   })
 }

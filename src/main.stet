@@ -11,6 +11,7 @@ import server/http
 import ./access
 import ./accounts
 import ./database
+import ./report
 import ./releases
 import ./maintenance
 import ./blockages
@@ -28,6 +29,7 @@ fn add_routes(edit router: http.Router<Text>) {
   blockages.add_routes(edit router)
   maintenance.add_routes(edit router)
   releases.add_routes(edit router)
+  report.add_routes(edit router)
   router.health("/healthz", () => true)
 }
 

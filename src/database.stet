@@ -16,6 +16,35 @@ const fits_runs: Literal = """
 
 const contradicts_a_run: Literal = "that would change the open cavities of an accepted run"
 
+// The new run's period is within the limit and its releases, or the run is a correction that adds
+// no shots. This is written apart from wear.stet, so that one slip doesn't get past both.
+const is_within_limit: Literal = """
+  exists (
+    select 1 from run mistake
+    where mistake.id = new.replaces_id and mistake.mold_id = new.mold_id
+      and mistake.started_at = new.started_at and mistake.voided_at is not null
+      and mistake.shots >= new.shots)
+  or exists (
+    select 1 from mold, (
+      select
+        (select max(done_at) from maintenance
+          where mold_id = new.mold_id and voided_at is null and done_at <= new.started_at) as begins,
+        (select min(done_at) from maintenance
+          where mold_id = new.mold_id and voided_at is null and done_at > new.started_at) as ends
+      ) period
+    where mold.id = new.mold_id
+      and case when period.begins is null then mold.opening_shots_since_maintenance else 0 end + (
+        select coalesce(sum(shots), 0) from run
+        where mold_id = new.mold_id and voided_at is null
+          and started_at >= coalesce(period.begins, '-infinity')
+          and started_at < coalesce(period.ends, 'infinity')
+      ) <= mold.shot_limit + (
+        select coalesce(sum(extra_shots), 0) from shot_release
+        where mold_id = new.mold_id and voided_at is null
+          and applies_at >= coalesce(period.begins, '-infinity')
+          and applies_at < coalesce(period.ends, 'infinity')))
+  """
+
 pub type Migrations {}
 
 // At startup the server runs any of these that it hasn't run before. To change a table, add a step
@@ -179,5 +208,33 @@ pub Migrations is db.Schema {
         """,
       message: "only the name can change while the mold has records that aren't voided",
     ),
+
+    // No route should be able to break the rest. They're a second check on the server's own, and
+    // also hold for an import or a statement that's typed by hand.
+    db_rules.on_insert(
+      "run_has_its_open_cavities",
+      "run",
+      """
+        new.open_cavities = (select cavities from mold where id = new.mold_id) - (
+          select count(*) from blockage
+          where mold_id = new.mold_id and voided_at is null and blocked_at <= new.started_at
+            and (unblocked_at is null or unblocked_at > new.started_at))
+        """,
+    ),
+    db_rules.on_insert("run_is_within_limit", "run", is_within_limit),
+    db_rules.on_update(
+      "run_is_only_voided",
+      "run",
+      """
+        old.voided_at is null
+          and (new.mold_id, new.press_id, new.started_at, new.shots, new.good_parts, new.scrap_parts)
+            = (old.mold_id, old.press_id, old.started_at, old.shots, old.good_parts, old.scrap_parts)
+        """,
+    ),
+    db_rules.on_delete("run_is_kept", "run", "false"),
+    db_rules.on_delete("blockage_is_kept", "blockage", "false"),
+    db_rules.on_delete("maintenance_is_kept", "maintenance", "false"),
+    db_rules.on_delete("shot_release_is_kept", "shot_release", "false"),
+    db_rules.on_delete("limit_change_is_kept", "limit_change", "false"),
   ]
 }

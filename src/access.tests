@@ -1,0 +1,94 @@
+import keys { FakeKeys }
+import server/access_test { Customer }
+import server/request_search
+import server/scenarios { anonymous }
+import server/test_db
+import ./plant { admin, with_plant, with_server }
+
+with scenarios, Keys, KeyChecks = plant.fake_keys()
+
+test "each job is open to its roles and no others" {
+  jobs = [
+    ("POST /presses", "supervisor"),
+    ("PATCH /presses/1", "supervisor"),
+    ("POST /molds", "toolroom"),
+    ("PATCH /molds/1", "toolroom"),
+    ("POST /molds/1/limit-changes", "toolroom"),
+    ("POST /molds/1/maintenance", "toolroom"),
+    ("POST /molds/1/maintenance/1/void", "toolroom"),
+    ("POST /molds/1/releases", "toolroom"),
+    ("POST /molds/1/releases/1/void", "toolroom"),
+    ("POST /molds/1/blockages", "toolroom"),
+    ("POST /molds/1/blockages/1/unblock", "toolroom"),
+    ("POST /molds/1/blockages/1/void", "toolroom"),
+    ("POST /molds/1/blockages/1/correction", "toolroom"),
+    ("POST /molds/1/runs", "operator supervisor"),
+    ("POST /molds/1/runs/1/void", "supervisor"),
+    ("POST /molds/1/runs/1/correction", "supervisor"),
+    ("GET /reports/nearest-limits", "supervisor"),
+    ("GET /molds/1/runs", "operator toolroom supervisor admin"),
+  ]
+
+  with_plant(floor => {
+    people = [
+      ("operator", floor.ann),
+      ("toolroom", floor.tom),
+      ("supervisor", floor.sue),
+      ("admin", admin()),
+    ]
+    for (route, allowed) in jobs {
+      (method, rest) = route.cut(' ')
+      path = rest else panic("a route has a path")
+      expect anonymous().call(method, path, "").status() == 401
+      for (role, client) in people {
+        expect (client.call(method, path, "").status() != 403) == allowed.contains(role)
+      }
+    }
+  })
+}
+
+fn with_records(scene: fn()) {
+  with_plant(floor => {
+    replies = [
+      floor.block(1),
+      floor.run(10, 3),
+      floor.release(5),
+      floor.maintain(),
+      floor.set_limit(20),
+    ]
+    expect replies.all(reply => reply.status() == 201)
+    scene()
+  })
+}
+
+// There's one plant, so every "customer" is a shift in it.
+fn set_up_shift(name: Str) -> Customer {
+  ann = plant.hire("{name} operator", "operator")
+  tom = plant.hire("{name} toolmaker", "toolroom")
+  sue = plant.hire("{name} supervisor", "supervisor")
+  expect ann.post("/molds/1/runs", plant.run_body(2, 3)).status() == 201
+  Customer {
+    people: [admin(), sue, tom, ann],
+    never_changes: [
+      ([ann, sue], "select id, shot_limit, cavities from mold"),
+      ([ann, sue], "select * from maintenance"),
+      ([ann, sue], "select * from shot_release"),
+      ([ann, sue], "select * from blockage"),
+      ([ann, tom], "select id from run where voided_at is not null"),
+      ([ann, tom, sue], "select id, role, token_hash::text from account"),
+    ],
+  }
+}
+
+// This finds each route by itself, so it also covers any that's added later.
+test "no route lets a role change what isn't its job" {
+  set_time_limit(5m)
+  access_test.run(with_records, set_up_shift, [:shared("/*")], read_rows: test_db.rows)
+}
+
+test "no request gets a 500, or gets as far as the database's own checks" (
+  seed: request_search.Seed,
+) {
+  set_time_limit(5m)
+  request_search.run(with_records, seed, set_up_shift, requests: 300)
+}

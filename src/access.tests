@@ -3,7 +3,7 @@ import server/access_test { Customer }
 import server/request_search
 import server/scenarios { anonymous }
 import server/test_db
-import ./plant { admin, with_plant, with_server }
+import ./plant { admin, blockage_body, february, with_plant, with_server }
 
 with scenarios, Keys, KeyChecks = plant.fake_keys()
 
@@ -67,6 +67,15 @@ fn set_up_shift(name: Str) -> Customer {
   tom = plant.hire("{name} toolmaker", "toolroom")
   sue = plant.hire("{name} supervisor", "supervisor")
   expect ann.post("/molds/1/runs", plant.run_body(2, 3)).status() == 201
+  expect sue.post("/presses", json.object().put("name", name).finish()).status() == 201
+
+  // These only work with times that are in order, which a generated request seldom has.
+  day = 2 + 2 * tom.get("/molds/1/blockages").int_at("items.size")
+  id = tom.post("/molds/1/blockages", blockage_body(2, february(day), february(day + 1)))
+    .int_at("id")
+  corrected = blockage_body(3, february(day), february(day + 1))
+  expect tom.post("/molds/1/blockages/{id}/correction", corrected).status() == 201
+
   Customer {
     people: [admin(), sue, tom, ann],
     never_changes: [
@@ -86,9 +95,10 @@ test "no route lets a role change what isn't its job" {
   access_test.run(with_records, set_up_shift, [:shared("/*")], read_rows: test_db.rows)
 }
 
-test "no request gets a 500, or gets as far as the database's own checks" (
-  seed: request_search.Seed,
-) {
+// Each search takes seconds, and a thorough run makes one for every seed.
+type Seed = request_search.Seed where it < 8
+
+test "no request gets a 500, or breaks one of the database's own checks" (seed: Seed) {
   set_time_limit(5m)
   request_search.run(with_records, seed, set_up_shift, requests: 300)
 }

@@ -1,0 +1,121 @@
+#!/usr/bin/env python3
+"""Runs two copies of the built program on one database: races between them, the largest inputs,
+and a restart."""
+import json
+import os
+import secrets
+import subprocess
+import time
+import urllib.error
+import urllib.request
+from collections import Counter
+from concurrent.futures import ThreadPoolExecutor
+
+ADMIN = secrets.token_hex(16)
+PORTS = [int(os.environ["PORT"]), int(os.environ["PORT"]) + 1]
+OPENER = urllib.request.build_opener(urllib.request.ProxyHandler({}))
+servers = []
+
+
+def call(token, path, body=None, copy=0, key=None):
+    headers = {"authorization": f"Bearer {token}", "content-type": "application/json"}
+    if key:
+        headers["idempotency-key"] = key
+    data = None if body is None else json.dumps(body).encode()
+    request = urllib.request.Request(f"http://127.0.0.1:{PORTS[copy]}{path}", data, headers)
+    try:
+        with OPENER.open(request, timeout=60) as reply:
+            return reply.status, json.load(reply)
+    except urllib.error.HTTPError as refusal:
+        return refusal.code, json.load(refusal)
+
+
+def add(token, path, body):
+    status, reply = call(token, path, body)
+    assert status == 201, (path, status, reply)
+    return reply
+
+
+def start(copy):
+    settings = {**os.environ, "PORT": str(PORTS[copy]), "ADMIN_TOKEN": ADMIN}
+    with open("server.log", "a") as log:
+        servers.append(subprocess.Popen([os.environ["PROGRAM"]], env=settings, stderr=log))
+    for _ in range(600):
+        try:
+            return call(ADMIN, "/me", copy=copy)
+        except OSError:
+            time.sleep(0.1)
+    raise SystemExit("the server didn't start:\n" + open("server.log").read())
+
+
+def stop_all():
+    while servers:
+        server = servers.pop()
+        server.kill()
+        server.wait()
+
+
+def hire(role):
+    account = add(ADMIN, "/accounts", {"name": role, "role": role})
+    return add(ADMIN, f"/accounts/{account['id']}/token", {})["token"]
+
+
+def add_mold(toolmaker, name, cavities, shot_limit):
+    mold = add(toolmaker, "/molds", {"name": name, "cavities": cavities, "shot_limit": shot_limit})
+    return f"/molds/{mold['id']}"
+
+
+def at_once(count, send):
+    with ThreadPoolExecutor(count) as pool:
+        return list(pool.map(send, range(count)))
+
+
+def run_of(shots, cavities):
+    return {"press_id": 1, "shots": shots, "good_parts": shots * cavities, "scrap_parts": 0}
+
+
+def race_for_the_last_shots(operators, toolmaker, name):
+    mold = add_mold(toolmaker, name, 4, 1000)
+    add(toolmaker, f"{mold}/releases", {"extra_shots": 250, "reason": "rush order"})
+    replies = at_once(40, lambda i: call(operators[i % 4], f"{mold}/runs", run_of(100, 4), i % 2))
+    outcomes = Counter((status, reply.get("code")) for status, reply in replies)
+    assert outcomes == {(201, None): 12, (409, "over_limit"): 28}, outcomes
+    assert call(toolmaker, mold)[1]["shots_since_maintenance"] == 1200
+
+
+def race_one_run_with_its_retries(operator, toolmaker):
+    mold = add_mold(toolmaker, "Retried", 4, 1000)
+    replies = at_once(8, lambda i: call(operator, f"{mold}/runs", run_of(100, 4), i % 2, "once"))
+    assert replies[0][0] == 201 and replies == [replies[0]] * 8, replies
+    assert call(toolmaker, mold)[1]["lifetime_shots"] == 100
+
+
+def send_the_largest_inputs(operator, toolmaker, supervisor):
+    shots, cavities = 10**9, 10**4
+    mold = add_mold(toolmaker, "\U0001f527" * 100, cavities, shots)
+    add(toolmaker, f"{mold}/releases", {"extra_shots": shots, "reason": "\U0001f527" * 2000})
+    add(operator, f"{mold}/runs", run_of(shots, cavities))
+    add(operator, f"{mold}/runs", {**run_of(shots, 0), "scrap_parts": shots * cavities})
+    nearest = call(supervisor, "/reports/nearest-limits")[1]["items"][0]
+    assert nearest["shots_to_limit"] == -shots, nearest
+    assert nearest["scrap_by_press"][0]["scrap_rate"] == 0.5, nearest
+
+
+try:
+    start(0)
+    start(1)
+    operators = [hire("operator") for _ in range(4)]
+    toolmaker, supervisor = hire("toolroom"), hire("supervisor")
+    add(supervisor, "/presses", {"name": "P1"})
+
+    for turn in range(5):
+        race_for_the_last_shots(operators, toolmaker, f"Raced {turn}")
+    race_one_run_with_its_retries(operators[0], toolmaker)
+    send_the_largest_inputs(operators[0], toolmaker, supervisor)
+
+    before = call(supervisor, "/molds")
+    stop_all()
+    start(0)
+    assert call(supervisor, "/molds") == before
+finally:
+    stop_all()

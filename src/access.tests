@@ -68,6 +68,8 @@ fn set_up_shift(name: Str) -> Customer {
   sue = plant.hire("{name} supervisor", "supervisor")
   expect ann.post("/molds/1/runs", plant.run_body(2, 3)).status() == 201
   expect sue.post("/presses", json.object().put("name", name).finish()).status() == 201
+  expect tom.post("/molds/1/releases", `{"extra_shots":3,"reason":"rush"}`).status() == 201
+  expect tom.post("/molds/1/limit-changes", `{"shot_limit":20,"reason":"worn"}`).status() == 201
 
   // These only work with times that are in order, which a generated request seldom has.
   day = 2 + 2 * tom.get("/molds/1/blockages").int_at("items.size")
@@ -75,6 +77,9 @@ fn set_up_shift(name: Str) -> Customer {
     .int_at("id")
   corrected = blockage_body(3, february(day), february(day + 1))
   expect tom.post("/molds/1/blockages/{id}/correction", corrected).status() == 201
+
+  open = tom.post("/molds/1/blockages", blockage_body(4)).int_at("id")
+  expect tom.post("/molds/1/blockages/{open}/unblock", `{}`).status() == 200
 
   Customer {
     people: [admin(), sue, tom, ann],

@@ -1,0 +1,63 @@
+#!/bin/sh
+# Loads a large plant's ten years, which is 2,000 molds and a million runs, and times each request
+# that adds them up. Mold 1 has a tenth of the runs, and has never been maintained.
+set -e
+command -v psql > /dev/null || { echo "it needs psql" > "$SKIP_FILE"; exit 0; }
+
+export ADMIN_TOKEN=a-token-for-this-script-alone
+"$PROGRAM" 2> server.log &
+server=$!
+trap 'kill $server' EXIT
+curl -sf --retry 60 --retry-delay 1 --retry-all-errors "$URL/healthz" > /dev/null
+
+# The rules would check each row in turn, so they're off for the load.
+psql -q -v ON_ERROR_STOP=1 "$DATABASE_URL" <<'SQL'
+alter table run disable trigger user;
+insert into press (name) select 'P' || n from generate_series(1, 100) n;
+insert into mold (name, cavities, shot_limit, tracked_from, last_change_at,
+    opening_lifetime_shots, opening_shots_since_maintenance)
+  select 'M' || n, 4, 100001000, now() - interval '11 years', now(), 0, 0
+  from generate_series(1, 2000) n;
+insert into maintenance (mold_id, work, done_at, recorded_by, recorded_at)
+  select mold, 'cleaned', now() - n * interval '6 months', 1, now()
+  from generate_series(2, 2000) mold, generate_series(1, 20) n;
+insert into run (mold_id, press_id, started_at, shots, open_cavities, good_parts, scrap_parts,
+    recorded_by, recorded_at)
+  select case when n % 10 = 0 then 1 else 2 + n % 1999 end, 1 + n % 97,
+    now() - (1000001 - n) * interval '5 minutes', 1000, 4, 3900, 100, 1, now()
+  from generate_series(1, 1000000) n;
+alter table run enable trigger user;
+analyze press, mold, maintenance, run;
+SQL
+
+# call TOKEN STATUS PATH [BODY] leaves the reply in reply.json.
+call() {
+  outcome=$(curl -s -m 20 -o reply.json -w '%{http_code} in %{time_total} s' \
+    -H "authorization: Bearer $1" ${4:+--json "$4"} "$URL$3")
+  echo "$3: $outcome" >&2
+  [ "${outcome%% *}" = "$2" ]
+}
+
+hire() {
+  call "$ADMIN_TOKEN" 201 /accounts "{\"name\": \"$1\", \"role\": \"$1\"}"
+  call "$ADMIN_TOKEN" 201 "/accounts/$2/token" '{}'
+  cut -d '"' -f 4 reply.json
+}
+
+supervisor=$(hire supervisor 2)
+toolmaker=$(hire toolroom 3)
+run='{"press_id": 1, "shots": 1000, "good_parts": 4000, "scrap_parts": 0}'
+
+call "$supervisor" 201 /molds/2/runs "$run"
+call "$supervisor" 201 /molds/1/runs "$run"
+call "$supervisor" 409 /molds/1/runs "$run"
+call "$supervisor" 200 /molds/1
+grep -q '"lifetime_shots":100001000' reply.json
+call "$supervisor" 200 /reports/nearest-limits
+grep -q '^{"items":\[{"id":1,' reply.json
+call "$supervisor" 200 /molds
+call "$supervisor" 200 /molds/1/runs
+call "$toolmaker" 201 /molds/1/blockages '{"cavity": 1, "reason": "flash"}'
+call "$toolmaker" 200 /molds/1/blockages/1/unblock '{}'
+call "$toolmaker" 201 /molds/1/maintenance '{"work": "cleaned"}'
+call "$toolmaker" 200 /molds/1/maintenance/39981/void '{"reason": "wrong mold"}'

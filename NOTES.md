@@ -4,6 +4,7 @@
 - **Is "at the time" when a run was made, or when it was logged?** Taken as when it was made. A run may say when it started, and is judged by the cavities that were open then.
 - **Does "nearest their limits" mean fewest shots left, or the largest share used?** Taken as fewest shots left. Releases don't move a mold down the list, since they don't undo wear.
 - **Who blocks a cavity?** Taken as the toolroom alone, since an operator who could would be able to hide missing parts.
+- **Who corrects a run?** Taken as a supervisor alone, since an operator who could void one would be able to make room under the limit.
 
 ## Rules that must always hold
 1. A run is accepted only if its good parts plus its scrap equal its shots times the cavities that were open when it ran, and nothing recorded later makes that untrue.
@@ -11,4 +12,24 @@
 3. Maintenance resets the count toward the limit, and never erases lifetime shots.
 4. Only the toolroom sets a limit, records maintenance or grants a release. An operator can't make room under a limit.
 5. A run that's sent again under the same idempotency key is counted once, and a refused run isn't counted at all.
-6. A mistake stays on record, with who voided it, when and why, and no longer counts.
+6. A mistaken run, blockage, maintenance or release stays on record, with who voided it, when and why, and no longer counts.
+
+## Other rules
+A *period* is the time from one maintenance until the next.
+
+- A run may land exactly on the limit. One that would pass it is refused whole.
+- A period's releases add up, and end with it. They belong to the mold, and not to a press or an operator.
+- A run, a release or a maintenance falls in a period by its own time, and not by when it was recorded. So maintenance that's recorded late doesn't clear the runs or the releases dated after it.
+- A run that starts at the very time of a maintenance, a blocking or an unblocking comes after it. One that spans any of those has to be logged as two.
+- Only a supervisor may log a run from before the last maintenance. It has to fit its own period, under today's limit, and a release's `applies_at` can cover it.
+- No time may be in the future, or before the mold's `tracked_from`.
+- Lowering a limit, voiding a release, or voiding or backdating maintenance is allowed even if it leaves a mold past its limit. Its runs stand, and the next one needs a release for all of the excess.
+- A run's correction keeps its mold and its time. To change either, void it and log it again. A correction that adds no shots isn't held to the limit.
+- A blockage's correction keeps its `blocked_at` unless it gives another.
+- A blockage can't be added, ended, corrected or voided in a way that changes an accepted run's open cavities. Void the run first.
+- Maintenance doesn't unblock cavities.
+- Shots with every cavity blocked are accepted with no parts, since they still wear the mold.
+- A scrap rate is scrap over all parts made, from 0 to 1, and is null if none were made. Molds that tie in the report are in the order they were registered.
+- Once a mold has a run, blockage, maintenance or release that isn't voided, only its name and its limit can change.
+- No two molds, and no two presses, share a name, ignoring case. Molds, presses and accounts are never deleted, and an account keeps its role.
+- A name has up to 100 characters and a reason up to 2,000. A mold has up to 10,000 cavities, and a run, a limit, a release or an opening count up to a billion shots.

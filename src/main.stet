@@ -1,5 +1,16 @@
 // A register of mold wear, on Postgres. Any number of copies can share the database. database.stet
-// has the tables, access.stet says who may do what, and each other module has one kind of record.
+// has the tables, access.stet says who may do what, rules.stet decides whether a run is accepted,
+// and wear.stet adds up the shots. Most other modules have the routes for one kind of record.
+//
+// What must never happen, and what stops it:
+// - A run's parts don't add up. `rules.accept` refuses it, and so does the database, which also
+//   refuses a blockage that would contradict it later.
+// - A run passes the limit with no release. `rules.accept` refuses it under the mold's lock, and
+//   the database checks again at the commit.
+// - Lifetime shots are lost. They're the sum of the runs, which the database won't let be deleted
+//   or rewritten, and maintenance touches no run.
+// - Someone does another role's job. Rows can only be written through a caller's type in
+//   access.stet, and access.tests tries each route.
 
 import cores
 import keys

@@ -3,7 +3,7 @@ import server/access_test { Customer }
 import server/request_search
 import server/scenarios { anonymous }
 import server/test_db
-import ./plant { admin, blockage_body, february, with_plant, with_server }
+import ./plant { admin, blockage_body, february, void_as, with_plant, with_server }
 
 with scenarios, Keys, KeyChecks = plant.fake_keys()
 
@@ -47,16 +47,29 @@ test "each job is open to its roles and no others" {
   })
 }
 
+test "a record can't be changed through another mold" {
+  with_plant(floor => {
+    floor.add_one_of_each()
+    lid = floor.at_mold(floor.add_mold("Lid", 1000))
+    before = (floor.everything(), lid.everything())
+    replies = [
+      void_as(lid.sue, "runs/1", lid.mold_id),
+      void_as(lid.tom, "blockages/1", lid.mold_id),
+      void_as(lid.tom, "maintenance/1", lid.mold_id),
+      void_as(lid.tom, "releases/1", lid.mold_id),
+      lid.correct_run(1, 10, 40),
+      lid.tom.post("/molds/2/blockages/1/correction", blockage_body(2)),
+      lid.unblock(1),
+    ]
+
+    for reply in replies { expect reply.status() == 404 }
+    expect (floor.everything(), lid.everything()) == before
+  })
+}
+
 fn with_records(scene: fn()) {
   with_plant(floor => {
-    replies = [
-      floor.block(1),
-      floor.run(10, 3),
-      floor.release(5),
-      floor.maintain(),
-      floor.set_limit(20),
-    ]
-    expect replies.all(reply => reply.status() == 201)
+    floor.add_one_of_each()
     scene()
   })
 }

@@ -1,6 +1,6 @@
 import keys { FakeKeys }
 import server/scenarios
-import ./plant { february, refusal, run_body, with_plant }
+import ./plant { february, refusal, run_body, void_as, with_plant }
 
 with scenarios, Keys, KeyChecks = plant.fake_keys()
 
@@ -56,5 +56,17 @@ test "a run from before the last maintenance takes a supervisor, and has to fit 
     expect refusal(too_many) == "409 over_limit"
     expect floor.sue.post("/molds/1/runs", run_body(100, started_at: february(5))).status() == 201
     expect floor.shots() == (500, 1500)
+  })
+}
+
+test "an operator's late run isn't held up by voided maintenance, or by another mold's" {
+  with_plant(floor => {
+    lid = floor.at_mold(floor.add_mold("Lid", 1000))
+    expect floor.maintain(february(10)).status() == 201
+    expect lid.run(100, started_at: february(5)).status() == 201
+    expect refusal(floor.run(100, started_at: february(5))) == "403 before_maintenance"
+
+    expect void_as(floor.tom, "maintenance/1").status() == 200
+    expect floor.run(100, started_at: february(5)).status() == 201
   })
 }

@@ -64,3 +64,15 @@ test "a mold's details can be corrected until other records rest on them" {
     expect floor.tom.patch("/molds/1", `{"cavities":2}`).status() == 409
   })
 }
+
+test "one mold's records show in none of another's counts or lists" {
+  with_plant(floor => {
+    molds = [floor, floor.at_mold(floor.add_mold("Lid", 1000))]
+    for i, busy in molds {
+      idle = molds[1 - i]
+      before = idle.everything()
+      busy.add_one_of_each()
+      expect idle.everything() == before
+    }
+  })
+}

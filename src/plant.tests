@@ -29,8 +29,11 @@ pub fn hire(name: Str, role: Str) -> TestClient {
   with_token(name, admin().post("/accounts/{id}/token", "").text_at("token"))
 }
 
-// Ann is account 2, Tom is 3 and Sue is 4.
-pub data Plant { ann: TestClient, tom: TestClient, sue: TestClient }
+// Ann is account 2, Tom is 3 and Sue is 4. The methods act on one mold.
+pub data Plant { ann: TestClient, tom: TestClient, sue: TestClient, mold_id: Int = 1 }
+
+// The same people, at work on another mold.
+pub fn Plant.at_mold(self, mold_id: Int) -> Plant { Plant { ..self, mold_id } }
 
 // Starts the server with an operator, a toolmaker, a supervisor, presses 1 and 2, and mold 1. That
 // has four cavities and a limit of 1000 shots, and has been tracked since February.
@@ -63,11 +66,11 @@ pub fn Plant.add_mold(self, name: Str, shot_limit: Int) -> Int {
   @tom.post("/molds", body.finish()).int_at("id")
 }
 
-pub fn Plant.mold(self) -> Reply { @ann.get("/molds/1") }
+pub fn Plant.mold(self) -> Reply { @ann.get("/molds/{@mold_id}") }
 
 pub fn Plant.set_limit(self, shot_limit: Int) -> Reply {
   body = json.object().put("shot_limit", shot_limit).put("reason", "inspected")
-  @tom.post("/molds/1/limit-changes", body.finish())
+  @tom.post("/molds/{@mold_id}/limit-changes", body.finish())
 }
 
 // The body of a run on press 1 with no scrap.
@@ -83,12 +86,12 @@ pub data RunBody is Json {
   started_at: Text? = none,
 }
 
-// Ann logs a run of mold 1.
+// Ann logs a run.
 pub fn Plant.run(self, shots: Int, open_cavities: Int = 4, started_at: Text? = none) -> Reply {
-  @ann.post("/molds/1/runs", run_body(shots, open_cavities, started_at))
+  @ann.post("/molds/{@mold_id}/runs", run_body(shots, open_cavities, started_at))
 }
 
-// Mold 1's shots since maintenance, and in its lifetime.
+// The mold's shots since maintenance, and in its lifetime.
 pub fn Plant.shots(self) -> (Int, Int) {
   mold = @mold()
   (mold.int_at("shots_since_maintenance"), mold.int_at("lifetime_shots"))
@@ -108,7 +111,7 @@ pub fn blockage_body(cavity: Int, from: Text? = none, until: Text? = none) -> Te
 }
 
 pub fn Plant.block(self, cavity: Int, from: Text? = none, until: Text? = none) -> Reply {
-  @tom.post("/molds/1/blockages", blockage_body(cavity, from, until))
+  @tom.post("/molds/{@mold_id}/blockages", blockage_body(cavity, from, until))
 }
 
 // A body with a time in it, if there is one.
@@ -117,21 +120,21 @@ fn timed(field: Str, time: Text?) -> json.Writer {
 }
 
 pub fn Plant.unblock(self, id: Int, time: Text? = none) -> Reply {
-  @tom.post("/molds/1/blockages/{id}/unblock", timed("unblocked_at", time).finish())
+  @tom.post("/molds/{@mold_id}/blockages/{id}/unblock", timed("unblocked_at", time).finish())
 }
 
 pub fn Plant.maintain(self, time: Text? = none) -> Reply {
-  @tom.post("/molds/1/maintenance", timed("done_at", time).put("work", "cleaned").finish())
+  @tom.post("/molds/{@mold_id}/maintenance", timed("done_at", time).put("work", "cleaned").finish())
 }
 
 pub fn Plant.release(self, extra_shots: Int, time: Text? = none) -> Reply {
   body = timed("applies_at", time).put("extra_shots", extra_shots).put("reason", "rush order")
-  @tom.post("/molds/1/releases", body.finish())
+  @tom.post("/molds/{@mold_id}/releases", body.finish())
 }
 
-// `record` is a path under mold 1, such as "runs/1".
-pub fn void_as(client: TestClient, record: Str) -> Reply {
-  client.post("/molds/1/{record}/void", `{"reason":"wrong mold"}`)
+// `record` is a path under the mold, such as "runs/1".
+pub fn void_as(client: TestClient, record: Str, mold_id: Int = 1) -> Reply {
+  client.post("/molds/{mold_id}/{record}/void", `{"reason":"wrong mold"}`)
 }
 
 pub fn Plant.correct_run(
@@ -147,5 +150,20 @@ pub fn Plant.correct_run(
     .put("good_parts", good_parts)
     .put("scrap_parts", scrap_parts)
     .put("reason", "typo")
-  @sue.post("/molds/1/runs/{id}/correction", body.finish())
+  @sue.post("/molds/{@mold_id}/runs/{id}/correction", body.finish())
+}
+
+// Adds a record of each kind, and leaves cavity 1 blocked.
+pub fn Plant.add_one_of_each(self) {
+  replies = [@block(1), @run(10, 3), @release(5), @maintain(), @set_limit(20)]
+  expect replies.all(reply => reply.status() == 201)
+}
+
+// The mold, and each list of its records.
+pub fn Plant.everything(self) -> List<Text> {
+  ["", "/runs", "/blockages", "/maintenance", "/releases", "/limit-changes"].map(path => {
+    reply = @ann.get("/molds/{@mold_id}{path}")
+    expect reply.status() == 200
+    reply.body
+  })
 }

@@ -236,5 +236,19 @@ pub Migrations is db.Schema {
     db_rules.on_delete("maintenance_is_kept", "maintenance", "false"),
     db_rules.on_delete("shot_release_is_kept", "shot_release", "false"),
     db_rules.on_delete("limit_change_is_kept", "limit_change", "false"),
+
+    // `fits_runs` only looks at the runs from where a blockage now begins, so that mustn't move.
+    db_rules.on_update(
+      "blockage_is_only_ended_or_voided",
+      "blockage",
+      """
+        old.voided_at is null
+          and (new.id, new.mold_id, new.cavity, new.reason, new.blocked_at)
+            = (old.id, old.mold_id, old.cavity, old.reason, old.blocked_at)
+          and (new.recorded_by, new.recorded_at) = (old.recorded_by, old.recorded_at)
+          and (old.unblocked_at is null or (new.unblocked_at, new.unblocked_by)
+            is not distinct from (old.unblocked_at, old.unblocked_by))
+        """,
+    ),
   ]
 }

@@ -2,7 +2,7 @@ import keys { FakeKeys }
 import sql
 import server/scenarios
 import server/test_db
-import ./plant { with_plant }
+import ./plant { february, void_as, with_plant }
 
 with scenarios, Keys, KeyChecks = plant.fake_keys()
 
@@ -55,5 +55,30 @@ test "the database lets no record be erased, and no run be rewritten" {
     expect is_refused_by("maintenance_is_kept", "delete from maintenance")
     expect is_refused_by("shot_release_is_kept", "delete from shot_release")
     expect is_refused_by("limit_change_is_kept", "delete from limit_change")
+  })
+}
+
+test "the database lets no blockage be moved from under a run" {
+  with_plant(floor => {
+    expect floor.block(1, february(5)).status() == 201 and floor.add_mold("Lid", 1000) == 2
+    expect floor.run(10, 3, february(10)).status() == 201
+    before = floor.everything()
+
+    rule = "blockage_is_only_ended_or_voided"
+    expect is_refused_by(rule, "update blockage set blocked_at = '2027-02-11Z'")
+    expect is_refused_by(rule, "update blockage set mold_id = 2")
+    expect is_refused_by(contradicts_a_run, "update blockage set unblocked_at = '2027-02-10Z'")
+    expect is_refused_by(
+      contradicts_a_run,
+      "update blockage set voided_at = now(), voided_by = 3, void_reason = 'typo'",
+    )
+    expect floor.everything() == before
+
+    expect refuser("update blockage set unblocked_at = '2027-02-11Z', unblocked_by = 3") is none
+    expect is_refused_by(rule, "update blockage set unblocked_at = null, unblocked_by = null")
+    expect is_refused_by(rule, "update blockage set unblocked_at = '2027-02-12Z'")
+    expect is_refused_by(rule, "update blockage set unblocked_by = 4")
+    expect void_as(floor.sue, "runs/1").status() == 200
+    expect void_as(floor.tom, "blockages/1").status() == 200
   })
 }

@@ -250,5 +250,38 @@ pub Migrations is db.Schema {
             is not distinct from (old.unblocked_at, old.unblocked_by))
         """,
     ),
+
+    // Nothing else that's on record is rewritten either, and a voiding is final.
+    db_rules.on_update(
+      "maintenance_is_only_voided",
+      "maintenance",
+      """
+        old.voided_at is null
+          and (new.id, new.mold_id, new.work, new.done_at, new.recorded_by, new.recorded_at)
+            = (old.id, old.mold_id, old.work, old.done_at, old.recorded_by, old.recorded_at)
+        """,
+    ),
+    db_rules.on_update(
+      "shot_release_is_only_voided",
+      "shot_release",
+      """
+        old.voided_at is null
+          and (new.id, new.mold_id, new.extra_shots, new.reason, new.applies_at)
+            = (old.id, old.mold_id, old.extra_shots, old.reason, old.applies_at)
+          and (new.recorded_by, new.recorded_at) = (old.recorded_by, old.recorded_at)
+        """,
+    ),
+    db_rules.on_update("limit_change_is_final", "limit_change", "false"),
+
+    // These are the columns that run_is_only_voided leaves out.
+    db_rules.on_update(
+      "run_keeps_its_origin",
+      "run",
+      """
+        (new.id, new.open_cavities, new.replaces_id, new.recorded_by, new.recorded_at)
+          is not distinct from
+          (old.id, old.open_cavities, old.replaces_id, old.recorded_by, old.recorded_at)
+        """,
+    ),
   ]
 }

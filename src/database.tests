@@ -2,7 +2,7 @@ import keys { FakeKeys }
 import sql
 import server/scenarios
 import server/test_db
-import ./plant { february, void_as, with_plant }
+import ./plant { Plant, february, void_as, with_plant }
 
 with scenarios, Keys, KeyChecks = plant.fake_keys()
 
@@ -80,5 +80,80 @@ test "the database lets no blockage be moved from under a run" {
     expect is_refused_by(rule, "update blockage set unblocked_by = 4")
     expect void_as(floor.sue, "runs/1").status() == 200
     expect void_as(floor.tom, "blockages/1").status() == 200
+  })
+}
+
+const voidable_tables: [Literal] = ["run", "blockage", "maintenance", "shot_release"]
+
+// For each column that has a value in the table's one row, an update that changes it a little. This
+// asks the database for the columns, so it also covers any that's added later.
+fn small_edits(table: Literal) -> List<Sql> {
+  columns = test_db.rows("""
+    select column_name::text, data_type::text from information_schema.columns, {Sql.name(table)} kept
+    where table_name = {table}::text and to_jsonb(kept) ->> column_name::text is not null
+    order by ordinal_position
+    """)
+
+  expect not columns.is_empty()
+  columns.map(found => {
+    [some(name), some(kind)] = found else panic("a column has a name and a type")
+    column = sql.any_name(name)
+    changed: Sql = match kind {
+      "bigint" => "{column} + 1"
+      "text" => "{column} || '!'"
+      "timestamp with time zone" => "{column} - interval '1 microsecond'"
+      else => panic("add a case for this type of column")
+    }
+
+    update: Sql = "update {Sql.name(table)} set {column} = {changed}"
+    update
+  })
+}
+
+// Leaves a record of each kind, and a mold and an account for a foreign key to be moved to.
+fn with_records(scene: fn(Plant)) {
+  with_plant(floor => {
+    floor.add_one_of_each()
+    _ = (floor.add_mold("Lid", 1000), plant.hire("bo", "operator"))
+    scene(floor)
+  })
+}
+
+// A statement that's merely malformed doesn't count.
+fn is_refused_as_a_rewrite(statement: Sql) -> Bool {
+  rules = ["_is_only_", "_is_final", "run_keeps_its_origin", "parts_reconcile"]
+  refuser(statement) is some(why) and rules.any(rule => why.contains(rule))
+}
+
+test "the database lets no column of a record be rewritten" {
+  with_records(floor => {
+    before = floor.everything()
+    for table in voidable_tables + ["limit_change"] {
+      for update in small_edits(table) { expect is_refused_as_a_rewrite(update) }
+      expect refuser("truncate {Sql.name(table)}") is not none
+    }
+
+    expect is_refused_as_a_rewrite("update run set replaces_id = id")
+    expect is_refused_as_a_rewrite("update run set good_parts = 29, scrap_parts = 1")
+    expect floor.everything() == before
+  })
+}
+
+test "the database keeps a record voided, with who voided it, when and why" {
+  with_records(floor => {
+    expect void_as(floor.sue, "runs/1").status() == 200
+    for record in ["blockages/1", "maintenance/1", "releases/1"] {
+      expect void_as(floor.tom, record).status() == 200
+    }
+
+    before = floor.everything()
+    for table in voidable_tables {
+      for update in small_edits(table) { expect is_refused_as_a_rewrite(update) }
+      expect is_refused_as_a_rewrite(
+        "update {Sql.name(table)} set voided_at = null, voided_by = null, void_reason = null"
+      )
+    }
+
+    expect floor.everything() == before
   })
 }

@@ -283,5 +283,25 @@ pub Migrations is db.Schema {
           (old.id, old.open_cavities, old.replaces_id, old.recorded_by, old.recorded_at)
         """,
     ),
+
+    // A correction may be let off the limit because it gives back its mistake's shots. If that was
+    // voided earlier, other runs may have used them since.
+    db_rules.on_insert(
+      "correction_voids_its_mistake",
+      "run",
+      """
+        new.replaces_id is null or exists (
+          select 1 from run mistake
+          where mistake.id = new.replaces_id and mistake.mold_id = new.mold_id
+            and mistake.started_at = new.started_at and mistake.voided_at = new.recorded_at)
+        """,
+    ),
+
+    // Open cavities are found by counting blockages, so one of any other cavity would hide parts.
+    db_rules.on_insert(
+      "blockage_is_of_a_real_cavity",
+      "blockage",
+      "new.cavity <= (select cavities from mold where id = new.mold_id)",
+    ),
   ]
 }

@@ -19,12 +19,20 @@ fn is_refused_by(rule: Str, statement: Sql) -> Bool {
   refuser(statement) is some(why) and why.contains(rule)
 }
 
-fn insert_run(shots: Int, open_cavities: Int, good_parts: Int) -> Sql {
+fn insert_run(
+  shots: Int,
+  open_cavities: Int,
+  good_parts: Int,
+  started_at: Text? = none,
+  replaces_id: Int? = none,
+) -> Sql {
   """
     insert into run (
       mold_id, press_id, started_at, shots, open_cavities, good_parts, scrap_parts,
-      recorded_by, recorded_at)
-    values (1, 1, now(), {shots}, {open_cavities}, {good_parts}, 0, 2, now())
+      replaces_id, recorded_by, recorded_at)
+    values (
+      1, 1, coalesce({started_at}::text::timestamptz, now()), {shots}, {open_cavities},
+      {good_parts}, 0, {replaces_id}, 2, now())
     """
 }
 
@@ -155,5 +163,59 @@ test "the database keeps a record voided, with who voided it, when and why" {
     }
 
     expect floor.everything() == before
+  })
+}
+
+test "the database counts just the run's own mold and period, and nothing that's voided" {
+  with_plant(floor => {
+    lid = floor.at_mold(floor.add_mold("Lid", 1000))
+    opening = `{"opening":{"lifetime_shots":500,"shots_since_maintenance":100}}`
+    replies = [
+      floor.tom.patch("/molds/1", opening),
+      floor.run(200, 4, february(10)),
+      floor.run(400, 4, february(11)),
+      void_as(floor.sue, "runs/2"),
+      floor.maintain(february(10)),
+      floor.maintain(february(12)),
+      void_as(floor.tom, "maintenance/2"),
+      floor.maintain(february(20)),
+      floor.release(30, february(20)),
+      floor.release(50, february(15)),
+      void_as(floor.tom, "releases/2"),
+      lid.block(1, february(2)),
+      lid.run(7, 3, february(15)),
+      lid.release(70, february(15)),
+      lid.maintain(february(14)),
+    ]
+
+    expect replies.all(reply => reply.status() is 200 | 201)
+    for (day, room) in [(9, 900), (15, 800), (20, 1030)] {
+      too_many = insert_run(room + 1, 4, 4 * (room + 1), february(day))
+      expect is_refused_by("run_is_within_limit", too_many)
+      expect refuser(insert_run(room, 4, 4 * room, february(day))) is none
+    }
+  })
+}
+
+test "the database doesn't let a run that was voided earlier excuse a new one from the limit" {
+  with_plant(floor => {
+    expect floor.run(1000, 4, february(5)).status() == 201
+    expect void_as(floor.sue, "runs/1").status() == 200 and floor.run(1000).status() == 201
+    again = insert_run(1000, 4, 4000, february(5), replaces_id: 1)
+    expect is_refused_by("correction_voids_its_mistake", again)
+  })
+}
+
+test "the database refuses a blockage of a cavity that the mold doesn't have" {
+  with_plant(_ => {
+    for cavity in [4, 5] {
+      insert: Sql = """
+        insert into blockage (mold_id, cavity, reason, blocked_at, recorded_by, recorded_at)
+        values (1, {cavity}, 'flash', now(), 3, now())
+        """
+      expect is_refused_by("blockage_is_of_a_real_cavity", insert) == (cavity == 5)
+    }
+
+    expect test_db.rows("select cavity from blockage") == [[some("4")]]
   })
 }

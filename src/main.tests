@@ -1,7 +1,7 @@
-// Runs generated histories of one mold on the real server and on a plain model, which is written
+// Runs generated histories of two molds on the real server and on a plain model, which is written
 // from SPEC.md and NOTES.md and calls none of the server's code. Events come in any order over a
 // few days, so there are many ties and late entries.
-import json
+import json { Json }
 import keys { FakeKeys }
 import sim
 import server/scenarios { Reply }
@@ -15,8 +15,12 @@ data ModelRun { id: Int, day: Int, press: Int, shots: Int, good: Int, scrap: Int
 data ModelBlockage { id: Int, cavity: Int, from: Int, until: Int }
 data Event { id: Int, day: Int, extra_shots: Int = 0 }
 
-// A voided record is simply taken out.
+// One mold. A voided record is simply taken out.
 data Model {
+  id: Int,
+  cavities: Int,
+  opening_lifetime: Int,
+  opening_count: Int,
   limit: Int = 1000,
   runs: List<ModelRun> = [],
   blockages: List<ModelBlockage> = [],
@@ -24,11 +28,15 @@ data Model {
   releases: List<Event> = [],
 }
 
-fn Model.open_on(self, day: Int) -> Int {
-  [1, 2, 3, 4].count(
-    cavity => not @blockages.any(each => each.cavity == cavity and each.from <= day < each.until)
-  )
+fn Model.blocked_on(self, day: Int) -> List<Int> {
+  List
+    .filled_by(@cavities, i => i + 1)
+    .filter(
+      cavity => @blockages.any(each => each.cavity == cavity and each.from <= day < each.until)
+    )
 }
+
+fn Model.open_on(self, day: Int) -> Int { @cavities - @blocked_on(day).size }
 
 fn Model.reconciles(self) -> Bool {
   @runs.all(run => run.good + run.scrap == run.shots * @open_on(run.day))
@@ -44,8 +52,28 @@ fn Model.released_around(self, day: Int) -> Int {
   @releases.filter(each => @period(each.day) == @period(day)).sum(each => each.extra_shots)
 }
 
-fn Model.is_over(self, day: Int) -> Bool {
-  @runs_around(day).sum(run => run.shots) > @limit + @released_around(day)
+fn Model.shots_around(self, day: Int) -> Int {
+  @runs_around(day).sum(run => run.shots) + if @period(day) == 0 { @opening_count } else { 0 }
+}
+
+fn Model.is_over(self, day: Int) -> Bool { @shots_around(day) > @limit + @released_around(day) }
+
+fn Model.shots_to_limit(self) -> Int { @limit - @shots_around(last_day) }
+
+fn add_mold(floor: Plant, name: Str) -> Model {
+  (cavities, opening_count) = (2 + Sim.below(3), 300 * Sim.below(5))
+  opening_lifetime = opening_count + 5000 * Sim.below(2)
+  opening = json.object()
+    .put("lifetime_shots", opening_lifetime)
+    .put("shots_since_maintenance", opening_count)
+  body = json.object()
+    .put("name", name)
+    .put("cavities", cavities)
+    .put("shot_limit", 1000)
+    .put("tracked_from", february(1))
+    .object("opening", opening)
+  id = floor.tom.post("/molds", body.finish()).int_at("id")
+  Model { id, cavities, opening_lifetime, opening_count }
 }
 
 fn some_day() -> Int { 1 + Sim.below(last_day) }
@@ -89,7 +117,7 @@ fn log_run(edit model: Model, floor: Plant) {
   }
 
   logger = if model.period(run.day) == model.period(last_day) { floor.ann } else { floor.sue }
-  settle_run(edit model, run, logger.post("/molds/1/runs", json.encode(body)))
+  settle_run(edit model, run, logger.post("/molds/{model.id}/runs", json.encode(body)))
 }
 
 fn correct_run(edit model: Model, floor: Plant) {
@@ -121,14 +149,15 @@ fn void_blockage(edit model: Model, floor: Plant) {
   if model.blockages.is_empty() { return }
   var next = copy model
   id = next.blockages.remove(Sim.below(next.blockages.size)).id
-  expect void_as(floor.tom, "blockages/{id}").status() == if next.reconciles() { 200 } else { 409 }
+  expect void_as(floor.tom, "blockages/{id}", model.id).status()
+    == if next.reconciles() { 200 } else { 409 }
   if next.reconciles() { model = next }
 }
 
 fn void_event(edit events: List<Event>, floor: Plant, kind: Str) {
   if events.is_empty() { return }
   id = events.remove(Sim.below(events.size)).id
-  expect void_as(floor.tom, "{kind}/{id}").status() == 200
+  expect void_as(floor.tom, "{kind}/{id}", floor.mold_id).status() == 200
 }
 
 fn take_a_step(edit model: Model, floor: Plant) {
@@ -146,38 +175,61 @@ fn take_a_step(edit model: Model, floor: Plant) {
     8 => void_event(edit model.releases, floor, "releases")
     9 => model.limit = floor.set_limit(300 * (1 + Sim.below(4))).int_at("shot_limit")
     10 => if model.runs.pop() is some(run) {
-      expect void_as(floor.sue, "runs/{run.id}").status() == 200
+      expect void_as(floor.sue, "runs/{run.id}", model.id).status() == 200
     }
     11 | 12 => correct_run(edit model, floor)
     else => log_run(edit model, floor)
   }
 }
 
-fn expect_the_same(model: Model, floor: Plant) {
+fn expect_the_same_mold(model: Model, mold: json.Node) {
+  expect mold.at("id").int() == model.id
+  expect mold.at("lifetime_shots").int()
+    == model.opening_lifetime + model.runs.sum(run => run.shots)
+  expect mold.at("shots_since_maintenance").int() == model.shots_around(last_day)
+}
+
+fn expect_the_same_line(model: Model, line: json.Node) {
+  expect line.at("id").int() == model.id
+  expect line.at("shots_to_limit").int() == model.shots_to_limit()
+  expect line.at("released_shots").int() == model.released_around(last_day)
+
   current = model.runs_around(last_day)
-  shots = current.sum(run => run.shots)
-  expect floor.shots() == (shots, model.runs.sum(run => run.shots))
-
-  report = floor.sue.get("/reports/nearest-limits")
-  expect report.int_at("items.0.shots_to_limit") == model.limit - shots
-  expect report.int_at("items.0.released_shots") == model.released_around(last_day)
-
   presses = [1, 2].filter(press => current.any(run => run.press == press))
-  expect report.int_at("items.0.scrap_by_press.size") == presses.size
-  for i, press in presses {
-    on_press = current.filter(run => run.press == press)
-    expect report.int_at("items.0.scrap_by_press.{i}.good_parts") == on_press.sum(run => run.good)
-    expect report.int_at("items.0.scrap_by_press.{i}.scrap_parts") == on_press.sum(run => run.scrap)
+  expect line.at("scrap_by_press").decode<List<Made>>() == presses.map(press_id => {
+    runs = current.filter(run => run.press == press_id)
+    Made {
+      press_id,
+      shots: runs.sum(run => run.shots),
+      good_parts: runs.sum(run => run.good),
+      scrap_parts: runs.sum(run => run.scrap),
+    }
+  })
+}
+
+data Made is Json { press_id: Int, shots: Int, good_parts: Int, scrap_parts: Int }
+
+// `models` has every mold, in the order that they were registered.
+fn expect_the_same(models: [Model], floor: Plant) {
+  molds = json.parse(floor.ann.get("/molds").body)
+  for i, model in models { expect_the_same_mold(model, molds.at("items").item(i)) }
+
+  report = json.parse(floor.sue.get("/reports/nearest-limits").body)
+  for i, model in models.sorted_by(each => each.shots_to_limit()) {
+    expect_the_same_line(model, report.at("items").item(i))
   }
 }
 
 test "the server agrees with a plain model" (_seed: sim.Seed) {
   set_time_limit(5m)
   with_plant(floor => {
-    var model = Model {}
-    for _ in 0..40 {
-      take_a_step(edit model, floor)
-      expect_the_same(model, floor)
+    idle = Model { id: 1, cavities: 4, opening_lifetime: 0, opening_count: 0 }
+    var models = [idle, add_mold(floor, "Lid"), add_mold(floor, "Tub")]
+    for _ in 0..80 {
+      at = 1 + Sim.below(2)
+      at_mold = floor.at_mold(models[at].id)
+      take_a_step(edit models[at], at_mold)
+      expect_the_same(models, floor)
     }
   })
 }

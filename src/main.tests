@@ -5,11 +5,14 @@ import json { Json }
 import keys { FakeKeys }
 import sim
 import server/scenarios { Reply }
-import ./plant { Plant, RunBody, february, void_as, with_plant }
+import ./plant { Plant, RunBody, blockage_body, february, refusal, void_as, with_plant }
 
 with scenarios, Keys, KeyChecks = plant.fake_keys()
 
-const last_day = 6
+// A time is a day in February. A request that leaves its time out happens after all of those, and
+// after the one before it, so each step of a history counts as a later day of its own.
+const first_step = 100
+const end_of_time = 1000
 
 data ModelRun { id: Int, day: Int, press: Int, shots: Int, good: Int, scrap: Int }
 data ModelBlockage { id: Int, cavity: Int, from: Int, until: Int }
@@ -58,7 +61,7 @@ fn Model.shots_around(self, day: Int) -> Int {
 
 fn Model.is_over(self, day: Int) -> Bool { @shots_around(day) > @limit + @released_around(day) }
 
-fn Model.shots_to_limit(self) -> Int { @limit - @shots_around(last_day) }
+fn Model.shots_to_limit(self) -> Int { @limit - @shots_around(end_of_time) }
 
 fn add_mold(floor: Plant, name: Str) -> Model {
   (cavities, opening_count) = (2 + Sim.below(3), 300 * Sim.below(5))
@@ -76,7 +79,13 @@ fn add_mold(floor: Plant, name: Str) -> Model {
   Model { id, cavities, opening_lifetime, opening_count }
 }
 
-fn some_day() -> Int { 1 + Sim.below(last_day) }
+fn some_day(today: Int) -> Int {
+  if Sim.below(3) == 0 { today } else { 1 + Sim.below(6) }
+}
+
+fn as_sent(day: Int) -> Text? {
+  if day < first_step { february(day) } else { none }
+}
 
 // Its parts are usually right for the model's open cavities.
 fn some_run(model: Model, day: Int) -> ModelRun {
@@ -92,32 +101,35 @@ fn settle_run(edit model: Model, run: ModelRun, reply: Reply, replaces: ModelRun
   next.runs.retain(each => some(each.id) != replaces?.id)
   next.runs.push(run)
   adds_shots = run.shots > (replaces?.shots else 0)
-  expected = if not next.reconciles() {
-    422
+  if not next.reconciles() {
+    expect refusal(reply) == "422 parts_mismatch"
   } else if adds_shots and next.is_over(run.day) {
-    409
+    expect refusal(reply) == "409 over_limit"
   } else {
-    201
+    expect reply.status() == 201
+    next.runs[next.runs.size - 1].id = reply.int_at("id")
+    model = next
   }
-
-  expect reply.status() == expected
-  if expected != 201 { return }
-  next.runs[next.runs.size - 1].id = reply.int_at("id")
-  model = next
 }
 
-fn log_run(edit model: Model, floor: Plant) {
-  run = some_run(model, some_day())
+fn log_run(edit model: Model, floor: Plant, day: Int) {
+  run = some_run(model, day)
   body = RunBody {
     press_id: run.press,
     shots: run.shots,
     good_parts: run.good,
     scrap_parts: run.scrap,
-    started_at: february(run.day),
+    started_at: as_sent(day),
   }
 
-  logger = if model.period(run.day) == model.period(last_day) { floor.ann } else { floor.sue }
-  settle_run(edit model, run, logger.post("/molds/{model.id}/runs", json.encode(body)))
+  is_operator = Sim.below(2) == 0
+  logger = if is_operator { floor.ann } else { floor.sue }
+  reply = logger.post("/molds/{model.id}/runs", json.encode(body))
+  if is_operator and model.period(day) != model.period(end_of_time) {
+    expect refusal(reply) == "403 before_maintenance"
+  } else {
+    settle_run(edit model, run, reply)
+  }
 }
 
 fn correct_run(edit model: Model, floor: Plant) {
@@ -132,17 +144,65 @@ fn correct_run(edit model: Model, floor: Plant) {
   )
 }
 
-fn block(edit model: Model, floor: Plant) {
-  (cavity, from) = (1 + Sim.below(2), some_day())
-  until = from + 1 + Sim.below(3)
-  reply = floor.block(cavity, february(from), february(until))
-  overlaps =
-    model.blockages.any(each => each.cavity == cavity and each.from < until and from < each.until)
-  is_refused = overlaps or model.runs.any(run => from <= run.day < until)
-  expect reply.status() == if is_refused { 409 } else { 201 }
-  if not is_refused {
-    model.blockages.push(ModelBlockage { id: reply.int_at("id"), cavity, from, until })
+// Half are left open, and a few end as they begin.
+fn some_blockage(model: Model, from: Int) -> ModelBlockage {
+  until = if from >= first_step or Sim.below(2) == 0 { end_of_time } else { from + Sim.below(4) }
+  ModelBlockage { id: 0, cavity: 1 + Sim.below(model.cavities), from, until }
+}
+
+// Like `settle_run`, for a blockage that's added, ended or corrected.
+fn settle_blockage(
+  edit model: Model,
+  blockage: ModelBlockage,
+  reply: Reply,
+  replaces_id: Int? = none,
+) {
+  var next = copy model
+  next.blockages.retain(each => some(each.id) != replaces_id)
+  overlaps = next.blockages.any(
+    each => each.cavity == blockage.cavity
+      and each.from < blockage.until
+      and blockage.from < each.until
+  )
+
+  next.blockages.push(blockage)
+  if blockage.until <= blockage.from {
+    expect refusal(reply) == "422 ends_before_start"
+  } else if overlaps {
+    expect refusal(reply) == "409 already_blocked"
+  } else if not next.reconciles() {
+    expect reply.status() == 409 and reply.contains("an accepted run")
+  } else {
+    expect reply.status() == if replaces_id == some(blockage.id) { 200 } else { 201 }
+    next.blockages[next.blockages.size - 1].id = reply.int_at("id")
+    model = next
   }
+}
+
+fn block(edit model: Model, floor: Plant, day: Int) {
+  blockage = some_blockage(model, day)
+  reply = floor.block(blockage.cavity, as_sent(day), as_sent(blockage.until))
+  settle_blockage(edit model, blockage, reply)
+}
+
+fn unblock(edit model: Model, floor: Plant, day: Int) {
+  open = model.blockages.filter(each => each.until == end_of_time)
+  if open.is_empty() { return }
+  ended = ModelBlockage { ..sim.one_of(open), until: day }
+  settle_blockage(edit model, ended, floor.unblock(ended.id, as_sent(day)), ended.id)
+}
+
+// A correction that leaves its time out keeps the mistake's.
+fn correct_blockage(edit model: Model, floor: Plant, day: Int) {
+  if model.blockages.is_empty() { return }
+  mistake = sim.one_of(model.blockages)
+  blockage = some_blockage(model, if as_sent(day) is none { mistake.from } else { day })
+  reply = floor.tom.post(
+    "/molds/{model.id}/blockages/{mistake.id}/correction",
+    blockage_body(blockage.cavity, as_sent(day), as_sent(blockage.until)),
+  )
+
+  settle_blockage(edit model, blockage, reply, mistake.id)
 }
 
 fn void_blockage(edit model: Model, floor: Plant) {
@@ -160,25 +220,34 @@ fn void_event(edit events: List<Event>, floor: Plant, kind: Str) {
   expect void_as(floor.tom, "{kind}/{id}", floor.mold_id).status() == 200
 }
 
-fn take_a_step(edit model: Model, floor: Plant) {
-  day = some_day()
-  match Sim.below(18) {
-    0 | 1 => model.maintenance.push(Event { id: floor.maintain(february(day)).int_at("id"), day })
+fn void_run(edit model: Model, floor: Plant) {
+  if model.runs.is_empty() { return }
+  id = model.runs.remove(Sim.below(model.runs.size)).id
+  expect void_as(floor.sue, "runs/{id}", model.id).status() == 200
+}
+
+fn take_a_step(edit model: Model, floor: Plant, today: Int) {
+  day = some_day(today)
+  match Sim.below(24) {
+    0 | 1 => model.maintenance.push(Event { id: floor.maintain(as_sent(day)).int_at("id"), day })
     2 | 3 => model.releases.push(Event {
-      id: floor.release(200, february(day)).int_at("id"),
+      id: floor.release(200, as_sent(day)).int_at("id"),
       day,
       extra_shots: 200,
     })
-    4 | 5 => block(edit model, floor)
-    6 => void_blockage(edit model, floor)
-    7 => void_event(edit model.maintenance, floor, "maintenance")
-    8 => void_event(edit model.releases, floor, "releases")
-    9 => model.limit = floor.set_limit(300 * (1 + Sim.below(4))).int_at("shot_limit")
-    10 => if model.runs.pop() is some(run) {
-      expect void_as(floor.sue, "runs/{run.id}", model.id).status() == 200
+    4..=6 => block(edit model, floor, day)
+    7 | 8 => unblock(edit model, floor, day)
+    9 => correct_blockage(edit model, floor, day)
+    10 => void_blockage(edit model, floor)
+    11 => void_event(edit model.maintenance, floor, "maintenance")
+    12 => void_event(edit model.releases, floor, "releases")
+    13 => {
+      model.limit = 300 * (1 + Sim.below(4))
+      expect floor.set_limit(model.limit).status() == 201
     }
-    11 | 12 => correct_run(edit model, floor)
-    else => log_run(edit model, floor)
+    14 => void_run(edit model, floor)
+    15 | 16 => correct_run(edit model, floor)
+    else => log_run(edit model, floor, day)
   }
 }
 
@@ -186,15 +255,16 @@ fn expect_the_same_mold(model: Model, mold: json.Node) {
   expect mold.at("id").int() == model.id
   expect mold.at("lifetime_shots").int()
     == model.opening_lifetime + model.runs.sum(run => run.shots)
-  expect mold.at("shots_since_maintenance").int() == model.shots_around(last_day)
+  expect mold.at("shots_since_maintenance").int() == model.shots_around(end_of_time)
+  expect mold.at("blocked_cavities").decode<List<Int>>() == model.blocked_on(end_of_time - 1)
 }
 
 fn expect_the_same_line(model: Model, line: json.Node) {
   expect line.at("id").int() == model.id
   expect line.at("shots_to_limit").int() == model.shots_to_limit()
-  expect line.at("released_shots").int() == model.released_around(last_day)
+  expect line.at("released_shots").int() == model.released_around(end_of_time)
 
-  current = model.runs_around(last_day)
+  current = model.runs_around(end_of_time)
   presses = [1, 2].filter(press => current.any(run => run.press == press))
   expect line.at("scrap_by_press").decode<List<Made>>() == presses.map(press_id => {
     runs = current.filter(run => run.press == press_id)
@@ -220,16 +290,33 @@ fn expect_the_same(models: [Model], floor: Plant) {
   }
 }
 
+data Listed is Json { id: Int, voided_by: Int? }
+
+fn expect_the_same_records(model: Model, floor: Plant) {
+  for (kind, ids) in [
+    ("runs", model.runs.map(each => each.id)),
+    ("blockages", model.blockages.map(each => each.id)),
+    ("maintenance", model.maintenance.map(each => each.id)),
+    ("releases", model.releases.map(each => each.id)),
+  ] {
+    listed = json.decode<List<Listed>>(floor.ann.get("/molds/{model.id}/{kind}").json_at("items"))
+    live = listed.filter(each => each.voided_by is none)
+    expect live.map(each => each.id) == ids.sorted().reversed()
+  }
+}
+
 test "the server agrees with a plain model" (_seed: sim.Seed) {
   set_time_limit(5m)
   with_plant(floor => {
     idle = Model { id: 1, cavities: 4, opening_lifetime: 0, opening_count: 0 }
     var models = [idle, add_mold(floor, "Lid"), add_mold(floor, "Tub")]
-    for _ in 0..80 {
+    for today in first_step..first_step + 100 {
       at = 1 + Sim.below(2)
       at_mold = floor.at_mold(models[at].id)
-      take_a_step(edit models[at], at_mold)
+      take_a_step(edit models[at], at_mold, today)
       expect_the_same(models, floor)
     }
+
+    for model in models { expect_the_same_records(model, floor) }
   })
 }

@@ -1,5 +1,5 @@
 import keys { FakeKeys }
-import server/scenarios
+import server/scenarios { move_clock }
 import ./plant { february, refusal, run_body, void_as, with_plant }
 
 with scenarios, Keys, KeyChecks = plant.fake_keys()
@@ -68,5 +68,15 @@ test "an operator's late run isn't held up by voided maintenance, or by another 
 
     expect void_as(floor.tom, "maintenance/1").status() == 200
     expect floor.run(100, started_at: february(5)).status() == 201
+  })
+}
+
+test "records keep their order if the clock goes back" {
+  with_plant(floor => {
+    expect floor.run(900).status() == 201
+    move_clock(-1h)
+    expect floor.maintain().status() == 201 and floor.shots() == (0, 900)
+    move_clock(-1h)
+    expect floor.run(1000).status() == 201 and floor.shots() == (1000, 1900)
   })
 }

@@ -1,8 +1,10 @@
 import json
 import keys { FakeKeys }
+import sim
 import tasks
-import server/scenarios
-import ./plant { february, hire, refusal, run_body, with_plant }
+import time
+import server/scenarios { Reply }
+import ./plant { Plant, february, hire, refusal, run_body, void_as, with_plant }
 
 with scenarios, Keys, KeyChecks = plant.fake_keys()
 
@@ -80,6 +82,74 @@ test "of several operators who submit at once, only those that fit are accepted"
 
     expect statuses.sorted() == [201, 201, 409]
     expect floor.shots() == (800, 800)
+  })
+}
+
+// The changes that can take away the room that a run needs. Each has the field of its reply that
+// says when it was made, and the mold's two counts if it comes before the run below, or after it.
+table Rival          | made_at: Str  | shots_if_first: (Int, Int) | shots_if_second: (Int, Int) {
+  correction         | "recorded_at" | (601, 901)                 | (1700, 2000)
+  maintenance        | "done_at"     | (0, 900)                   | (0, 2000)
+  lowered_limit      | "recorded_at" | (600, 900)                 | (1700, 2000)
+  voided_release     | "voided_at"   | (600, 900)                 | (1700, 2000)
+  voided_maintenance | "voided_at"   | (900, 900)                 | (2000, 2000)
+}
+
+fn Rival.send(self, floor: Plant) -> Reply {
+  match self {
+    :correction => floor.correct_run(2, 601, 2404)
+    :maintenance => floor.maintain()
+    :lowered_limit => floor.set_limit(999)
+    :voided_release => void_as(floor.tom, "releases/1")
+    :voided_maintenance => void_as(floor.tom, "maintenance/1")
+  }
+}
+
+// Sends a run and its rival together, and returns their replies in that order. One may have a head
+// start, so that the other arrives in the middle of its transaction.
+fn race(floor: Plant, shots: Int, rival: Rival) -> (Reply, Reply) {
+  (later, delay) = (each(0, 1), each(0ms, 1ms, 4ms))
+  replies = simulate(only: [], () => tasks.map_index(2, i => {
+    if i == later { sim.sleep(delay) }
+    if i == 0 { floor.run(shots) } else { rival.send(floor) }
+  }))
+
+  (replies[0], replies[1])
+}
+
+fn time_at(reply: Reply, field: Str) -> Moment {
+  time.parse(reply.text_at(field)) else panic("that field isn't a time")
+}
+
+test "a run that races a change is accepted only if it came first" {
+  set_time_limit(5m)
+  rival = each(Rival.all)
+  with_plant(floor => {
+    history = [floor.run(300), floor.maintain(), floor.release(700), floor.run(600)]
+    expect history.all(reply => reply.status() == 201)
+
+    (run, change) = race(floor, 1100, rival)
+    if run.status() != 201 {
+      expect refusal(run) == "409 over_limit" and change.status() is 200 | 201
+      expect floor.shots() == rival.shots_if_first
+      return
+    }
+
+    expect floor.shots() == rival.shots_if_second
+    if rival == :correction {
+      expect refusal(change) == "409 over_limit"
+    } else {
+      expect time_at(run, "started_at") < time_at(change, rival.made_at)
+    }
+  })
+}
+
+test "a run that races maintenance is counted in the period that its time says" {
+  with_plant(floor => {
+    expect floor.run(300).status() == 201
+    (run, done) = race(floor, 100, :maintenance)
+    was_first = time_at(run, "started_at") < time_at(done, "done_at")
+    expect floor.shots() == (if was_first { 0 } else { 100 }, 400)
   })
 }
 

@@ -10,6 +10,7 @@ import urllib.error
 import urllib.request
 from collections import Counter
 from concurrent.futures import ThreadPoolExecutor
+from datetime import datetime
 
 ADMIN = secrets.token_hex(16)
 PORTS = [int(os.environ["PORT"]), int(os.environ["PORT"]) + 1]
@@ -83,6 +84,55 @@ def race_for_the_last_shots(operators, toolmaker, name):
     assert call(toolmaker, mold)[1]["shots_since_maintenance"] == 1200
 
 
+def time_of(record):
+    text = record.get("voided_at") or record["recorded_at"]
+    return datetime.fromisoformat(text.replace("Z", "+00:00"))
+
+
+def race_runs_with_a_change(operators, toolmaker, supervisor, kind, turn):
+    """The mold has room for 12 more runs of 100, unless the change gets there first."""
+    mold = add_mold(toolmaker, f"{kind} {turn}", 4, 1000)
+    release = add(toolmaker, f"{mold}/releases", {"extra_shots": 500, "reason": "rush order"})
+    first = add(operators[0], f"{mold}/runs", run_of(300, 4))
+    token, path, body = {
+        "correction": (supervisor, f"runs/{first['id']}/correction", run_of(800, 4)),
+        "maintenance": (toolmaker, "maintenance", {}),
+        "lowered limit": (toolmaker, "limit-changes", {"shot_limit": 500}),
+        "voided release": (toolmaker, f"releases/{release['id']}/void", {}),
+    }[kind]
+    body["work" if kind == "maintenance" else "reason"] = "raced"
+    place = 5 * turn
+
+    def send(i):
+        if i == place:
+            return call(token, f"{mold}/{path}", body, i % 2)
+        return call(operators[i % 4], f"{mold}/runs", run_of(100, 4), i % 2)
+
+    replies = at_once(25, send)
+    status, change = replies.pop(place)
+    accepted = [reply for code, reply in replies if code == 201]
+    refused = [reply for code, reply in replies if code != 201]
+    assert all(reply.get("code") == "over_limit" for reply in refused), refused
+
+    if kind == "correction" and len(accepted) > 7:
+        assert (status, change.get("code"), len(accepted)) == (409, "over_limit", 12), change
+        count = lifetime = 1500
+    else:
+        assert status == (200 if kind == "voided release" else 201), change
+        before = sum(time_of(run) < time_of(change) for run in accepted)
+        after = len(accepted) - before
+        count = lifetime = (800 if kind == "correction" else 300) + 100 * len(accepted)
+        if kind == "maintenance":
+            # Once the old period was full, any number may have been refused before the new began.
+            assert (before < 12 and after == 10) or (before == 12 and after <= 10), (before, after)
+            count = 100 * after
+        else:
+            assert before <= 12 and after == max(7 - before, 0), (kind, before, after)
+
+    saved = call(toolmaker, mold)[1]
+    assert (saved["shots_since_maintenance"], saved["lifetime_shots"]) == (count, lifetime), saved
+
+
 def race_one_run_with_its_retries(operator, toolmaker):
     mold = add_mold(toolmaker, "Retried", 4, 1000)
     replies = at_once(8, lambda i: call(operator, f"{mold}/runs", run_of(100, 4), i % 2, "once"))
@@ -110,6 +160,8 @@ try:
 
     for turn in range(5):
         race_for_the_last_shots(operators, toolmaker, f"Raced {turn}")
+        for kind in ["correction", "maintenance", "lowered limit", "voided release"]:
+            race_runs_with_a_change(operators, toolmaker, supervisor, kind, turn)
     race_one_run_with_its_retries(operators[0], toolmaker)
     send_the_largest_inputs(operators[0], toolmaker, supervisor)
 

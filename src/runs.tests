@@ -161,3 +161,20 @@ test "a retry doesn't count a run twice, even if a reply is lost" {
     expect floor.shots() == (100, 100)
   })
 }
+
+test "a refused run can be sent again under its key, and a retried release is granted once" {
+  with_plant(floor => {
+    keyed = Plant {
+      ..floor,
+      ann: floor.ann.with_header("idempotency-key", "shift 1"),
+      tom: floor.tom.with_header("idempotency-key", "shift 1"),
+    }
+
+    expect refusal(keyed.run(1100)) == "409 over_limit" and floor.shots() == (0, 0)
+    for _ in 0..2 {
+      expect keyed.release(100).status() == 201 and keyed.run(1100).status() == 201
+    }
+
+    expect floor.mold().int_at("released_shots") == 100 and floor.shots() == (1100, 1100)
+  })
+}

@@ -112,3 +112,17 @@ test "the wrong cavity can be put right under the runs that relied on its blocka
     expect floor.mold().json_at("blocked_cavities") == "[2]"
   })
 }
+
+test "whatever fails, a correction is saved whole or not at all, and its retry saves it once" {
+  set_time_limit(5m)
+  with_plant(floor => {
+    expect floor.run(100).status() == 201
+    keyed = plant.Plant { ..floor, sue: floor.sue.with_header("idempotency-key", "typo 1") }
+    reply = simulate(() => keyed.correct_run(1, 90, 360))
+    shots = floor.shots()
+    expect shots == (90, 90) or (shots == (100, 100) and reply.end is not :status(201))
+
+    expect keyed.correct_run(1, 90, 360).status() == 201 and floor.shots() == (90, 90)
+    expect floor.ann.get("/molds/1/runs").int_at("items.size") == 2
+  })
+}

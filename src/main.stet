@@ -30,6 +30,59 @@ import ./runs
 import ./shot_limits
 import ./molds
 import ./presses
+import ./voiding
+import ./wear
+
+// Each saved run's parts add up, for the cavities that its transaction found open when it started.
+claim before runs.insert(_, _, mold, entry, run) inside db.change {
+  last blockages.open_cavities(_, mold, entry.started_at) returned open
+    and run.open_cavities == open
+    and run.counts.good_parts + run.counts.scrap_parts == run.counts.shots * open
+}
+
+// It fits its period's limit and releases, or else it's a correction that adds no shots.
+claim before runs.insert(_, _, mold, entry, run) inside db.change {
+  last wear.in_period_of(_, mold, entry.started_at) returned so_far
+    and (so_far.shots_since_maintenance + run.counts.shots
+        <= mold.shot_limit + so_far.released_shots
+      or run.counts.shots <= (entry.replaces?.shots else 0))
+}
+
+// A correction takes the place of a run from the same moment, which its transaction has voided.
+claim before runs.insert(_, _, mold, entry) inside db.change {
+  if entry.replaces is some(mistake) {
+    last voiding.void<runs.Run>(_, _, _, mold) returned mistake
+      and mistake.started_at == entry.started_at
+  }
+}
+
+// Those facts are still true when it's saved. They're read under the mold's lock, by a function
+// that writes nothing but the one run.
+claim before blockages.open_cavities(_, mold) inside db.change { access.lock_mold returned mold }
+claim before wear.in_period_of(_, mold) inside db.change { access.lock_mold returned mold }
+
+claim before runs.insert inside runs.accept_and_save {
+  blockages.open_cavities called and wear.in_period_of called
+}
+
+// Only these functions write, so a new one can't go round the claims above.
+claim never uses Db.write except [
+  access.lock_mold,
+  accounts.add_account,
+  accounts.replace_token,
+  accounts.revoke_token,
+  blockages.add,
+  blockages.unblock,
+  maintenance.record_maintenance,
+  molds.add_mold,
+  molds.correct_mold,
+  presses.add_press,
+  presses.rename_press,
+  releases.grant_release,
+  runs.insert,
+  shot_limits.change_limit,
+  voiding.void,
+]
 
 fn add_routes(edit router: http.Router<Text>) {
   accounts.add_routes(edit router)

@@ -2,7 +2,7 @@
 import error
 import json { Json }
 import sql { Row }
-import server/db { Page, Tx }
+import server/db { Db, Page, Tx }
 import server/http { Created, SignedIn }
 import server/row
 import server/row_ids { Id }
@@ -11,7 +11,7 @@ import ./access { Accounts, LockedMold, RunLogger, Runs, Supervisor }
 import ./blockages
 import ./fields { Paging, Parts, Reason, Shots }
 import ./maintenance
-import ./rules { Counts, Refusal }
+import ./rules { Accepted, Counts, Refusal }
 import ./voiding { Voiding }
 import ./wear
 
@@ -22,7 +22,7 @@ pub fn add_routes(edit router: http.Router<Text>) {
   router.change("POST /molds/:mold_id/runs/:id/correction", correct_run)
 }
 
-data Run is Row {
+pub data Run is Row {
   id: Id<Runs>,
   mold_id: Int,
   press_id: Int,
@@ -46,6 +46,12 @@ fn list_runs(_: SignedIn<Text>, mold_id: Int, paging: Paging) -> Page<Run> {
   db.page<Run>(access.run_history().where("mold_id = {mold_id}"), "id desc", paging.page())
 }
 
+spec fn has_counts(run: Accepted, shots: Int, good_parts: Int, scrap_parts: Int) -> Bool {
+  run.counts.shots == shots
+    and run.counts.good_parts == good_parts
+    and run.counts.scrap_parts == scrap_parts
+}
+
 data NewRun is Json {
   press_id: Int,
   shots: Shots,
@@ -55,6 +61,18 @@ data NewRun is Json {
 }
 
 fn log_run(logger: RunLogger, edit tx: Tx, mold_id: Int, new: NewRun) -> Created<Run> {
+  // What's saved is what was sent, under its sender's name.
+  claim before insert(_, _, mold, entry, run) {
+    mold.id == mold_id
+      and entry.press_id == new.press_id
+      and entry.recorded_by == logger.id
+      and entry.started_at == (new.started_at else mold.now)
+      and entry.replaces is none
+      and has_counts(run, new.shots, new.good_parts, new.scrap_parts)
+  }
+
+  claim succeeds == (insert returned _)
+
   mold = access.lock_mold(edit tx, mold_id)
   started_at = mold.time_of(new.started_at)
 
@@ -95,6 +113,18 @@ fn correct_run(
   id: Int,
   new: Correction,
 ) -> Created<Run> {
+  claim before insert(_, _, mold, entry, run) {
+    mold.id == mold_id
+      and entry.press_id == new.press_id
+      and entry.recorded_by == supervisor.id
+      and has_counts(run, new.shots, new.good_parts, new.scrap_parts)
+      and last voiding.void<Run>(_, _, id, mold, supervisor.id, new.reason) returned mistake
+      and entry.started_at == mistake.started_at
+      and entry.replaces == some(mistake)
+  }
+
+  claim succeeds == (insert returned _)
+
   mold = access.lock_mold(edit tx, mold_id)
   runs = supervisor.runs(mold)
   mistake: Run = voiding.void(edit tx, runs, id, mold, supervisor.id, new.reason)
@@ -107,7 +137,7 @@ fn correct_run(
   }))
 }
 
-data Entry {
+pub data Entry {
   press_id: Int,
   started_at: Moment,
   counts: Counts,
@@ -121,6 +151,17 @@ fn accept_and_save(
   mold: LockedMold,
   entry: Entry,
 ) -> Run {
+  claim never uses Db.write except [insert]
+  claim insert.calls.size <= 1
+
+  // Once its facts have been read, a run that adds up and fits isn't refused.
+  claim insert called
+    or not (last blockages.open_cavities returned open
+      and entry.counts.good_parts + entry.counts.scrap_parts == entry.counts.shots * open
+      and last wear.in_period_of returned so_far
+      and so_far.shots_since_maintenance + entry.counts.shots
+        <= mold.shot_limit + so_far.released_shots)
+
   require_press(edit tx, entry.press_id)
   open_cavities = blockages.open_cavities(edit tx, mold, entry.started_at)
   so_far = wear.in_period_of(edit tx, mold, entry.started_at)
@@ -129,6 +170,17 @@ fn accept_and_save(
     fail explain(refusal)
   }
 
+  insert(edit tx, runs, mold, entry, run)
+}
+
+// The claims in main.stet say what has to be true of every run that gets here.
+fn insert(
+  edit tx: Tx,
+  runs: sql.Writable<Runs, sql.Everyone>,
+  mold: LockedMold,
+  entry: Entry,
+  run: Accepted,
+) -> Run {
   row.required(tx.execute_one<Run>("""
     insert into {runs} (
       mold_id, press_id, started_at, shots, open_cavities, good_parts, scrap_parts,

@@ -65,6 +65,16 @@ claim before runs.insert inside runs.accept_and_save {
   blockages.open_cavities called and wear.in_period_of called
 }
 
+// Lifetime shots are a mold's opening count and its runs. These are all that can change either.
+claim never uses access.RunLogger.runs except [runs.log_run]
+claim never uses access.Supervisor.runs except [runs.void_run, runs.correct_run]
+
+claim never uses access.Toolroom.molds except [
+  molds.add_mold,
+  molds.correct_mold,
+  shot_limits.change_limit,
+]
+
 // Only these functions write, so a new one can't go round the claims above.
 claim never uses Db.write except [
   access.lock_mold,
@@ -73,7 +83,7 @@ claim never uses Db.write except [
   accounts.revoke_token,
   blockages.add,
   blockages.unblock,
-  maintenance.record_maintenance,
+  maintenance.insert,
   molds.add_mold,
   molds.correct_mold,
   presses.add_press,

@@ -5,6 +5,7 @@ import server/db { Page, Tx }
 import server/http { Created, SignedIn }
 import server/row
 import server/row_ids { Id }
+import server/tables
 import server/verbs { Verbs }
 import ./access { LockedMold, Maintenances, Toolroom }
 import ./fields { Paging, Reason }
@@ -54,13 +55,35 @@ fn record_maintenance(
   mold_id: Int,
   new: NewMaintenance,
 ) -> Created<Maintenance> {
+  // It can't erase lifetime shots, since it reaches no other table, except to take the lock.
+  claim never uses tables.Shared.rows except [access.lock_mold, Toolroom.maintenances]
+
+  // The new period begins when the caller says, on the mold that they name.
+  claim before insert(_, _, mold, _, done_at) {
+    mold.id == mold_id
+      and done_at == (new.done_at else mold.now)
+      and mold.tracked_from <= done_at <= mold.now
+  }
+
+  claim succeeds == (insert returned _)
+
   mold = access.lock_mold(edit tx, mold_id)
   done_at = mold.time_of(new.done_at)
-  Created(row.required(tx.execute_one<Maintenance>("""
+  Created(insert(edit tx, toolroom, mold, new.work, done_at))
+}
+
+fn insert(
+  edit tx: Tx,
+  toolroom: Toolroom,
+  mold: LockedMold,
+  work: Reason,
+  done_at: Moment,
+) -> Maintenance {
+  row.required(tx.execute_one<Maintenance>("""
     insert into {toolroom.maintenances(mold)} (mold_id, work, done_at, recorded_by, recorded_at)
-    values ({mold.id}, {new.work}, {done_at}, {toolroom.id}, {mold.now})
+    values ({mold.id}, {work}, {done_at}, {toolroom.id}, {mold.now})
     returning *
-    """)))
+    """))
 }
 
 // The periods on either side become one. That may show the mold to be past its limit, and is still
@@ -72,6 +95,8 @@ fn void_maintenance(
   id: Int,
   given: Voiding,
 ) -> Maintenance {
+  claim never uses tables.Shared.rows except [access.lock_mold, Toolroom.maintenances]
+
   mold = access.lock_mold(edit tx, mold_id)
   voiding.void(edit tx, toolroom.maintenances(mold), id, mold, toolroom.id, given.reason)
 }

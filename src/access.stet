@@ -60,6 +60,8 @@ pub check Admin {}
 pub Admin is verbs.Caller<Text> {
   checks = ["admin"]
   fn admit(take by: http.SignedIn<Text>, _given: (), edit _tx: NoDatabase) -> Admin {
+    claim succeeds == (by.role == Int(Role.admin))
+
     require_role(by, [:admin])
     Admin {}
   }
@@ -70,6 +72,8 @@ pub check Supervisor { pub id: Id<Accounts> }
 pub Supervisor is verbs.Caller<Text> {
   checks = ["supervisor"]
   fn admit(take by: http.SignedIn<Text>, _given: (), edit _tx: NoDatabase) -> Supervisor {
+    claim succeeds == (by.role == Int(Role.supervisor))
+
     require_role(by, [:supervisor])
     Supervisor { id: account_id(by) }
   }
@@ -80,6 +84,8 @@ pub check Toolroom { pub id: Id<Accounts> }
 pub Toolroom is verbs.Caller<Text> {
   checks = ["toolroom"]
   fn admit(take by: http.SignedIn<Text>, _given: (), edit _tx: NoDatabase) -> Toolroom {
+    claim succeeds == (by.role == Int(Role.toolroom))
+
     require_role(by, [:toolroom])
     Toolroom { id: account_id(by) }
   }
@@ -90,6 +96,9 @@ pub check RunLogger { pub id: Id<Accounts>, pub is_supervisor: Bool }
 pub RunLogger is verbs.Caller<Text> {
   checks = ["operator or supervisor"]
   fn admit(take by: http.SignedIn<Text>, _given: (), edit _tx: NoDatabase) -> RunLogger {
+    claim succeeds == (by.role == Int(Role.operator) or by.role == Int(Role.supervisor))
+    claim if succeeds { result.is_supervisor == (by.role != Int(Role.operator)) }
+
     require_role(by, [:operator, :supervisor])
     RunLogger { id: account_id(by), is_supervisor: by.role == Int(Role.supervisor) }
   }

@@ -75,6 +75,20 @@ claim never uses access.Toolroom.molds except [
   shot_limits.change_limit,
 ]
 
+// Only the toolroom sets a limit, records maintenance or grants a release, and only a supervisor
+// voids a run.
+claim before molds.add_mold inside db.change { access.Toolroom.admit returned _ }
+claim before shot_limits.change_limit inside db.change { access.Toolroom.admit returned _ }
+claim before maintenance.insert inside db.change { access.Toolroom.admit returned _ }
+claim before releases.grant_release inside db.change { access.Toolroom.admit returned _ }
+claim before voiding.void<runs.Run> inside db.change { access.Supervisor.admit returned _ }
+
+// A record is voided in the name of the caller who asked for that.
+claim before voiding.void(who: who) inside db.change {
+  any access.Toolroom.admit returned caller { caller.id == who }
+    or any access.Supervisor.admit returned caller { caller.id == who }
+}
+
 // Only these functions write, so a new one can't go round the claims above.
 claim never uses Db.write except [
   access.lock_mold,

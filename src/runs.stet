@@ -71,6 +71,13 @@ fn log_run(logger: RunLogger, edit tx: Tx, mold_id: Int, new: NewRun) -> Created
       and has_counts(run, new.shots, new.good_parts, new.scrap_parts)
   }
 
+  // An operator can't make room by dating a run before the last maintenance, or in the future.
+  claim before insert(_, _, mold, entry) {
+    mold.tracked_from <= entry.started_at <= mold.now
+      and (logger.is_supervisor
+        or last maintenance.was_done_after(_, mold, entry.started_at) returned false)
+  }
+
   claim succeeds == (insert returned _)
 
   mold = access.lock_mold(edit tx, mold_id)

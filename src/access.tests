@@ -83,6 +83,10 @@ fn set_up_shift(name: Str) -> Customer {
   expect sue.post("/presses", json.object().put("name", name).finish()).status() == 201
   expect tom.post("/molds/1/releases", `{"extra_shots":3,"reason":"rush"}`).status() == 201
   expect tom.post("/molds/1/limit-changes", `{"shot_limit":20,"reason":"worn"}`).status() == 201
+  expect tom.post("/molds/1/maintenance", `{"work":"cleaned"}`).status() == 201
+
+  mold = json.object().put("name", name).put("cavities", 2).put("shot_limit", 5)
+  expect tom.post("/molds", mold.finish()).status() == 201
 
   // These only work with times that are in order, which a generated request seldom has.
   day = 2 + 2 * tom.get("/molds/1/blockages").int_at("items.size")

@@ -62,11 +62,26 @@ A refusal has an `error` in words. A run whose parts don't add up gets 422 with 
 
 ## What's proved, checked and tested
 
-**Proved,** for every input:
-- Given a mold's open cavities, count, limit and releases, a run is accepted exactly when its parts add up and any excess is released. The one exception is a correction that adds no shots, whose parts still have to add up. Finding those facts in the database, and saving the run, are only tested.
+**Proved,** for every input. A proof follows the server's code up to each SQL statement, and can't see what the statement does. So it takes the database's answers as given, and "saved" here means handed to the function that has the `insert`.
+- Every run that's saved has parts that add up, and fits its mold's limit and releases. The one exception is a correction that adds no shots to the run that it has just voided, whose parts still have to add up. The cavities, the count and the releases are asked for as of the run's own time, after the mold's lock is taken in the same transaction. The SQL that finds them, and that the lock holds others off, are only tested.
+- Once those facts are read, a run that adds up and fits is saved. It has the counts, press and time that were sent, and a correction keeps its mistake's time.
+- Recording or voiding maintenance reaches no other table, apart from taking the mold's lock, so it can't erase a run. It's saved for the mold and the time that were asked for. That the count then starts again, and that lifetime shots are added up rightly, are only tested.
+- Only a caller with the toolroom's role registers a mold, changes a limit, records maintenance or grants a release, and only one with a supervisor's voids a run. A record is voided in its caller's name. An operator's run is saved only if no later maintenance was found. Finding that, and a token's account and role, is only tested.
 - Given a press's good parts and scrap, its scrap rate is right to the nearest millionth. Adding them up is only tested.
-- The check on a record's time passes just those from when its mold was first tracked until now. That each route makes the check is only tested.
+- A run that's logged, or a maintenance, is dated from when its mold was first tracked until now. That the other routes make the same check is only tested.
 
-**Checked by the database** at every commit: a new run's parts, open cavities and limit; that no blockage contradicts an accepted run; that a run's counts are never rewritten; and that no run, blockage, maintenance, release or limit change is deleted.
+The compiler lets only the functions listed in src/main.stet write to the database. That each one's SQL does just its own job is only tested.
 
-**Only tested:** roles, retries, voiding, what maintenance resets, and the report's order. Generated histories are compared with a plain model, 40 submissions at a time race across two real servers, and the counts and the report are run on a million runs.
+**Checked by the database** at every commit, whoever sends the statement, unless the tables' owner turns the rules off:
+- A new run's parts, open cavities and limit, and that a correction is recorded as its mistake is voided.
+- A blockage is of a cavity that the mold has, and can't be added, ended, moved or voided so as to contradict an accepted run.
+- No run, blockage, maintenance, release or limit change is deleted or rewritten. A blockage can be ended once, and all but a limit change can be voided once, after which who, when and why can't change.
+- A mold's cavities, opening counts and `tracked_from` stay as they are while it has a run, blockage, maintenance or release that isn't voided.
+
+The database doesn't check roles, that a record's time is in range, or that a new limit has its limit change. A rule covers the writes made since its migration ran.
+
+**Only tested:** all of the SQL, retries, that a voided record no longer counts, that one mold's records leave another's alone, and the report's order.
+- Generated histories of several molds are compared with a plain model.
+- A run is raced against other runs, a blockage, a correction, maintenance, a lowered limit, and the voiding of a release or of maintenance. Most of those races are also run across two real servers.
+- A correction is tried under crashes and lost replies.
+- The counts and the report are run on a million runs.

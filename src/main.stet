@@ -8,9 +8,13 @@
 // - A run passes the limit with no release. `rules.accept` refuses it under the mold's lock, and
 //   the database checks again at the commit.
 // - Lifetime shots are lost. They're the sum of the runs, which the database won't let be deleted
-//   or rewritten, and maintenance touches no run.
+//   or rewritten, and maintenance.stet claims that it reaches no run.
+// - A record is rewritten, or a voiding is undone. The database refuses both.
 // - Someone does another role's job. Rows can only be written through a caller's type in
 //   access.stet, and access.tests tries each route.
+//
+// The claims below hold for every route, including any that's added later. They stop at the SQL,
+// and README.md says what checks that.
 
 import cores
 import keys

@@ -58,3 +58,12 @@ test "two operators who submit at once can't both use one release" {
     expect floor.shots() == (1060, 1060)
   })
 }
+
+test "a release that's used up isn't freed by maintenance that's recorded late" {
+  with_plant(floor => {
+    expect floor.release(100).status() == 201
+    expect floor.run(1100, started_at: february(5)).status() == 201
+    _ = floor.maintain(february(10))
+    expect refusal(floor.run(1100)) == "409 over_limit"
+  })
+}

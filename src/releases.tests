@@ -1,4 +1,5 @@
 import keys { FakeKeys }
+import sim
 import tasks
 import server/scenarios
 import ./plant { february, hire, refusal, run_body, with_plant }
@@ -65,5 +66,30 @@ test "a release that's used up isn't freed by maintenance that's recorded late" 
     expect floor.run(1100, started_at: february(5)).status() == 201
     _ = floor.maintain(february(10))
     expect refusal(floor.run(1100)) == "409 over_limit"
+  })
+}
+
+// This asks nothing of which period a release is in. It fills every period, and counts the shots.
+test "each released shot can be made exactly once, in whatever order things are recorded" (
+  _seed: sim.Seed,
+) {
+  set_time_limit(5m)
+  with_plant(floor => {
+    var released = 0, period_starts = Set.of([1])
+    for _ in 0..24 {
+      day = 1 + Sim.below(6)
+      match Sim.below(8) {
+        0 => if day > 1 and floor.maintain(february(day)).status() == 201 { period_starts.add(day) }
+        1..=3 => released += floor.release(200, february(day)).int_at("extra_shots")
+        else => _ = floor.sue.post("/molds/1/runs", run_body(600, started_at: february(day)))
+      }
+    }
+
+    for day in period_starts {
+      run = run_body(200, started_at: february(day))
+      while floor.sue.post("/molds/1/runs", run).status() == 201 {}
+    }
+
+    expect floor.mold().int_at("lifetime_shots") == 1000 * period_starts.size + released
   })
 }

@@ -8,7 +8,7 @@
 
 ## Rules that must always hold
 1. A run is accepted only if its good parts plus its scrap equal its shots times the cavities that were open when it ran, and nothing recorded later makes that untrue.
-2. No run takes a mold past its limit unless releases cover all of the excess, even when two operators submit at once.
+2. No run takes a mold past its limit unless releases cover all of the excess, even when two operators submit at once. A released shot can only be made once.
 3. Maintenance resets the count toward the limit, and never erases lifetime shots.
 4. Only the toolroom sets a limit, records maintenance or grants a release. An operator can't make room under a limit.
 5. A run that's sent again under the same idempotency key is counted once, and a refused run isn't counted at all.
@@ -24,6 +24,7 @@ A *period* is the time from one maintenance until the next.
 - Only a supervisor may log a run from before the last maintenance. It has to fit its own period, under today's limit, and a release's `applies_at` can cover it.
 - No time may be in the future, or before the mold's `tracked_from`.
 - Lowering a limit, voiding a release, or voiding or backdating maintenance is allowed even if it leaves a mold past its limit. Its runs stand, and the next one needs a release for all of the excess.
+- But backdated maintenance is refused if it would leave shots uncovered on one side of it and released shots unused on the other. Void the release first, and grant it again with those shots' time as `applies_at`.
 - A run's correction keeps its mold and its time. To change either, void it and log it again. A correction that adds no shots isn't held to the limit.
 - A blockage's correction keeps its `blocked_at` unless it gives another.
 - A blockage can't be added, ended, corrected or voided in a way that changes an accepted run's open cavities. Void the run first.

@@ -75,6 +75,7 @@ The compiler lets only the functions listed in src/main.stet write to the databa
 **Checked by the database** at every commit, whoever sends the statement, unless the tables' owner turns the rules off:
 - A new run's parts, open cavities and limit, and that a correction is recorded as its mistake is voided.
 - A blockage is of a cavity that the mold has, and can't be added, ended, moved or voided so as to contradict an accepted run.
+- New maintenance doesn't part a release from the shots that it covers, which would let it be used again.
 - No run, blockage, maintenance, release or limit change is deleted or rewritten. A blockage can be ended once, and all but a limit change can be voided once, after which who, when and why can't change.
 - A mold's cavities, opening counts and `tracked_from` stay as they are while it has a run, blockage, maintenance or release that isn't voided.
 

@@ -45,6 +45,29 @@ const is_within_limit: Literal = """
           and applies_at < coalesce(period.ends, 'infinity')))
   """
 
+// New maintenance splits a period in two. If one side were left short of releases while the other
+// had some to spare, shots that were released once could be made twice.
+const keeps_releases_with_runs: Literal = """
+  (select min(sides.to_spare) >= 0 or max(sides.to_spare) <= 0 from (
+    select (
+        select coalesce(sum(extra_shots), 0) from shot_release
+        where mold_id = new.mold_id and voided_at is null
+          and applies_at >= side.begins and applies_at < side.ends
+      ) - greatest(0, (
+        select coalesce(sum(shots), 0) from run
+        where mold_id = new.mold_id and voided_at is null
+          and started_at >= side.begins and started_at < side.ends
+      ) + case when side.begins = '-infinity' then mold.opening_shots_since_maintenance else 0 end
+        - mold.shot_limit) as to_spare
+    from mold, (
+      select coalesce(max(done_at), '-infinity') as begins, new.done_at as ends from maintenance
+      where mold_id = new.mold_id and voided_at is null and id <> new.id and done_at <= new.done_at
+      union all
+      select new.done_at, coalesce(min(done_at), 'infinity') from maintenance
+      where mold_id = new.mold_id and voided_at is null and done_at > new.done_at) side
+    where mold.id = new.mold_id) sides)
+  """
+
 pub type Migrations {}
 
 // At startup the server runs any of these that it hasn't run before. To change a table, add a step
@@ -302,6 +325,12 @@ pub Migrations is db.Schema {
       "blockage_is_of_a_real_cavity",
       "blockage",
       "new.cavity <= (select cavities from mold where id = new.mold_id)",
+    ),
+    db_rules.on_insert(
+      "maintenance_keeps_releases_with_runs",
+      "maintenance",
+      keeps_releases_with_runs,
+      message: "that time is between a release and the shots that it covers; void the release, and grant it again with their time as applies_at",
     ),
   ]
 }

@@ -7,6 +7,8 @@
 //   refuses a blockage that would contradict it later.
 // - A run passes the limit with no release. `rules.accept` refuses it under the mold's lock, and
 //   the database checks again at the commit.
+// - A release is used twice. The database refuses maintenance that's dated between a release and
+//   the shots that it covers.
 // - Lifetime shots are lost. They're the sum of the runs, which the database won't let be deleted
 //   or rewritten, and maintenance.stet claims that it reaches no run.
 // - A record is rewritten, or a voiding is undone. The database refuses both.

@@ -61,6 +61,10 @@ fn Model.shots_around(self, day: Int) -> Int {
 
 fn Model.is_over(self, day: Int) -> Bool { @shots_around(day) > @limit + @released_around(day) }
 
+fn Model.has_unused_release(self, day: Int) -> Bool {
+  @released_around(day) > max(@shots_around(day) - @limit, 0)
+}
+
 fn Model.shots_to_limit(self) -> Int { @limit - @shots_around(end_of_time) }
 
 fn add_mold(floor: Plant, name: Str) -> Model {
@@ -214,6 +218,23 @@ fn void_blockage(edit model: Model, floor: Plant) {
   if next.reconciles() { model = next }
 }
 
+fn maintain(edit model: Model, floor: Plant, day: Int) {
+  var next = copy model
+  next.maintenance.push(Event { id: 0, day })
+  is_new_period = not model.maintenance.any(done => done.day == day)
+  sides = [day - 1, day]
+  frees_a_release = is_new_period
+    and sides.any(side => next.is_over(side))
+    and sides.any(side => next.has_unused_release(side))
+
+  reply = floor.maintain(as_sent(day))
+  if frees_a_release {
+    expect reply.status() == 409 and reply.contains("void the release")
+  } else {
+    model.maintenance.push(Event { id: reply.int_at("id"), day })
+  }
+}
+
 fn void_event(edit events: List<Event>, floor: Plant, kind: Str) {
   if events.is_empty() { return }
   id = events.remove(Sim.below(events.size)).id
@@ -229,7 +250,7 @@ fn void_run(edit model: Model, floor: Plant) {
 fn take_a_step(edit model: Model, floor: Plant, today: Int) {
   day = some_day(today)
   match Sim.below(24) {
-    0 | 1 => model.maintenance.push(Event { id: floor.maintain(as_sent(day)).int_at("id"), day })
+    0 | 1 => maintain(edit model, floor, day)
     2 | 3 => model.releases.push(Event {
       id: floor.release(200, as_sent(day)).int_at("id"),
       day,

@@ -1,4 +1,5 @@
-// Maintenance. Recording it changes no count and no run: it begins a new period (wear.stet).
+// Maintenance. Recording it changes no count and no run: it begins a new period (wear.stet). The
+// database refuses a time that would part a release from the shots that it covers.
 import json { Json }
 import sql { Row }
 import server/db { Page, Tx }

@@ -2,7 +2,7 @@ import keys { FakeKeys }
 import sim
 import tasks
 import server/scenarios
-import ./plant { february, hire, refusal, run_body, with_plant }
+import ./plant { february, hire, refusal, run_body, void_as, with_plant }
 
 with scenarios, Keys, KeyChecks = plant.fake_keys()
 
@@ -64,8 +64,22 @@ test "a release that's used up isn't freed by maintenance that's recorded late" 
   with_plant(floor => {
     expect floor.release(100).status() == 201
     expect floor.run(1100, started_at: february(5)).status() == 201
-    _ = floor.maintain(february(10))
+    refused = floor.maintain(february(10))
+    expect refused.status() == 409 and refused.contains("void the release")
     expect refusal(floor.run(1100)) == "409 over_limit"
+
+    expect void_as(floor.tom, "releases/1").status() == 200
+    expect floor.release(100, february(5)).status() == 201
+    expect floor.maintain(february(10)).status() == 201
+    expect refusal(floor.run(1001)) == "409 over_limit" and floor.run(1000).status() == 201
+  })
+}
+
+test "maintenance that's done now is accepted, however far past its limit the mold is" {
+  with_plant(floor => {
+    expect floor.release(100).status() == 201 and floor.run(1100).status() == 201
+    expect floor.set_limit(1).status() == 201
+    expect floor.maintain().status() == 201 and floor.shots() == (0, 1100)
   })
 }
 

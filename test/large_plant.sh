@@ -13,6 +13,7 @@ curl -sf --retry 60 --retry-delay 1 --retry-all-errors "$URL/healthz" > /dev/nul
 # The rules would check each row in turn, so they're off for the load.
 psql -q -v ON_ERROR_STOP=1 "$DATABASE_URL" <<'SQL'
 alter table run disable trigger user;
+alter table maintenance disable trigger user;
 insert into press (name) select 'P' || n from generate_series(1, 100) n;
 insert into mold (name, cavities, shot_limit, tracked_from, last_change_at,
     opening_lifetime_shots, opening_shots_since_maintenance)
@@ -27,6 +28,7 @@ insert into run (mold_id, press_id, started_at, shots, open_cavities, good_parts
     now() - (1000001 - n) * interval '5 minutes', 1000, 4, 3900, 100, 1, now()
   from generate_series(1, 1000000) n;
 alter table run enable trigger user;
+alter table maintenance enable trigger user;
 analyze press, mold, maintenance, run;
 SQL
 

@@ -1,6 +1,8 @@
 #!/bin/sh
 # Loads a large plant's ten years, which is 2,000 molds and a million runs, and times each request
-# that adds them up. Mold 1 has a tenth of the runs, and has never been maintained.
+# that adds them up. Mold 1 has a tenth of the runs, and has never been maintained. Its cavity 5 has
+# been blocked throughout, and cavity 2 on 5,000 occasions between runs. Each other mold has had a
+# cavity blocked for one month in six.
 set -e
 command -v psql > /dev/null || { echo "it needs psql" > "$SKIP_FILE"; exit 0; }
 
@@ -11,25 +13,39 @@ trap 'kill $server' EXIT
 curl -sf --retry 60 --retry-delay 1 --retry-all-errors "$URL/healthz" > /dev/null
 
 # The rules would check each row in turn, so they're off for the load.
-psql -q -v ON_ERROR_STOP=1 "$DATABASE_URL" <<'SQL'
+psql -q -1 -v ON_ERROR_STOP=1 "$DATABASE_URL" <<'SQL'
 alter table run disable trigger user;
 alter table maintenance disable trigger user;
+alter table blockage disable trigger user;
 insert into press (name) select 'P' || n from generate_series(1, 100) n;
 insert into mold (name, cavities, shot_limit, tracked_from, last_change_at,
     opening_lifetime_shots, opening_shots_since_maintenance)
-  select 'M' || n, 4, 100001000, now() - interval '11 years', now(), 0, 0
+  select 'M' || n, case n when 1 then 5 else 4 end, 100001000, now() - interval '11 years', now(), 0, 0
   from generate_series(1, 2000) n;
 insert into maintenance (mold_id, work, done_at, recorded_by, recorded_at)
   select mold, 'cleaned', now() - n * interval '6 months', 1, now()
   from generate_series(2, 2000) mold, generate_series(1, 20) n;
 insert into run (mold_id, press_id, started_at, shots, open_cavities, good_parts, scrap_parts,
     recorded_by, recorded_at)
-  select case when n % 10 = 0 then 1 else 2 + n % 1999 end, 1 + n % 97,
-    now() - (1000001 - n) * interval '5 minutes', 1000, 4, 3900, 100, 1, now()
-  from generate_series(1, 1000000) n;
+  select mold, 1 + n % 97, now() - (1000001 - n) * interval '5 minutes', 1000, open,
+    1000 * open - 100, 100, 1, now()
+  from generate_series(1, 1000000) n,
+    lateral (select case when n % 10 = 0 then 1 else 2 + n % 1999 end) molds (mold),
+    lateral (select (1000000 - n) / (720 * 12)) months (month),
+    lateral (select case when mold > 1 and (mold + month) % 6 = 0 then 3 else 4 end) cavities (open);
+insert into blockage (mold_id, cavity, reason, blocked_at, recorded_by, recorded_at)
+  values (1, 5, 'cracked', now() - interval '10 years', 1, now());
+insert into blockage (mold_id, cavity, reason, blocked_at, unblocked_at, recorded_by, recorded_at)
+  select 1, 2, 'flash', started_at + interval '1 minute', started_at + interval '2 minutes', 1, now()
+  from run where mold_id = 1 and id % 200 = 0;
+insert into blockage (mold_id, cavity, reason, blocked_at, unblocked_at, recorded_by, recorded_at)
+  select mold, 1, 'flash', now() - (month + 1) * interval '720 hours',
+    now() - month * interval '720 hours', 1, now()
+  from generate_series(2, 2000) mold, generate_series(0, 119) month where (mold + month) % 6 = 0;
 alter table run enable trigger user;
 alter table maintenance enable trigger user;
-analyze press, mold, maintenance, run;
+alter table blockage enable trigger user;
+analyze press, mold, maintenance, run, blockage;
 SQL
 
 # call TOKEN STATUS PATH [BODY] leaves the reply in reply.json.
@@ -39,6 +55,8 @@ call() {
   echo "$3: $outcome" >&2
   [ "${outcome%% *}" = "$2" ]
 }
+
+last_id() { sed 's/^{"id":\([0-9]*\).*/\1/' reply.json; }
 
 hire() {
   call "$ADMIN_TOKEN" 201 /accounts "{\"name\": \"$1\", \"role\": \"$1\"}"
@@ -60,6 +78,7 @@ grep -q '^{"items":\[{"id":1,' reply.json
 call "$supervisor" 200 /molds
 call "$supervisor" 200 /molds/1/runs
 call "$toolmaker" 201 /molds/1/blockages '{"cavity": 1, "reason": "flash"}'
+call "$toolmaker" 200 "/molds/1/blockages/$(last_id)/unblock" '{}'
 call "$toolmaker" 200 /molds/1/blockages/1/unblock '{}'
 call "$toolmaker" 201 /molds/1/maintenance '{"work": "cleaned"}'
 call "$toolmaker" 200 /molds/1/maintenance/39981/void '{"reason": "wrong mold"}'

@@ -1,8 +1,10 @@
 #!/bin/sh
-# Loads a large plant's ten years, which is 2,000 molds and a million runs, and times each request
-# that adds them up. Mold 1 has a tenth of the runs, and has never been maintained. Its cavity 5 has
-# been blocked throughout, and cavity 2 on 5,000 occasions between runs. Each other mold has had a
-# cavity blocked for one month in six.
+# Loads a large plant's ten years, which is 2,000 molds, a million runs and every other kind of
+# record. It then times each read of them, and each write, dated as far back as it can be.
+#
+# Mold 1 has a tenth of the runs, and has never been maintained. Its cavity 5 has been blocked
+# throughout, and cavity 2 on 5,000 occasions between runs. Each other mold has had a cavity blocked
+# for one month in six.
 set -e
 command -v psql > /dev/null || { echo "it needs psql" > "$SKIP_FILE"; exit 0; }
 
@@ -42,16 +44,20 @@ insert into blockage (mold_id, cavity, reason, blocked_at, unblocked_at, recorde
   select mold, 1, 'flash', now() - (month + 1) * interval '720 hours',
     now() - month * interval '720 hours', 1, now()
   from generate_series(2, 2000) mold, generate_series(0, 119) month where (mold + month) % 6 = 0;
+insert into shot_release (mold_id, extra_shots, reason, applies_at, recorded_by, recorded_at)
+  select mold_id, 1, 'rush order', started_at, 1, now() from run where id % 50 = 1 or id % 2000 = 0;
+insert into limit_change (mold_id, previous_limit, shot_limit, reason, recorded_by, recorded_at)
+  select mold_id, 100001000, 100001000, 'inspected', 1, now() from maintenance;
 alter table run enable trigger user;
 alter table maintenance enable trigger user;
 alter table blockage enable trigger user;
-analyze press, mold, maintenance, run, blockage;
+analyze press, mold, maintenance, run, blockage, shot_release, limit_change;
 SQL
 
-# call TOKEN STATUS PATH [BODY] leaves the reply in reply.json.
+# call TOKEN STATUS PATH [BODY [METHOD]] leaves the reply in reply.json.
 call() {
   outcome=$(curl -s -m 20 -o reply.json -w '%{http_code} in %{time_total} s' \
-    -H "authorization: Bearer $1" ${4:+--json "$4"} "$URL$3")
+    -H "authorization: Bearer $1" ${4:+--json "$4"} ${5:+-X "$5"} "$URL$3")
   echo "$3: $outcome" >&2
   [ "${outcome%% *}" = "$2" ]
 }
@@ -76,9 +82,32 @@ grep -q '"lifetime_shots":100001000' reply.json
 call "$supervisor" 200 /reports/nearest-limits
 grep -q '^{"items":\[{"id":1,' reply.json
 call "$supervisor" 200 /molds
-call "$supervisor" 200 /molds/1/runs
+for kind in runs blockages maintenance releases limit-changes; do
+  call "$supervisor" 200 /molds/1/$kind
+done
+
+long_ago=$(psql -At "$DATABASE_URL" -c "select to_json(now() - interval '9 years 11 months')")
+void='{"reason": "wrong mold"}'
+
+call "$toolmaker" 200 /molds/1 '{"name": "Cap"}' PATCH
+call "$toolmaker" 409 /molds/1 '{"cavities": 6}' PATCH
+call "$toolmaker" 201 /molds/1/limit-changes '{"shot_limit": 100002000, "reason": "inspected"}'
+call "$toolmaker" 201 /molds/1/releases \
+  "{\"extra_shots\": 1, \"reason\": \"late\", \"applies_at\": $long_ago}"
+call "$toolmaker" 200 "/molds/1/releases/$(last_id)/void" "$void"
+
+call "$supervisor" 201 /molds/1/runs "${run%?}, \"started_at\": $long_ago}"
+call "$supervisor" 201 "/molds/1/runs/$(last_id)/correction" "${run%?}, \"reason\": \"typo\"}"
+call "$supervisor" 200 "/molds/1/runs/$(last_id)/void" "$void"
+
+call "$toolmaker" 201 /molds/1/maintenance '{"work": "cleaned"}'
+call "$toolmaker" 200 "/molds/1/maintenance/$(last_id)/void" "$void"
+call "$toolmaker" 201 /molds/1/maintenance "{\"work\": \"cleaned\", \"done_at\": $long_ago}"
+
 call "$toolmaker" 201 /molds/1/blockages '{"cavity": 1, "reason": "flash"}'
 call "$toolmaker" 200 "/molds/1/blockages/$(last_id)/unblock" '{}'
-call "$toolmaker" 200 /molds/1/blockages/1/unblock '{}'
-call "$toolmaker" 201 /molds/1/maintenance '{"work": "cleaned"}'
-call "$toolmaker" 200 /molds/1/maintenance/39981/void '{"reason": "wrong mold"}'
+call "$toolmaker" 409 /molds/1/blockages \
+  "{\"cavity\": 3, \"reason\": \"flash\", \"blocked_at\": $long_ago}"
+call "$toolmaker" 200 /molds/1/blockages/2/void "$void"
+call "$toolmaker" 201 /molds/1/blockages/1/correction '{"cavity": 4, "reason": "wrong cavity"}'
+call "$toolmaker" 200 "/molds/1/blockages/$(last_id)/unblock" '{}'

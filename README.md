@@ -85,4 +85,4 @@ The database doesn't check roles, that a record's time is in range, or that a ne
 - Generated histories of several molds are compared with a plain model.
 - A run is raced against other runs, a blockage, a correction, maintenance, a lowered limit, and the voiding of a release or of maintenance. Most of those races are also run across two real servers.
 - A correction is tried under crashes and lost replies.
-- The counts and the report are run on a million runs.
+- The counts, the report and each write to a mold are timed in a plant with a million runs.

@@ -3,7 +3,25 @@ import server/db
 import server/db_rules
 import server/idempotency_sql
 
-// Each run since this blockage began still has the open cavities that it was accepted with.
+// Each run since this blockage began still has the open cavities that it was accepted with. This
+// goes through the mold's blockings, unblockings and runs once, in order of time, since looking up
+// the blockages of each run is too slow. A running sum includes everything that ties with its row.
+const keeps_open_cavities: Literal = """
+  not exists (
+    select 1 from (
+      select events.open_cavities, sum(events.change) over (order by events.at) as blocked
+      from (
+        select started_at as at, 0 as change, open_cavities from run
+        where mold_id = new.mold_id and voided_at is null and started_at >= new.blocked_at
+        union all
+        select blocked_at, 1, null from blockage where mold_id = new.mold_id and voided_at is null
+        union all
+        select unblocked_at, -1, null from blockage
+        where mold_id = new.mold_id and voided_at is null and unblocked_at is not null) events) swept
+    where swept.open_cavities + swept.blocked <> (select cavities from mold where id = new.mold_id))
+  """
+
+// `keeps_open_cavities` has taken this one's place. It's kept for the steps that have run.
 const fits_runs: Literal = """
   not exists (
     select 1 from run join mold on mold.id = run.mold_id
@@ -260,7 +278,7 @@ pub Migrations is db.Schema {
     db_rules.on_delete("shot_release_is_kept", "shot_release", "false"),
     db_rules.on_delete("limit_change_is_kept", "limit_change", "false"),
 
-    // `fits_runs` only looks at the runs from where a blockage now begins, so that mustn't move.
+    // A blockage is only checked against the runs from where it now begins, so that mustn't move.
     db_rules.on_update(
       "blockage_is_only_ended_or_voided",
       "blockage",
@@ -332,5 +350,19 @@ pub Migrations is db.Schema {
       keeps_releases_with_runs,
       message: "that time is between a release and the shots that it covers; void the release, and grant it again with their time as applies_at",
     ),
+    db_rules.on_insert(
+      "new_blockage_keeps_open_cavities",
+      "blockage",
+      keeps_open_cavities,
+      message: contradicts_a_run,
+    ),
+    db_rules.on_update(
+      "blockage_still_keeps_open_cavities",
+      "blockage",
+      keeps_open_cavities,
+      message: contradicts_a_run,
+    ),
+    db_rules.drop("new_blockage_fits_runs"),
+    db_rules.drop("blockage_still_fits_runs"),
   ]
 }

@@ -66,7 +66,7 @@ A refusal has an `error` in words. A run whose parts don't add up gets 422 with 
 - Every run that's saved has parts that add up, and fits its mold's limit and releases. The one exception is a correction that adds no shots to the run that it has just voided, whose parts still have to add up. The cavities, the count and the releases are asked for as of the run's own time, after the mold's lock is taken in the same transaction. The SQL that finds them, and that the lock holds others off, are only tested.
 - Once those facts are read, a run that adds up and fits is saved. It has the counts, press and time that were sent, and a correction keeps its mistake's time.
 - Recording or voiding maintenance reaches no other table, apart from taking the mold's lock, so it can't erase a run. It's saved for the mold and the time that were asked for. That the count then starts again, and that lifetime shots are added up rightly, are only tested.
-- Only a caller with the toolroom's role registers a mold, changes a limit, records maintenance or grants a release, and only one with a supervisor's voids a run. A record is voided in its caller's name. An operator's run is saved only if no later maintenance was found. Finding that, and a token's account and role, is only tested.
+- Only a caller with the toolroom's role registers or corrects a mold, changes a limit, blocks or unblocks a cavity, records maintenance or grants a release. Only a supervisor voids a run, and only the admin adds an account or hands out a token. A record is voided in its caller's name. An operator's run is saved only if no later maintenance was found. Finding that, and a token's account and role, is only tested.
 - Given a press's good parts and scrap, its scrap rate is right to the nearest millionth. Adding them up is only tested.
 - A run that's logged, or a maintenance, is dated from when its mold was first tracked until now. That the other routes make the same check is only tested.
 

@@ -89,6 +89,14 @@ claim before maintenance.insert inside db.change { access.Toolroom.admit returne
 claim before releases.grant_release inside db.change { access.Toolroom.admit returned _ }
 claim before voiding.void<runs.Run> inside db.change { access.Supervisor.admit returned _ }
 
+// Nor can anyone else make room by changing an opening count, hide parts by blocking a cavity, or
+// take another role by making an account or a token.
+claim before molds.correct_mold inside db.change { access.Toolroom.admit returned _ }
+claim before blockages.add inside db.change { access.Toolroom.admit returned _ }
+claim before blockages.unblock inside db.change { access.Toolroom.admit returned _ }
+claim before accounts.add_account inside db.change { access.Admin.admit returned _ }
+claim before accounts.replace_token inside db.change { access.Admin.admit returned _ }
+
 // A record is voided in the name of the caller who asked for that.
 claim before voiding.void(who: who) inside db.change {
   any access.Toolroom.admit returned caller { caller.id == who }

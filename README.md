@@ -63,23 +63,23 @@ A refusal has an `error` in words. A run whose parts don't add up gets 422 with 
 ## What's proved, checked and tested
 
 **Proved,** for every input. A proof follows the server's code up to each SQL statement, and can't see what the statement does. So it takes the database's answers as given, and "saved" here means handed to the function that has the `insert`.
-- Every run that's saved has parts that add up, and fits its mold's limit and releases. The one exception is a correction that adds no shots to the run that it has just voided, whose parts still have to add up. The cavities, the count and the releases are asked for as of the run's own time, after the mold's lock is taken in the same transaction. The SQL that finds them, and that the lock holds others off, are only tested.
+- Every run that's saved has parts that add up, and fits its releases and the limit that its mold has when it's saved. The one exception is a correction that adds no shots to the run that it has just voided, whose parts still have to add up. The cavities, the count and the releases are asked for as of the run's own time, after the mold's lock is taken in the same transaction. The SQL that finds them, and that the lock holds others off, are only tested.
 - Once those facts are read, a run that adds up and fits is saved. It has the counts, press and time that were sent, and a correction keeps its mistake's time.
 - Recording or voiding maintenance reaches no other table, apart from taking the mold's lock, so it can't erase a run. It's saved for the mold and the time that were asked for. That the count then starts again, and that lifetime shots are added up rightly, are only tested.
 - Only a caller with the toolroom's role registers or corrects a mold, changes a limit, blocks or unblocks a cavity, records maintenance or grants a release. Only a supervisor voids a run, and only the admin adds an account or hands out a token. A record is voided in its caller's name. An operator's run is saved only if no later maintenance was found. Finding that, and a token's account and role, is only tested.
-- Given a press's good parts and scrap, its scrap rate is right to the nearest millionth. Adding them up is only tested.
+- Given a press's good parts and scrap, its scrap rate is right to the nearest millionth. That it's given the right totals is only tested.
 - A run that's logged, or a maintenance, is dated from when its mold was first tracked until now. That the other routes make the same check is only tested.
 
 The compiler lets only the functions listed in src/main.stet write to the database. That each one's SQL does just its own job is only tested.
 
 **Checked by the database** at every commit, whoever sends the statement, unless the tables' owner turns the rules off:
-- A new run's parts, open cavities and limit, and that a correction is recorded as its mistake is voided.
+- A new run's parts, open cavities and limit. A correction that adds no shots is let off the limit.
 - A blockage is of a cavity that the mold has, and can't be added, ended, moved or voided so as to contradict an accepted run.
-- New maintenance doesn't part a release from the shots that it covers, which would let it be used again.
+- New maintenance doesn't part a release from the shots that it covers under today's limit, which would let it be used again.
 - No run, blockage, maintenance, release or limit change is deleted or rewritten. A blockage can be ended once, and all but a limit change can be voided once, after which who, when and why can't change.
 - A mold's cavities, opening counts and `tracked_from` stay as they are while it has a run, blockage, maintenance or release that isn't voided.
 
-The database doesn't check roles, that a record's time is in range, or that a new limit has its limit change. A rule covers the writes made since its migration ran.
+The database doesn't check roles, or that a new limit has its limit change, and it takes a record's times as given. So a statement that's typed by hand can clear a count with maintenance in the future, or pass the limit as the correction of a run that was voided earlier, by copying the time of that voiding. A rule covers the writes made since its migration ran.
 
 **Only tested:** all of the SQL, retries, that a voided record no longer counts, that one mold's records leave another's alone, and the report's order.
 - Generated histories of several molds are compared with a plain model.

@@ -2,7 +2,9 @@ import keys { FakeKeys }
 import tasks
 import time
 import server/scenarios
-import ./plant { february, refusal, run_body, with_plant }
+import ./plant {
+  Plant, blockage_body, february, hire, june, refusal, run_body, with_plant, with_plant_in_june,
+}
 
 with scenarios, Keys, KeyChecks = plant.fake_keys()
 
@@ -88,5 +90,49 @@ test "a run and a blockage that arrive at once agree on which came first" {
     } else {
       expect refusal(replies[0]) == "422 parts_mismatch"
     }
+  })
+}
+
+test "correcting the cavity of a blockage that has ended keeps its end, and who ended it" {
+  with_plant_in_june(floor => {
+    expect floor.block(3, june(2), june(5)).int_at("unblocked_by") == 3
+    next_shift = Plant { ..floor, tom: hire("tia", "toolroom") }
+    corrected = next_shift.correct_blockage(1, `{"cavity":2,"reason":"wrong cavity"}`)
+    expect corrected.status() == 201 and corrected.int_at("cavity") == 2
+    expect floor.mold().json_at("blocked_cavities") == "[]"
+    expect corrected.text_at("blocked_at") == june(2)
+    expect corrected.text_at("unblocked_at") == june(5)
+    expect corrected.int_at("unblocked_by") == 3 and corrected.int_at("recorded_by") == 5
+
+    expect refusal(floor.run(100, 3)) == "422 parts_mismatch"
+    expect floor.run(100, 4).status() == 201
+  })
+}
+
+test "a blockage that has ended can be corrected under later runs, but not reopened" {
+  with_plant_in_june(floor => {
+    expect floor.block(3, june(2), june(5)).status() == 201
+    expect floor.run(100, 3, june(3)).status() == 201 and floor.run(100, 4, june(6)).status() == 201
+    corrected = floor.correct_blockage(1, `{"cavity":2,"reason":"wrong cavity"}`)
+    expect corrected.status() == 201 and corrected.text_at("unblocked_at") == june(5)
+
+    before = floor.everything()
+    reopening = `{"cavity":2,"reason":"still blocked","unblocked_at":null}`
+    refused = floor.correct_blockage(corrected.int_at("id"), reopening)
+    expect refused.status() == 409 and refused.contains("an accepted run")
+    expect floor.everything() == before
+  })
+}
+
+test "a kept end has to follow the corrected beginning, and a null end undoes the unblocking" {
+  with_plant_in_june(floor => {
+    expect floor.block(3, june(2), june(5)).status() == 201
+    before = floor.everything()
+    expect refusal(floor.correct_blockage(1, blockage_body(3, june(6)))) == "422 ends_before_start"
+    expect floor.everything() == before
+
+    reopening = `{"cavity":3,"reason":"still blocked","unblocked_at":null}`
+    expect floor.correct_blockage(1, reopening).status() == 201
+    expect floor.mold().json_at("blocked_cavities") == "[3]"
   })
 }

@@ -57,6 +57,18 @@ pub fn set_up() -> Plant {
 // The tests' clock starts on the first of March.
 pub fn february(day: Int) -> Text { "2027-02-{day.zero_pad(2)}T00:00:00.000Z" }
 
+// An hour of 2026-06-01, for tests that follow one day on the floor.
+pub fn june(hour: Int) -> Text { "2026-06-01T{hour.zero_pad(2)}:00:00.000Z" }
+
+// Like `with_plant`, but mold 1 has been tracked since the start of that day.
+pub fn with_plant_in_june(scene: fn(Plant)) {
+  with_plant(floor => {
+    body = json.object().put("tracked_from", june(0)).finish()
+    expect floor.tom.patch("/molds/1", body).status() == 200
+    scene(floor)
+  })
+}
+
 pub fn Plant.add_mold(self, name: Str, shot_limit: Int) -> Int {
   body = json.object()
     .put("name", name)
@@ -112,6 +124,10 @@ pub fn blockage_body(cavity: Int, from: Text? = none, until: Text? = none) -> Te
 
 pub fn Plant.block(self, cavity: Int, from: Text? = none, until: Text? = none) -> Reply {
   @tom.post("/molds/{@mold_id}/blockages", blockage_body(cavity, from, until))
+}
+
+pub fn Plant.correct_blockage(self, id: Int, body: Str) -> Reply {
+  @tom.post("/molds/{@mold_id}/blockages/{id}/correction", body)
 }
 
 // A body with a time in it, if there is one.

@@ -1,9 +1,10 @@
 import keys { FakeKeys }
+import sim
 import tasks
 import time
 import server/scenarios
 import ./plant {
-  Plant, blockage_body, february, hire, june, refusal, run_body, with_plant, with_plant_in_june,
+  Plant, correction_body, february, hire, june, refusal, run_body, with_plant, with_plant_in_june,
 }
 
 with scenarios, Keys, KeyChecks = plant.fake_keys()
@@ -128,11 +129,58 @@ test "a kept end has to follow the corrected beginning, and a null end undoes th
   with_plant_in_june(floor => {
     expect floor.block(3, june(2), june(5)).status() == 201
     before = floor.everything()
-    expect refusal(floor.correct_blockage(1, blockage_body(3, june(6)))) == "422 ends_before_start"
+    expect refusal(floor.correct_blockage(1, correction_body(3, june(6))))
+      == "422 ends_before_start"
     expect floor.everything() == before
 
     reopening = `{"cavity":3,"reason":"still blocked","unblocked_at":null}`
     expect floor.correct_blockage(1, reopening).status() == 201
     expect floor.mold().json_at("blocked_cavities") == "[3]"
+  })
+}
+
+// Each way that a blockage can stand, with each thing that a correction can say of its times.
+test "a correction changes when a blockage began or ended only if it says so" {
+  set_time_limit(5m)
+  with_plant_in_june(floor => {
+    mistake = match each(0..3) {
+      0 => floor.block(3, june(2))
+      1 => floor.block(3, june(2), june(5))
+      else => floor.unblock(floor.block(3, june(2)).int_at("id"))
+    }
+
+    from: Text? = each(none, june(1))
+    until: Text?? = each(none, some(none), some(june(5)))
+    next_shift = Plant { ..floor, tom: hire("tia", "toolroom") }
+    corrected = next_shift.correct_blockage(1, correction_body(2, from, until))
+    expect corrected.text_at("blocked_at") == (from else june(2))
+
+    end = (corrected.json_at("unblocked_at"), corrected.json_at("unblocked_by"))
+    expect end == match until {
+      none => (mistake.json_at("unblocked_at"), mistake.json_at("unblocked_by"))
+      some(none) => ("null", "null")
+      some(some(time)) => (json.quote(time), "5")
+    }
+
+    expect floor.mold().json_at("blocked_cavities") == if end.0 == "null" { "[2]" } else { "[]" }
+  })
+}
+
+test "a correction that races an unblocking doesn't undo it" {
+  with_plant_in_june(floor => {
+    expect floor.block(3, june(2)).status() == 201
+    (later, delay) = (each(0, 1), each(0ms, 1ms, 4ms))
+    replies = simulate(only: [], () => tasks.map_index(2, i => {
+      if i == later { sim.sleep(delay) }
+      if i == 0 { floor.unblock(1, june(5)) } else { floor.correct_blockage(1, correction_body(2)) }
+    }))
+
+    expect replies[1].status() == 201
+    if replies[0].status() == 200 {
+      expect floor.mold().json_at("blocked_cavities") == "[]"
+    } else {
+      expect refusal(replies[0]) == "409 already_voided"
+      expect floor.mold().json_at("blocked_cavities") == "[2]"
+    }
   })
 }

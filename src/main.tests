@@ -5,7 +5,7 @@ import json { Json }
 import keys { FakeKeys }
 import sim
 import server/scenarios { Reply }
-import ./plant { Plant, RunBody, blockage_body, february, refusal, void_as, with_plant }
+import ./plant { Plant, RunBody, correction_body, february, refusal, void_as, with_plant }
 
 with scenarios, Keys, KeyChecks = plant.fake_keys()
 
@@ -196,16 +196,15 @@ fn unblock(edit model: Model, floor: Plant, day: Int) {
   settle_blockage(edit model, ended, floor.unblock(ended.id, as_sent(day)), ended.id)
 }
 
-// A correction that leaves its time out keeps the mistake's.
+// A correction that leaves a time out keeps the mistake's. A null end means it's still blocked.
 fn correct_blockage(edit model: Model, floor: Plant, day: Int) {
   if model.blockages.is_empty() { return }
   mistake = sim.one_of(model.blockages)
-  blockage = some_blockage(model, if as_sent(day) is none { mistake.from } else { day })
-  reply = floor.tom.post(
-    "/molds/{model.id}/blockages/{mistake.id}/correction",
-    blockage_body(blockage.cavity, as_sent(day), as_sent(blockage.until)),
-  )
-
+  var blockage = some_blockage(model, if as_sent(day) is none { mistake.from } else { day })
+  keeps_end = Sim.below(3) == 0
+  if keeps_end { blockage.until = mistake.until }
+  until: Text?? = if keeps_end { none } else { some(as_sent(blockage.until)) }
+  reply = floor.correct_blockage(mistake.id, correction_body(blockage.cavity, as_sent(day), until))
   settle_blockage(edit model, blockage, reply, mistake.id)
 }
 

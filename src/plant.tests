@@ -126,6 +126,18 @@ pub fn Plant.block(self, cavity: Int, from: Text? = none, until: Text? = none) -
   @tom.post("/molds/{@mold_id}/blockages", blockage_body(cavity, from, until))
 }
 
+data CorrectionBody is Json {
+  cavity: Int,
+  reason: Text = "typo",
+  blocked_at: Text?,
+  unblocked_at: Text??,
+}
+
+// `until` is left out if it's none, and is null if it's `some(none)`.
+pub fn correction_body(cavity: Int, from: Text? = none, until: Text?? = none) -> Text {
+  json.encode(CorrectionBody { cavity, blocked_at: from, unblocked_at: until })
+}
+
 pub fn Plant.correct_blockage(self, id: Int, body: Str) -> Reply {
   @tom.post("/molds/{@mold_id}/blockages/{id}/correction", body)
 }

@@ -46,7 +46,8 @@ Bodies are JSON, and a field marked `?` may be left out. Times are RFC 3339, and
 | `POST …/runs` | operator, supervisor | `press_id`, `shots`, `good_parts`, `scrap_parts`, `started_at?` |
 | `POST …/runs/:id/correction` | supervisor | `press_id`, `shots`, `good_parts`, `scrap_parts`, `reason` |
 | `POST …/runs/:id/void` | supervisor | `reason` |
-| `POST …/blockages`, `…/blockages/:id/correction` | toolroom | `cavity` (from 1), `reason`, `blocked_at?`, `unblocked_at?` (if left out, it's still blocked) |
+| `POST …/blockages` | toolroom | `cavity` (from 1), `reason`, `blocked_at?`, `unblocked_at?` (if left out, it's still blocked) |
+| `POST …/blockages/:id/correction` | toolroom | The same, but a time that's left out stays as it was. `"unblocked_at": null` says that it's still blocked, which undoes a mistaken unblocking |
 | `POST …/blockages/:id/unblock` | toolroom | `unblocked_at?` |
 | `POST …/maintenance` | toolroom | `work`, `done_at?` |
 | `POST …/releases` | toolroom | `extra_shots`, `reason`, `applies_at?` |
@@ -65,6 +66,7 @@ A refusal has an `error` in words. A run whose parts don't add up gets 422 with 
 **Proved,** for every input. A proof follows the server's code up to each SQL statement, and can't see what the statement does. So it takes the database's answers as given, and "saved" here means handed to the function that has the `insert`.
 - Every run that's saved has parts that add up, and fits its releases and the limit that its mold has when it's saved. The one exception is a correction that adds no shots to the run that it has just voided, whose parts still have to add up. The cavities, the count and the releases are asked for as of the run's own time, after the mold's lock is taken in the same transaction. The SQL that finds them, and that the lock holds others off, are only tested.
 - Once those facts are read, a run that adds up and fits is saved. It has the counts, press and time that were sent, and a correction keeps its mistake's time.
+- A blockage's correction is saved with the beginning and the end that it gives, or with no end for a null. Where it leaves one out, it has that of the blockage that it has just voided, and a kept end keeps who ended it.
 - Recording or voiding maintenance reaches no other table, apart from taking the mold's lock, so it can't erase a run. It's saved for the mold and the time that were asked for. That the count then starts again, and that lifetime shots are added up rightly, are only tested.
 - Only a caller with the toolroom's role registers or corrects a mold, changes a limit, blocks or unblocks a cavity, records maintenance or grants a release. Only a supervisor voids a run, and only the admin adds an account or hands out a token. A record is voided in its caller's name. An operator's run is saved only if no later maintenance was found. Finding that, and a token's account and role, is only tested.
 - Given a press's good parts and scrap, its scrap rate is right to the nearest millionth. That it's given the right totals is only tested.

@@ -63,17 +63,22 @@ data NewBlockage is Json {
 
 fn block(toolroom: Toolroom, edit tx: Tx, mold_id: Int, new: NewBlockage) -> Created<Blockage> {
   mold = access.lock_mold(edit tx, mold_id)
-  Created(add(edit tx, toolroom, mold, new))
+  Created(add(edit tx, toolroom, mold, new, new.unblocked_at.map(_ => toolroom.id.value)))
 }
 
-fn add(edit tx: Tx, toolroom: Toolroom, mold: LockedMold, new: NewBlockage) -> Blockage {
+fn add(
+  edit tx: Tx,
+  toolroom: Toolroom,
+  mold: LockedMold,
+  new: NewBlockage,
+  unblocked_by: Int?,
+) -> Blockage {
   if new.cavity > mold.cavities {
     fail error.new(422, "the mold's last cavity is {mold.cavities}", code: "unknown_cavity")
   }
 
   blocked_at = mold.time_of(new.blocked_at)
   if new.unblocked_at is some(time) { require_order(blocked_at, mold.time_of(time)) }
-  unblocked_by = new.unblocked_at.map(_ => toolroom.id)
 
   tx.execute_one<Blockage>("""
     insert into {toolroom.blockages(mold)} (
@@ -116,21 +121,52 @@ fn void_blockage(
   voiding.void(edit tx, toolroom.blockages(mold), id, mold, toolroom.id, given.reason)
 }
 
-// Voids a blockage and adds another in its place, which begins when it did unless the caller says
-// otherwise. Runs are only checked against the outcome, so the wrong cavity can be put right under
-// them.
+data Correction is Json {
+  cavity: Cavities,
+  reason: Reason,
+  blocked_at: Moment? = none,
+  unblocked_at: Moment?? = none,  // A null, which is `some(none)`, says that it's still blocked.
+}
+
+// Voids a blockage and adds another in its place, which begins and ends when it did unless the
+// caller says otherwise. Runs are only checked against the outcome, so the wrong cavity can be put
+// right under them.
 fn correct_blockage(
   toolroom: Toolroom,
   edit tx: Tx,
   mold_id: Int,
   id: Int,
-  new: NewBlockage,
+  new: Correction,
 ) -> Created<Blockage> {
+  // What the correction leaves out stays as it was.
+  claim before add(_, _, mold, saved, unblocked_by) {
+    last voiding.void<Blockage>(_, _, id, mold) returned mistake
+      and saved.blocked_at == some(new.blocked_at else mistake.blocked_at)
+      and (new.unblocked_at is not none
+        or saved.unblocked_at == mistake.unblocked_at and unblocked_by == mistake.unblocked_by)
+  }
+
+  // An end that it gives is the caller's own, and a null leaves none.
+  claim before add(_, _, _, saved, unblocked_by) {
+    if new.unblocked_at is some(given) {
+      saved.unblocked_at == given
+        and unblocked_by == if given is none { none } else { some(toolroom.id.value) }
+    }
+  }
+
+  claim succeeds == (add returned _)
+
   mold = access.lock_mold(edit tx, mold_id)
   mistake: Blockage =
     voiding.void(edit tx, toolroom.blockages(mold), id, mold, toolroom.id, new.reason)
   blocked_at = new.blocked_at else mistake.blocked_at
-  Created(add(edit tx, toolroom, mold, NewBlockage { ..new, blocked_at }))
+  (unblocked_at, unblocked_by) = match new.unblocked_at {
+    none => (mistake.unblocked_at, mistake.unblocked_by)
+    some(given) => (given, given.map(_ => toolroom.id.value))
+  }
+
+  corrected = NewBlockage { cavity: new.cavity, reason: new.reason, blocked_at, unblocked_at }
+  Created(add(edit tx, toolroom, mold, corrected, unblocked_by))
 }
 
 fn require_order(blocked_at: Moment, unblocked_at: Moment) {

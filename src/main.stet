@@ -12,6 +12,8 @@
 // - Lifetime shots are lost. They're the sum of the runs, which the database won't let be deleted
 //   or rewritten, and maintenance.stet claims that it reaches no run.
 // - A record is rewritten, or a voiding is undone. The database refuses both.
+// - A correction moves a blockage's beginning or end without being asked to. blockages.stet claims
+//   that it keeps whichever it isn't given.
 // - Someone does another role's job. Rows can only be written through a caller's type in
 //   access.stet, and access.tests tries each route.
 //

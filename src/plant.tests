@@ -39,13 +39,16 @@ pub fn Plant.at_mold(self, mold_id: Int) -> Plant { Plant { ..self, mold_id } }
 // has four cavities and a limit of 1000 shots, and has been tracked since February.
 pub fn with_plant(scene: fn(Plant)) { with_server(() => scene(set_up())) }
 
-pub fn set_up() -> Plant {
-  plant = Plant {
+pub fn hire_staff() -> Plant {
+  Plant {
     ann: hire("ann", "operator"),
     tom: hire("tom", "toolroom"),
     sue: hire("sue", "supervisor"),
   }
+}
 
+pub fn set_up() -> Plant {
+  plant = hire_staff()
   for press in [`{"name":"P1"}`, `{"name":"P2"}`] {
     expect plant.sue.post("/presses", press).status() == 201
   }
@@ -101,6 +104,12 @@ pub data RunBody is Json {
 // Ann logs a run.
 pub fn Plant.run(self, shots: Int, open_cavities: Int = 4, started_at: Text? = none) -> Reply {
   @ann.post("/molds/{@mold_id}/runs", run_body(shots, open_cavities, started_at))
+}
+
+// Ann logs a run on the given press, with all four cavities open.
+pub fn Plant.run_on(self, press_id: Int, shots: Int, started_at: Text) -> Reply {
+  body = RunBody { press_id, shots, good_parts: 4 * shots, started_at }
+  @ann.post("/molds/{@mold_id}/runs", json.encode(body))
 }
 
 // The mold's shots since maintenance, and in its lifetime.
@@ -171,9 +180,10 @@ pub fn Plant.correct_run(
   shots: Int,
   good_parts: Int,
   scrap_parts: Int = 0,
+  press_id: Int = 1,
 ) -> Reply {
   body = json.object()
-    .put("press_id", 1)
+    .put("press_id", press_id)
     .put("shots", shots)
     .put("good_parts", good_parts)
     .put("scrap_parts", scrap_parts)

@@ -3,8 +3,14 @@ import keys { FakeKeys }
 import sim
 import tasks
 import time
+import server/db { Schema }
 import server/scenarios { Reply }
-import ./plant { Plant, february, hire, refusal, run_body, void_as, with_plant }
+import server/test_db
+import ./database
+import ./main
+import ./plant {
+  Plant, february, hire, june, refusal, run_body, void_as, with_plant, with_plant_in_june,
+}
 
 with scenarios, Keys, KeyChecks = plant.fake_keys()
 
@@ -176,5 +182,81 @@ test "a refused run can be sent again under its key, and a retried release is gr
     }
 
     expect floor.mold().int_at("released_shots") == 100 and floor.shots() == (1100, 1100)
+  })
+}
+
+test "a run that's entered again is refused, whoever sends it and however its time is written" {
+  with_plant_in_june(floor => {
+    run = run_body(450, started_at: june(6))
+    ann = floor.ann.with_header("idempotency-key", "shift 1")
+    first = ann.post("/molds/1/runs", run)
+    retried = ann.post("/molds/1/runs", run)
+    expect first.status() == 201 and retried.status() == 201 and retried.body == first.body
+
+    again = hire("bo", "operator").post("/molds/1/runs", run)
+    expect floor.shots() == (450, 450)
+    expect refusal(again) == "409 duplicate_run" and again.text_at("error").ends_with("run 1")
+    in_local_time = run_body(600, started_at: "2026-06-01T08:00:00+02:00")
+    expect refusal(floor.sue.post("/molds/1/runs", in_local_time)) == "409 duplicate_run"
+    expect floor.run(200, started_at: june(14)).status() == 201 and floor.shots() == (650, 650)
+  })
+}
+
+test "a correction can't move a run onto another, and a voided run leaves its start free" {
+  with_plant_in_june(floor => {
+    expect floor.run_on(1, 450, june(6)).status() == 201
+    expect floor.run_on(2, 50, june(6)).status() == 201
+    moved = floor.correct_run(2, 50, 200, press_id: 1)
+    expect refusal(moved) == "409 duplicate_run" and floor.shots() == (500, 500)
+
+    corrected = floor.correct_run(1, 400, 1600, press_id: 1)
+    expect corrected.status() == 201 and floor.shots() == (450, 450)
+    expect void_as(floor.sue, "runs/{corrected.int_at("id")}").status() == 200
+    expect floor.run_on(1, 300, june(6)).status() == 201 and floor.shots() == (350, 350)
+  })
+}
+
+test "a run that two operators enter at once is counted once, if they give its start" {
+  with_plant_in_june(floor => {
+    operators = [floor.ann, hire("bo", "operator")]
+    (later, delay) = (each(0, 1), each(0ms, 1ms, 4ms))
+    replies = simulate(only: [], () => tasks.map_index(2, i => {
+      if i == later { sim.sleep(delay) }
+      operators[i].post("/molds/1/runs", run_body(450, started_at: june(6)))
+    }))
+
+    outcomes = replies.map(reply => if reply.status() == 201 { "201" } else { refusal(reply) })
+    expect outcomes.sorted() == ["201", "409 duplicate_run"] and floor.shots() == (450, 450)
+    for operator in operators {
+      expect operator.post("/molds/1/runs", run_body(100)).status() == 201
+    }
+
+    expect floor.shots() == (650, 650)
+  })
+}
+
+// The migrations of the last program that accepted a run twice, and a pair that it left.
+const steps_that_allowed_pairs = 33
+
+const a_pair: Sql = """
+  insert into press (name) values ('P1');
+  insert into mold (
+    name, cavities, shot_limit, tracked_from, last_change_at,
+    opening_lifetime_shots, opening_shots_since_maintenance)
+  values ('Cap', 4, 1000, '2026-06-01Z', now(), 0, 0);
+  insert into run (
+    mold_id, press_id, started_at, shots, open_cavities, good_parts, scrap_parts,
+    recorded_by, recorded_at)
+  select 1, 1, '2026-06-01 06:00Z', 450, 4, 1800, 0, 1, now() from generate_series(1, 2)
+  """
+
+test "a pair of runs in an older database counts until one is voided, and can be corrected" {
+  older = database.Migrations.steps[..steps_that_allowed_pairs]
+  test_db.run(main.main, older, inserts: [a_pair], () => {
+    floor = plant.hire_staff()
+    expect floor.shots() == (900, 900)
+    expect refusal(floor.run_on(1, 450, june(6))) == "409 duplicate_run"
+    expect floor.correct_run(1, 400, 1600).status() == 201 and floor.shots() == (850, 850)
+    expect void_as(floor.sue, "runs/2").status() == 200 and floor.shots() == (400, 400)
   })
 }

@@ -219,3 +219,31 @@ test "the database refuses a blockage of a cavity that the mold doesn't have" {
     expect test_db.rows("select cavity from blockage") == [[some("4")]]
   })
 }
+
+test "the database refuses a second run with the same mold, press and start" {
+  with_plant(floor => {
+    lid = floor.at_mold(floor.add_mold("Lid", 1000))
+    others = [
+      lid.run_on(1, 10, february(5)),
+      floor.run_on(2, 10, february(5)),
+      floor.run_on(1, 10, "2027-02-05T00:00:00.000001Z"),
+      floor.run_on(1, 10, february(5)),
+      void_as(floor.sue, "runs/4"),
+    ]
+
+    expect others.all(reply => reply.status() is 200 | 201)
+    expect refuser(insert_run(10, 4, 40, february(5))) is none
+    expect is_refused_by("run_is_entered_once", insert_run(20, 4, 80, february(5)))
+
+    // Nor can the run on press 2 be moved there.
+    correction = insert_run(10, 4, 40, february(5), replaces_id: 2)
+    expect is_refused_by(
+      "run_is_entered_once",
+      """
+        with voided as (
+          update run set voided_at = now(), voided_by = 4, void_reason = 'typo' where id = 2)
+        {correction}
+        """,
+    )
+  })
+}

@@ -103,9 +103,13 @@ fn some_run(model: Model, day: Int) -> ModelRun {
 fn settle_run(edit model: Model, run: ModelRun, reply: Reply, replaces: ModelRun? = none) {
   var next = copy model
   next.runs.retain(each => some(each.id) != replaces?.id)
+  earlier = next.runs.first_where(each => each.press == run.press and each.day == run.day)
   next.runs.push(run)
   adds_shots = run.shots > (replaces?.shots else 0)
-  if not next.reconciles() {
+  if earlier is some(other) {
+    expect refusal(reply) == "409 duplicate_run"
+    expect reply.text_at("error").ends_with("run {other.id}")
+  } else if not next.reconciles() {
     expect refusal(reply) == "422 parts_mismatch"
   } else if adds_shots and next.is_over(run.day) {
     expect refusal(reply) == "409 over_limit"
@@ -139,11 +143,11 @@ fn log_run(edit model: Model, floor: Plant, day: Int) {
 fn correct_run(edit model: Model, floor: Plant) {
   if model.runs.is_empty() { return }
   mistake = model.runs[Sim.below(model.runs.size)]
-  run = ModelRun { ..some_run(model, mistake.day), press: 1 }
+  run = some_run(model, mistake.day)
   settle_run(
     edit model,
     run,
-    floor.correct_run(mistake.id, run.shots, run.good, run.scrap),
+    floor.correct_run(mistake.id, run.shots, run.good, run.scrap, run.press),
     mistake,
   )
 }

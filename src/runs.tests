@@ -260,3 +260,25 @@ test "a pair of runs in an older database counts until one is voided, and can be
     expect void_as(floor.sue, "runs/2").status() == 200 and floor.shots() == (400, 400)
   })
 }
+
+test "of a run and a correction that race for one press and start, one is saved" {
+  with_plant_in_june(floor => {
+    expect floor.run_on(2, 50, june(6)).status() == 201
+    (later, delay) = (each(0, 1), each(0ms, 1ms, 4ms))
+    replies = simulate(only: [], () => tasks.map_index(2, i => {
+      if i == later { sim.sleep(delay) }
+      if i == 0 {
+        floor.run_on(1, 450, june(6))
+      } else {
+        floor.correct_run(1, 50, 200, press_id: 1)
+      }
+    }))
+
+    if replies[0].status() == 201 {
+      expect refusal(replies[1]) == "409 duplicate_run" and floor.shots() == (500, 500)
+    } else {
+      expect refusal(replies[0]) == "409 duplicate_run" and replies[1].status() == 201
+      expect floor.shots() == (50, 50)
+    }
+  })
+}

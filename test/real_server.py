@@ -140,6 +140,15 @@ def race_one_run_with_its_retries(operator, toolmaker):
     assert call(toolmaker, mold)[1]["lifetime_shots"] == 100
 
 
+def race_to_enter_one_run(operators, toolmaker, name):
+    mold = add_mold(toolmaker, name, 4, 1000)
+    run = {**run_of(450, 4), "started_at": call(toolmaker, mold)[1]["tracked_from"]}
+    replies = at_once(16, lambda i: call(operators[i % 4], f"{mold}/runs", run, i % 2))
+    outcomes = Counter((status, reply.get("code")) for status, reply in replies)
+    assert outcomes == {(201, None): 1, (409, "duplicate_run"): 15}, outcomes
+    assert call(toolmaker, mold)[1]["lifetime_shots"] == 450
+
+
 def send_the_largest_inputs(operator, toolmaker, supervisor):
     shots, cavities = 10**9, 10**4
     mold = add_mold(toolmaker, "\U0001f527" * 100, cavities, shots)
@@ -160,6 +169,7 @@ try:
 
     for turn in range(5):
         race_for_the_last_shots(operators, toolmaker, f"Raced {turn}")
+        race_to_enter_one_run(operators, toolmaker, f"Entered {turn}")
         for kind in ["correction", "maintenance", "lowered limit", "voided release"]:
             race_runs_with_a_change(operators, toolmaker, supervisor, kind, turn)
     race_one_run_with_its_retries(operators[0], toolmaker)

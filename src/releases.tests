@@ -1,8 +1,8 @@
 import keys { FakeKeys }
 import sim
 import tasks
-import server/scenarios
-import ./plant { february, hire, refusal, run_body, void_as, with_plant }
+import server/scenarios { Reply }
+import ./plant { Plant, RunBody, february, hire, refusal, run_body, void_as, with_plant }
 
 with scenarios, Keys, KeyChecks = plant.fake_keys()
 
@@ -83,6 +83,14 @@ test "maintenance that's done now is accepted, however far past its limit the mo
   })
 }
 
+// Each run is on a press of its own, so that any number can start at the very same time.
+fn run_on_a_new_press(floor: Plant, shots: Int, day: Int) -> Reply {
+  name = "P{floor.sue.get("/presses").int_at("items.size") + 1}"
+  press_id = floor.sue.post("/presses", json.object().put("name", name).finish()).int_at("id")
+  body = RunBody { press_id, shots, good_parts: 4 * shots, started_at: february(day) }
+  floor.sue.post("/molds/1/runs", json.encode(body))
+}
+
 // This asks nothing of which period a release is in. It fills every period, and counts the shots.
 test "each released shot can be made exactly once, in whatever order things are recorded" (
   _seed: sim.Seed,
@@ -95,13 +103,12 @@ test "each released shot can be made exactly once, in whatever order things are 
       match Sim.below(8) {
         0 => if day > 1 and floor.maintain(february(day)).status() == 201 { period_starts.add(day) }
         1..=3 => released += floor.release(200, february(day)).int_at("extra_shots")
-        else => _ = floor.sue.post("/molds/1/runs", run_body(600, started_at: february(day)))
+        else => _ = run_on_a_new_press(floor, 600, day)
       }
     }
 
     for day in period_starts {
-      run = run_body(200, started_at: february(day))
-      while floor.sue.post("/molds/1/runs", run).status() == 201 {}
+      while run_on_a_new_press(floor, 200, day).status() == 201 {}
     }
 
     expect floor.mold().int_at("lifetime_shots") == 1000 * period_starts.size + released

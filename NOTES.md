@@ -8,7 +8,6 @@
 - **Should a new limit apply to shots that were already made?** Taken as yes: every period is judged by today's limit. So once a limit is raised from 1,000 to 2,000, a supervisor can log 1,900 shots from before the last maintenance with no release, and released shots that the new limit covers can be made again. The alternative is the limit at the run's own time.
 - **May backdated maintenance be refused?** Taken as yes, where it could let a release be used twice (see below). The alternative is to tie each release to the runs that used it.
 - **How far back may an operator date a run?** Taken as back to the last maintenance. So one who dates a run into an old blockage can leave that cavity's parts out, though the run's `recorded_at` shows that it was late. The alternative is to need a supervisor after a shift or a day.
-- **Is the same run, sent twice with no idempotency key, one run or two?** Taken as two, even with the same press and `started_at`. A supervisor can void one.
 - **Should a change to a mold's opening counts stay on record?** Taken as no. Until the mold has other records, the toolroom can rewrite them, lifetime shots included, and the old counts aren't kept.
 
 ## Rules that must always hold
@@ -19,6 +18,7 @@
 5. A run that's sent again within a day under the same idempotency key is counted once, and a refused run isn't counted at all.
 6. A mistaken run, blockage, maintenance or release stays on record, with who voided it, when and why, and no longer counts.
 7. Correcting a blockage changes when it began or ended only if the correction says so.
+8. A run that's entered twice with the same mold, press and start is counted once, even when two operators submit it at once. If a database already held such a pair, both count until a supervisor voids one.
 
 ## Other rules
 A *period* is the time from one maintenance until the next.
@@ -32,6 +32,8 @@ A *period* is the time from one maintenance until the next.
 - Lowering a limit, voiding a release, or voiding or backdating maintenance is allowed even if it leaves a mold past its limit. Its runs stand, and the next one needs a release for all of the excess.
 - But backdated maintenance is refused if it would leave shots uncovered on one side of it and released shots unused on the other. Void the release first, and grant it again with those shots' time as `applies_at`.
 - A run's correction keeps its mold and its time. To change either, void it and log it again. A correction that adds no shots isn't held to the limit.
+- A correction that moves a run to another press can be refused as a duplicate. One that keeps its press can't.
+- An operator's run from before the last maintenance gets its 403 even if it's also a duplicate.
 - A blockage's correction that keeps its end also keeps who ended it. One that gives an end, even the same one, is recorded as ended by its sender.
 - A kept end is held to the same rules as one that's given. If a correction is refused, the first blockage stands.
 - A blockage can't be added, ended, corrected or voided in a way that changes an accepted run's open cavities. Void the run first.

@@ -61,10 +61,13 @@ A list has up to 100 `items`, or fewer with `?limit=`. Pass its `next` as `?afte
 
 A refusal has an `error` in words. A run whose parts don't add up gets 422 with the `code` `parts_mismatch`, and one past the limit gets 409 with `over_limit`.
 
+Before either of those, a run gets 409 with `duplicate_run` if its mold already has one that isn't voided, on the same press and with the same `started_at`. The `error` ends with that run's id. The counts, the sender and the time's offset make no difference. **Only an exact match is caught.** Runs whose starts differ, even by a microsecond, are different runs, and so are runs that give no start. If one run is entered twice in that way, both count until a supervisor voids one.
+
 ## What's proved, checked and tested
 
 **Proved,** for every input. A proof follows the server's code up to each SQL statement, and can't see what the statement does. So it takes the database's answers as given, and "saved" here means handed to the function that has the `insert`.
 - Every run that's saved has parts that add up, and fits its releases and the limit that its mold has when it's saved. The one exception is a correction that adds no shots to the run that it has just voided, whose parts still have to add up. The cavities, the count and the releases are asked for as of the run's own time, after the mold's lock is taken in the same transaction. The SQL that finds them, and that the lock holds others off, are only tested.
+- A run is saved only if no other was found with its mold, press and start, after that lock was taken. The one exception is a correction that keeps its press. If one is found, the run's counts aren't judged. The SQL that finds it is only tested.
 - Once those facts are read, a run that adds up and fits is saved. It has the counts, press and time that were sent, and a correction keeps its mistake's time.
 - A blockage's correction is saved with the beginning and the end that it gives, or with no end for a null. Where it leaves one out, it has that of the blockage that it has just voided, and a kept end keeps who ended it.
 - Recording or voiding maintenance reaches no other table, apart from taking the mold's lock, so it can't erase a run. It's saved for the mold and the time that were asked for. That the count then starts again, and that lifetime shots are added up rightly, are only tested.
@@ -76,6 +79,7 @@ The compiler lets only the functions listed in src/main.stet write to the databa
 
 **Checked by the database** at every commit, whoever sends the statement, unless the tables' owner turns the rules off:
 - A new run's parts, open cavities and limit. A correction that adds no shots is let off the limit.
+- No other run that counts has a new run's mold, press and start. A correction that keeps its press is let off.
 - A blockage is of a cavity that the mold has, and can't be added, ended, moved or voided so as to contradict an accepted run.
 - New maintenance doesn't part a release from the shots that it covers under today's limit, which would let it be used again.
 - No run, blockage, maintenance, release or limit change is deleted or rewritten. A blockage can be ended once, and all but a limit change can be voided once, after which who, when and why can't change.
@@ -85,6 +89,7 @@ The database doesn't check roles, or that a new limit has its limit change, and 
 
 **Only tested:** all of the SQL, retries, that a voided record no longer counts, that one mold's records leave another's alone, and the report's order.
 - Generated histories of several molds are compared with a plain model.
-- A run is raced against other runs, a blockage, a correction, maintenance, a lowered limit, and the voiding of a release or of maintenance. Most of those races are also run across two real servers.
+- A run is raced against other runs, a copy of itself, a blockage, a correction, maintenance, a lowered limit, and the voiding of a release or of maintenance. Most of those races are also run across two real servers. A blockage's correction is raced against its unblocking.
+- The server is started on an older database that holds a run twice.
 - A correction is tried under crashes and lost replies.
 - The counts, the report and each write to a mold are timed in a plant with a million runs.

@@ -364,5 +364,22 @@ pub Migrations is db.Schema {
     ),
     db_rules.drop("new_blockage_fits_runs"),
     db_rules.drop("blockage_still_fits_runs"),
+
+    // This can't be a unique index, since a database may already hold a run twice. That's also why
+    // a correction that keeps its press is let off.
+    db_rules.on_insert(
+      "run_is_entered_once",
+      "run",
+      """
+        not exists (
+          select 1 from run other
+          where other.mold_id = new.mold_id and other.press_id = new.press_id
+            and other.started_at = new.started_at and other.voided_at is null and other.id <> new.id)
+        or exists (
+          select 1 from run mistake
+          where mistake.id = new.replaces_id and mistake.mold_id = new.mold_id
+            and mistake.press_id = new.press_id)
+        """,
+    ),
   ]
 }

@@ -7,6 +7,8 @@
 //   refuses a blockage that would contradict it later.
 // - A run passes the limit with no release. `rules.accept` refuses it under the mold's lock, and
 //   the database checks again at the commit.
+// - A run that's entered twice, with the same mold, press and start, counts twice.
+//   `runs.accept_and_save` refuses it under the mold's lock, and the database checks again.
 // - A release is used twice. The database refuses maintenance that's dated between a release and
 //   the shots that it covers.
 // - Lifetime shots are lost. They're the sum of the runs, which the database won't let be deleted
@@ -56,6 +58,12 @@ claim before runs.insert(_, _, mold, entry, run) inside db.change {
       or run.counts.shots <= (entry.replaces?.shots else 0))
 }
 
+// No other run was found with its press and start, or else it's a correction that keeps its press.
+claim before runs.insert(_, _, mold, entry) inside db.change {
+  last runs.find_entered(_, mold, entry.press_id, entry.started_at) returned none
+    or entry.replaces?.press_id == some(entry.press_id)
+}
+
 // A correction takes the place of a run from the same moment, which its transaction has voided.
 claim before runs.insert(_, _, mold, entry) inside db.change {
   if entry.replaces is some(mistake) {
@@ -68,6 +76,8 @@ claim before runs.insert(_, _, mold, entry) inside db.change {
 // that writes nothing but the one run.
 claim before blockages.open_cavities(_, mold) inside db.change { access.lock_mold returned mold }
 claim before wear.in_period_of(_, mold) inside db.change { access.lock_mold returned mold }
+
+claim before runs.find_entered(_, mold) inside db.change { access.lock_mold returned mold }
 
 claim before runs.insert inside runs.accept_and_save {
   blockages.open_cavities called and wear.in_period_of called

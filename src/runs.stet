@@ -1,4 +1,4 @@
-// Press runs. rules.stet decides whether one is accepted.
+// Press runs. One that's already on record is refused, and rules.stet decides on any other.
 import error
 import json { Json }
 import sql { Row }
@@ -161,6 +161,13 @@ fn accept_and_save(
   claim never uses Db.write except [insert]
   claim insert.calls.size <= 1
 
+  // A run that's already on record is refused before its counts are judged, and no other is.
+  spec keeps_its_press = entry.replaces?.press_id == some(entry.press_id)
+  claim if require_press returned _ {
+    (blockages.open_cavities called)
+      == (keeps_its_press or find_entered(_, mold, entry.press_id, entry.started_at) returned none)
+  }
+
   // Once its facts have been read, a run that adds up and fits isn't refused.
   claim insert called
     or not (last blockages.open_cavities returned open
@@ -170,6 +177,7 @@ fn accept_and_save(
         <= mold.shot_limit + so_far.released_shots)
 
   require_press(edit tx, entry.press_id)
+  refuse_duplicate(edit tx, mold, entry)
   open_cavities = blockages.open_cavities(edit tx, mold, entry.started_at)
   so_far = wear.in_period_of(edit tx, mold, entry.started_at)
   replaced_shots = entry.replaces?.shots else 0
@@ -198,6 +206,27 @@ fn insert(
       {entry.replaces?.id}, {entry.recorded_by}, {mold.now})
     returning *
     """))
+}
+
+fn refuse_duplicate(edit tx: Tx, mold: LockedMold, entry: Entry) {
+  // An older database may hold a run twice, and either can still be corrected on its own press.
+  if entry.replaces?.press_id == some(entry.press_id) { return }
+
+  if find_entered(edit tx, mold, entry.press_id, entry.started_at) is some(id) {
+    fail error.conflict(
+      "the mold already has a run on that press with that start, which is run {id}",
+      code: "duplicate_run",
+    )
+  }
+}
+
+// The id of the first run that isn't voided and has this mold, press and start.
+fn find_entered(edit tx: Tx, mold: LockedMold, press_id: Int, started_at: Moment) -> Int? {
+  tx.one<Int>("""
+    select id from {access.runs()}
+    where mold_id = {mold.id} and press_id = {press_id} and started_at = {started_at}
+    order by id limit 1
+    """)
 }
 
 fn require_press(edit tx: Tx, id: Int) {

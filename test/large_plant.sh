@@ -97,7 +97,12 @@ call "$toolmaker" 201 /molds/1/releases \
 call "$toolmaker" 200 "/molds/1/releases/$(last_id)/void" "$void"
 
 call "$supervisor" 201 /molds/1/runs "${run%?}, \"started_at\": $long_ago}"
-call "$supervisor" 201 "/molds/1/runs/$(last_id)/correction" "${run%?}, \"reason\": \"typo\"}"
+late_run=$(last_id)
+call "$supervisor" 409 /molds/1/runs "${run%?}, \"started_at\": $long_ago}"
+grep -q "run $late_run\".*duplicate_run" reply.json
+call "$supervisor" 201 "/molds/1/runs/$late_run/correction" "${run%?}, \"reason\": \"typo\"}"
+call "$supervisor" 201 "/molds/1/runs/$(last_id)/correction" \
+  '{"press_id": 2, "shots": 1000, "good_parts": 4000, "scrap_parts": 0, "reason": "wrong press"}'
 call "$supervisor" 200 "/molds/1/runs/$(last_id)/void" "$void"
 
 call "$toolmaker" 201 /molds/1/maintenance '{"work": "cleaned"}'
@@ -111,3 +116,5 @@ call "$toolmaker" 409 /molds/1/blockages \
 call "$toolmaker" 200 /molds/1/blockages/2/void "$void"
 call "$toolmaker" 201 /molds/1/blockages/1/correction '{"cavity": 4, "reason": "wrong cavity"}'
 call "$toolmaker" 200 "/molds/1/blockages/$(last_id)/unblock" '{}'
+call "$toolmaker" 201 "/molds/1/blockages/$(last_id)/correction" '{"cavity": 3, "reason": "typo"}'
+grep -q '"unblocked_by":3' reply.json

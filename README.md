@@ -67,8 +67,8 @@ Before either of those, a run gets 409 with `duplicate_run` if its mold already 
 
 **Proved,** for every input. A proof follows the server's code up to each SQL statement, and can't see what the statement does. So it takes the database's answers as given, and "saved" here means handed to the function that has the `insert`.
 - Every run that's saved has parts that add up, and fits its releases and the limit that its mold has when it's saved. The one exception is a correction that adds no shots to the run that it has just voided, whose parts still have to add up. The cavities, the count and the releases are asked for as of the run's own time, after the mold's lock is taken in the same transaction. The SQL that finds them, and that the lock holds others off, are only tested.
-- A run is saved only if no other was found with its mold, press and start, after that lock was taken. The one exception is a correction that keeps its press. If one is found, the run's counts aren't judged. The SQL that finds it is only tested.
-- Once those facts are read, a run that adds up and fits is saved. It has the counts, press and time that were sent, and a correction keeps its mistake's time.
+- A run is saved only if no other was found with its mold, press and start, after that lock was taken. The one exception is a correction that keeps its press. If one is found, the run is refused before its counts are judged. The SQL that finds it, and the refusal's code and words, are only tested.
+- Any other run that adds up and fits is saved, once its cavities, count and releases have been read. It has the counts, press and time that were sent, and a correction keeps its mistake's time.
 - A blockage's correction is saved with the beginning and the end that it gives, or with no end for a null. Where it leaves one out, it has that of the blockage that it has just voided, and a kept end keeps who ended it.
 - Recording or voiding maintenance reaches no other table, apart from taking the mold's lock, so it can't erase a run. It's saved for the mold and the time that were asked for. That the count then starts again, and that lifetime shots are added up rightly, are only tested.
 - Only a caller with the toolroom's role registers or corrects a mold, changes a limit, blocks or unblocks a cavity, records maintenance or grants a release. Only a supervisor voids a run, and only the admin adds an account or hands out a token. A record is voided in its caller's name. An operator's run is saved only if no later maintenance was found. Finding that, and a token's account and role, is only tested.

@@ -137,6 +137,12 @@ pub Presses is row_ids.Table {
 pub fn presses() -> sql.Rows<Presses> { Presses.rows().read_only() }
 pub fn Supervisor.presses(self) -> sql.Writable<Presses, sql.Everyone> { Presses.rows() }
 
+// Jobs start on a press in turn, so that each sees the last. Lock the mold first, or two starts
+// could deadlock. Returns false if there's no such press.
+pub fn lock_press(edit tx: Tx, id: Int) -> Bool {
+  tx.one<Int>("select id from {Presses.rows()} where id = {id} for no key update") is not none
+}
+
 pub type Molds {}
 Molds is tables.Shared { name = "mold" }
 
@@ -165,7 +171,10 @@ pub check LockedMold {
   pub shot_limit: Shots,
   pub tracked_from: Moment,
   pub now: Moment,  // Later than any earlier change to this mold, even if the clock has gone back.
+  pub job: RunningJob?,
 }
+
+pub data RunningJob is Row { id: Int, press_id: Int, started_at: Moment, started_by: Int }
 
 data MoldAtLock is Row { cavities: Cavities, shot_limit: Shots, tracked_from: Moment, now: Moment }
 
@@ -180,7 +189,18 @@ pub fn lock_mold(edit tx: Tx, id: Int) -> LockedMold {
       """)
   )
 
-  LockedMold { id, cavities, shot_limit, tracked_from, now }
+  // The statement above can't read this, as it sees other tables as they were before it waited.
+  job = tx.one<RunningJob>("select * from {running_jobs()} where mold_id = {id}")
+  LockedMold { id, cavities, shot_limit, tracked_from, now, job }
+}
+
+// A running job has the mold to itself from its start on.
+pub fn LockedMold.require_no_job_at(self, time: Moment) {
+  claim fails == (@job is some(job) and job.started_at <= time)
+
+  if @job is some(job) and time >= job.started_at {
+    fail error.conflict("the mold is busy with job {job.id}", code: "mold_busy")
+  }
 }
 
 // When something happened to the mold. What came before `tracked_from` is in its opening counts.
@@ -273,4 +293,19 @@ pub fn Toolroom.releases(self, mold: LockedMold) -> sql.Writable<Releases, sql.E
 // For corrections. An operator who could void a run could make room under the limit.
 pub fn Supervisor.runs(self, mold: LockedMold) -> sql.Writable<Runs, sql.Everyone> {
   Runs.rows().restrict_to("mold_id = {mold.id}")
+}
+
+pub type Jobs {}
+Jobs is tables.Shared { name = "job" }
+
+pub Jobs is row_ids.Table {
+  Key = Int
+  fn column() -> row_ids.Column { Jobs.whole().ids_in("id") }
+}
+
+pub fn job_history() -> sql.Rows<Jobs> { Jobs.rows().read_only() }
+pub fn running_jobs() -> sql.Rows<Jobs> { job_history().where("status = 'running'") }
+
+pub fn RunLogger.jobs(self, mold: LockedMold) -> sql.Writable<Jobs, sql.Everyone> {
+  Jobs.rows().restrict_to("mold_id = {mold.id}")
 }

@@ -25,6 +25,9 @@ test "each job is open to its roles and no others" {
     ("POST /molds/1/runs", "operator supervisor"),
     ("POST /molds/1/runs/1/void", "supervisor"),
     ("POST /molds/1/runs/1/correction", "supervisor"),
+    ("POST /molds/1/jobs", "operator supervisor"),
+    ("GET /jobs", "operator toolroom supervisor admin"),
+    ("GET /molds/1/jobs", "operator toolroom supervisor admin"),
     ("GET /reports/nearest-limits", "supervisor"),
     ("GET /molds/1/runs", "operator toolroom supervisor admin"),
   ]

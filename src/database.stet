@@ -381,5 +381,30 @@ pub Migrations is db.Schema {
             and mistake.press_id = new.press_id)
         """,
     ),
+    db.step(
+      "create_job",
+      """
+        create table job (
+          id bigserial primary key,
+          mold_id bigint not null references mold,
+          press_id bigint not null references press,
+          planned_shots bigint not null check (planned_shots > 0),
+          started_at timestamptz not null,
+          started_by bigint not null references account,
+          status text not null default 'running',
+          ended_at timestamptz,
+          ended_by bigint references account,
+          run_id bigint unique references run,
+          cancel_reason text,
+          constraint job_fits_its_status check (case status
+            when 'running' then num_nonnulls(ended_at, ended_by, run_id, cancel_reason) = 0
+            when 'finished' then num_nulls(ended_at, ended_by, run_id) = 0 and cancel_reason is null
+            when 'cancelled' then num_nulls(ended_at, ended_by, cancel_reason) = 0 and run_id is null
+            else false end));
+        create index job_by_mold on job (mold_id, id);
+        create unique index one_job_on_a_mold on job (mold_id) where status = 'running';
+        create unique index one_job_on_a_press on job (press_id) where status = 'running'
+        """,
+    ),
   ]
 }

@@ -37,6 +37,7 @@ import ./releases
 import ./maintenance
 import ./blockages
 import ./runs
+import ./jobs
 import ./shot_limits
 import ./molds
 import ./presses
@@ -123,6 +124,7 @@ claim never uses Db.write except [
   accounts.revoke_token,
   blockages.add,
   blockages.unblock,
+  jobs.insert,
   maintenance.insert,
   molds.add_mold,
   molds.correct_mold,
@@ -140,6 +142,7 @@ fn add_routes(edit router: http.Router<Text>) {
   molds.add_routes(edit router)
   shot_limits.add_routes(edit router)
   runs.add_routes(edit router)
+  jobs.add_routes(edit router)
   blockages.add_routes(edit router)
   maintenance.add_routes(edit router)
   releases.add_routes(edit router)

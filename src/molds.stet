@@ -40,6 +40,8 @@ data Mold is Row {
   shots_since_maintenance: Int,
   released_shots: Int,
   shots_to_limit: Int,
+  held_shots: Int,
+  free_shots: Int,
   blocked_cavities: List<Int>,
 }
 

@@ -120,6 +120,22 @@ pub fn Plant.shots(self) -> (Int, Int) {
 
 pub fn refusal(reply: Reply) -> Text { "{reply.status()} {reply.text_at("code")}" }
 
+// Like `refusal`, for a request that may have worked.
+pub fn outcome(reply: Reply) -> Text {
+  if reply.status() < 300 { "{reply.status()}" } else { refusal(reply) }
+}
+
+// Ann starts a job.
+pub fn Plant.start_job(self, planned_shots: Int, press_id: Int = 1) -> Reply {
+  body = json.object().put("press_id", press_id).put("planned_shots", planned_shots)
+  @ann.post("/molds/{@mold_id}/jobs", body.finish())
+}
+
+pub fn Plant.held_and_free(self) -> (Int, Int) {
+  mold = @mold()
+  (mold.int_at("held_shots"), mold.int_at("free_shots"))
+}
+
 data BlockageBody is Json {
   cavity: Int,
   reason: Text = "flash",
@@ -199,7 +215,7 @@ pub fn Plant.add_one_of_each(self) {
 
 // The mold, and each list of its records.
 pub fn Plant.everything(self) -> List<Text> {
-  ["", "/runs", "/blockages", "/maintenance", "/releases", "/limit-changes"].map(path => {
+  ["", "/runs", "/jobs", "/blockages", "/maintenance", "/releases", "/limit-changes"].map(path => {
     reply = @ann.get("/molds/{@mold_id}{path}")
     expect reply.status() == 200
     reply.body

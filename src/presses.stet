@@ -42,3 +42,8 @@ fn rename_press(supervisor: Supervisor, edit tx: Tx, id: Int, new: Named) -> Pre
     )
   )
 }
+
+// For a run or a job that names a press that isn't there.
+pub fn unknown(id: Int) -> error.Error {
+  error.new(422, "there's no press {id}", code: "unknown_press")
+}

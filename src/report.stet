@@ -21,6 +21,8 @@ data Ranked is Row {
   shots_since_maintenance: Int,
   released_shots: Int,
   shots_to_limit: Int,
+  held_shots: Int,
+  free_shots: Int,
 }
 
 Ranked is Json { writes_null = true }
@@ -62,7 +64,8 @@ fn scrap_rate(good_parts: Size, scrap_parts: Size) -> Rate? {
 // The fewest shots to the limit come first. Releases don't count, since they don't undo wear.
 fn nearest_limits(_: Supervisor, edit tx: Tx, paging: Paging) -> Page<Line> {
   molds: sql.Rows<Ranked> = """
-    select id, name, shot_limit, maintained_at, shots_since_maintenance, released_shots, shots_to_limit
+    select id, name, shot_limit, maintained_at, shots_since_maintenance, released_shots,
+      shots_to_limit, held_shots, free_shots
     from {access.molds()} join {wear.standings()} using (id)
     """
   page = tx.page<Ranked>(molds, "shots_to_limit, id", paging.page())

@@ -1,4 +1,5 @@
-// Whether a run is accepted. Nothing here reads the database: callers pass in the facts.
+// Whether a run is accepted, and whether a job's shots can be held. Nothing here reads the
+// database: callers pass in the facts.
 must not panic
 
 import ./fields { CavityCount, Parts, ShotCount, Shots }
@@ -65,4 +66,21 @@ pub fn accept(
   }
 
   Accepted { counts: run, open_cavities }
+}
+
+// By how many shots a job's plan exceeds those that are free.
+pub data Shortfall { shots: Int }
+
+// `wear` is that of a mold with no running job.
+pub fn hold(planned_shots: Shots, wear: Wear) {
+  spec needed = wear.shots_since_maintenance + planned_shots
+  spec allowed = wear.shot_limit + wear.released_shots
+  claim if needed <= allowed {
+    succeeds
+  } else {
+    fails Shortfall { shots } and shots == needed - allowed
+  }
+
+  free_shots = wear.shot_limit + wear.released_shots - wear.shots_since_maintenance
+  if planned_shots > free_shots { fail Shortfall { shots: planned_shots - free_shots } }
 }

@@ -11,6 +11,7 @@ import ./access { Accounts, LockedMold, RunLogger, Runs, Supervisor }
 import ./blockages
 import ./fields { Paging, Parts, Reason, Shots }
 import ./maintenance
+import ./presses
 import ./rules { Accepted, Counts, Refusal }
 import ./voiding { Voiding }
 import ./wear
@@ -231,7 +232,7 @@ fn find_entered(edit tx: Tx, mold: LockedMold, press_id: Int, started_at: Moment
 
 fn require_press(edit tx: Tx, id: Int) {
   if tx.one<Int>("select id from {access.presses()} where id = {id}") is none {
-    fail error.new(422, "there's no press {id}", code: "unknown_press")
+    fail presses.unknown(id)
   }
 }
 

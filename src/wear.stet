@@ -16,6 +16,8 @@ pub data Standing is Row {
   shots_since_maintenance: Int,
   released_shots: Int,
   shots_to_limit: Int,  // Negative once the mold is past its limit.
+  held_shots: Int,      // The planned shots of a job that's running in the period.
+  free_shots: Int,
 }
 
 // Each mold in the period that includes `time`, or else in its current one.
@@ -27,10 +29,10 @@ pub fn standings(time: Moment? = none) -> sql.Rows<Standing> {
       ) as lifetime_shots,
       nullif(period.begins, '-infinity') as maintained_at,
       counted.shots as shots_since_maintenance,
-      (select coalesce(sum(extra_shots), 0)::bigint from {access.releases()}
-        where shot_release.mold_id = mold.id
-          and applies_at >= period.begins and applies_at < period.ends) as released_shots,
-      mold.shot_limit - counted.shots as shots_to_limit
+      released_shots,
+      mold.shot_limit - counted.shots as shots_to_limit,
+      held_shots,
+      mold.shot_limit + released_shots - counted.shots - held_shots as free_shots
     from {access.molds()}
     cross join (select coalesce({time}::timestamptz, 'infinity') as time) asked
     cross join lateral (
@@ -43,6 +45,15 @@ pub fn standings(time: Moment? = none) -> sql.Rows<Standing> {
       from {access.runs()}
       where run.mold_id = mold.id
         and run.started_at >= period.begins and run.started_at < period.ends) counted
+    cross join lateral (
+      select
+        (select coalesce(sum(extra_shots), 0)::bigint from {access.releases()}
+          where shot_release.mold_id = mold.id
+            and applies_at >= period.begins and applies_at < period.ends) as released_shots,
+        (select coalesce(sum(planned_shots), 0)::bigint from {access.running_jobs()}
+          where job.mold_id = mold.id
+            and job.started_at >= period.begins and job.started_at < period.ends) as held_shots
+      ) granted
     """
 }
 

@@ -73,18 +73,29 @@ fn add(
   new: NewBlockage,
   unblocked_by: Int?,
 ) -> Blockage {
+  // No cavity is blocked or unblocked under a running job.
+  claim if succeeds and mold.job is some(job) {
+    (new.blocked_at else mold.now) < job.started_at
+      and (if new.unblocked_at is some(end) { end < job.started_at })
+  }
+
   if new.cavity > mold.cavities {
     fail error.new(422, "the mold's last cavity is {mold.cavities}", code: "unknown_cavity")
   }
 
   blocked_at = mold.time_of(new.blocked_at)
-  if new.unblocked_at is some(time) { require_order(blocked_at, mold.time_of(time)) }
+  unblocked_at = new.unblocked_at.map(time => mold.time_of(time))
+  mold.require_no_job_at(blocked_at)
+  if unblocked_at is some(time) {
+    mold.require_no_job_at(time)
+    require_order(blocked_at, time)
+  }
 
   tx.execute_one<Blockage>("""
     insert into {toolroom.blockages(mold)} (
       mold_id, cavity, reason, blocked_at, unblocked_at, unblocked_by, recorded_by, recorded_at)
     values (
-      {mold.id}, {new.cavity}, {new.reason}, {blocked_at}, {new.unblocked_at}, {unblocked_by},
+      {mold.id}, {new.cavity}, {new.reason}, {blocked_at}, {unblocked_at}, {unblocked_by},
       {toolroom.id}, {mold.now})
     on conflict do nothing returning *
     """)
@@ -94,6 +105,11 @@ fn add(
 data Unblocking is Json { unblocked_at: Moment? = none }
 
 fn unblock(toolroom: Toolroom, edit tx: Tx, mold_id: Int, id: Int, new: Unblocking) -> Blockage {
+  claim if succeeds {
+    last access.lock_mold returned locked
+      and (if locked.job is some(job) { (new.unblocked_at else locked.now) < job.started_at })
+  }
+
   mold = access.lock_mold(edit tx, mold_id)
   blockages = toolroom.blockages(mold)
   blockage = error.found(tx.find<Blockage>(blockages, id))
@@ -103,6 +119,7 @@ fn unblock(toolroom: Toolroom, edit tx: Tx, mold_id: Int, id: Int, new: Unblocki
   }
 
   unblocked_at = mold.time_of(new.unblocked_at)
+  mold.require_no_job_at(unblocked_at)
   require_order(blockage.blocked_at, unblocked_at)
   row.required(tx.execute_one<Blockage>("""
     update {blockages} set unblocked_at = {unblocked_at}, unblocked_by = {toolroom.id}

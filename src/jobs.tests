@@ -1,8 +1,11 @@
 import keys { FakeKeys }
 import sim
 import tasks
+import time
 import server/scenarios { Reply }
-import ./plant { Plant, outcome, refusal, with_plant }
+import ./plant {
+  Plant, correction_body, june, outcome, refusal, run_body, void_as, with_plant, with_plant_in_june,
+}
 
 with scenarios, Keys, KeyChecks = plant.fake_keys()
 
@@ -95,5 +98,64 @@ test "of two jobs that start at once on one mold, one runs" {
     replies = race(i => floor.start_job(400, press_id: 1 + i))
     expect replies.map(outcome).sorted() == ["201", "409 mold_busy"]
     expect floor.held_and_free() == (400, 600)
+  })
+}
+
+test "nothing is dated from a running job's start on, and a microsecond earlier will do" {
+  with_plant_in_june(floor => {
+    expect floor.block(1, june(1)).status() == 201
+    start = floor.start_job(400).text_at("started_at")
+    before = floor.everything()
+    busy = [none, some(start)].flat_map(at => [
+      floor.run(5000, 2, at),
+      floor.maintain(at),
+      floor.block(2, at),
+      floor.unblock(1, at),
+    ])
+      + [
+        floor.block(2, june(1), until: start),
+        floor.correct_blockage(1, correction_body(1, from: start)),
+        floor.correct_blockage(1, correction_body(1, until: some(some(start)))),
+      ]
+
+    for reply in busy {
+      expect refusal(reply) == "409 mold_busy" and reply.text_at("error").ends_with("job 1")
+    }
+
+    expect refusal(floor.run(1, 3, "2099-01-01T00:00:00Z")) == "422 in_the_future"
+    expect refusal(floor.run_on(9, 1, start)) == "422 unknown_press"
+    expect floor.everything() == before
+
+    earlier = time.format((time.parse(start) else panic("a job's start is a time")) - 1us)
+    allowed = [
+      floor.correct_blockage(1, correction_body(3)),
+      floor.unblock(2, earlier),
+      floor.block(2, earlier),
+      floor.maintain(earlier),
+      floor.run(10, 3, earlier),
+      floor.release(10),
+    ]
+
+    expect allowed.all(reply => reply.status() is 200 | 201)
+  })
+}
+
+test "a job holds nothing in an earlier period, or on another mold" {
+  with_plant_in_june(floor => {
+    lid = floor.at_mold(floor.add_mold("Lid", 1000))
+    expect floor.maintain(june(8)).status() == 201 and floor.start_job(1000).status() == 201
+    expect floor.sue.post("/molds/1/runs", run_body(1000, 4, june(6))).status() == 201
+    refused = floor.run(1, 4, june(8))
+    expect refusal(refused) == "409 over_limit" and refused.contains("a job holds")
+    expect floor.held_and_free() == (1000, 0)
+    expect lid.run(1000).status() == 201 and lid.maintain().status() == 201
+  })
+}
+
+test "of a job and an earlier run that race for the same shots, one gets them" {
+  with_plant_in_june(floor => {
+    replies = race(i => if i == 0 { floor.start_job(600) } else { floor.run(600, 4, june(6)) })
+    expect replies.map(outcome).sorted() == ["201", "409 over_limit"]
+    expect floor.held_and_free() == (if replies[0].status() == 201 { 600 } else { 0 }, 400)
   })
 }

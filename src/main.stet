@@ -51,10 +51,11 @@ claim before runs.insert(_, _, mold, entry, run) inside db.change {
     and run.counts.good_parts + run.counts.scrap_parts == run.counts.shots * open
 }
 
-// It fits its period's limit and releases, or else it's a correction that adds no shots.
+// It fits its period's limit and releases, beside any shots that a job holds, or else it's a
+// correction that adds no shots.
 claim before runs.insert(_, _, mold, entry, run) inside db.change {
   last wear.in_period_of(_, mold, entry.started_at) returned so_far
-    and (so_far.shots_since_maintenance + run.counts.shots
+    and (so_far.shots_since_maintenance + so_far.held_shots + run.counts.shots
         <= mold.shot_limit + so_far.released_shots
       or run.counts.shots <= (entry.replaces?.shots else 0))
 }
@@ -82,6 +83,15 @@ claim before runs.find_entered(_, mold) inside db.change { access.lock_mold retu
 
 claim before runs.insert inside runs.accept_and_save {
   blockages.open_cavities called and wear.in_period_of called
+}
+
+// While a job is running, a run or a maintenance is only saved with an earlier time.
+claim before runs.insert(_, _, mold, entry) {
+  if mold.job is some(job) { entry.started_at < job.started_at }
+}
+
+claim before maintenance.insert(_, _, mold, _, done_at) {
+  if mold.job is some(job) { done_at < job.started_at }
 }
 
 // Lifetime shots are a mold's opening count and its runs. These are all that can change either.

@@ -70,6 +70,7 @@ fn record_maintenance(
 
   mold = access.lock_mold(edit tx, mold_id)
   done_at = mold.time_of(new.done_at)
+  mold.require_no_job_at(done_at)
   Created(insert(edit tx, toolroom, mold, new.work, done_at))
 }
 

@@ -7,8 +7,17 @@ import ./fields { CavityCount, Parts, ShotCount, Shots }
 // What the operator counted.
 pub data Counts { shots: Shots, good_parts: Parts, scrap_parts: Parts }
 
-// How a mold stands between one maintenance and the next.
-pub data Wear { shot_limit: Shots, released_shots: Size, shots_since_maintenance: Size }
+// How a mold stands between one maintenance and the next. A running job has `held_shots` to come.
+pub data Wear {
+  shot_limit: Shots,
+  released_shots: Size,
+  shots_since_maintenance: Size,
+  held_shots: Size,
+}
+
+fn Wear.free_shots(self) -> Int {
+  @shot_limit + @released_shots - @shots_since_maintenance - @held_shots
+}
 
 pub type Refusal =
   | parts_mismatch(expected: Int)
@@ -21,9 +30,10 @@ spec fn reconciles(run: Counts, open_cavities: Int) -> Bool {
   run.good_parts + run.scrap_parts == run.shots * open_cavities
 }
 
-// How far past its limit the run would leave the mold. It's negative if there's room to spare.
+// How far past its limit the run and the held shots would leave the mold. It's negative if there's
+// room to spare.
 spec fn excess(run: Counts, wear: Wear) -> Int {
-  wear.shots_since_maintenance + run.shots - wear.shot_limit
+  wear.shots_since_maintenance + wear.held_shots + run.shots - wear.shot_limit
 }
 
 // For a correction, `wear` leaves out the run that it replaces, which had `replaced_shots`. One
@@ -60,7 +70,7 @@ pub fn accept(
   expected = run.shots * open_cavities
   if run.good_parts + run.scrap_parts != expected { fail Refusal.parts_mismatch(expected) }
 
-  shots_left = wear.shot_limit + wear.released_shots - wear.shots_since_maintenance
+  shots_left = wear.free_shots()
   if run.shots > shots_left and run.shots > replaced_shots {
     fail Refusal.over_limit(run.shots - shots_left)
   }
@@ -71,9 +81,8 @@ pub fn accept(
 // By how many shots a job's plan exceeds those that are free.
 pub data Shortfall { shots: Int }
 
-// `wear` is that of a mold with no running job.
 pub fn hold(planned_shots: Shots, wear: Wear) {
-  spec needed = wear.shots_since_maintenance + planned_shots
+  spec needed = wear.shots_since_maintenance + wear.held_shots + planned_shots
   spec allowed = wear.shot_limit + wear.released_shots
   claim if needed <= allowed {
     succeeds
@@ -81,6 +90,6 @@ pub fn hold(planned_shots: Shots, wear: Wear) {
     fails Shortfall { shots } and shots == needed - allowed
   }
 
-  free_shots = wear.shot_limit + wear.released_shots - wear.shots_since_maintenance
+  free_shots = wear.free_shots()
   if planned_shots > free_shots { fail Shortfall { shots: planned_shots - free_shots } }
 }

@@ -162,9 +162,13 @@ fn accept_and_save(
   claim never uses Db.write except [insert]
   claim insert.calls.size <= 1
 
-  // A run that's already on record is refused before its counts are judged, and no other is.
+  // A run that's dated from a running job's start on, or is already on record, is refused before
+  // its counts are judged, and no other is.
+  spec is_under_a_job = mold.job is some(job) and job.started_at <= entry.started_at
+  claim if is_under_a_job { blockages.open_cavities never called }
+
   spec keeps_its_press = entry.replaces?.press_id == some(entry.press_id)
-  claim if require_press returned _ {
+  claim if require_press returned _ and not is_under_a_job {
     (blockages.open_cavities called)
       == (keeps_its_press or find_entered(_, mold, entry.press_id, entry.started_at) returned none)
   }
@@ -174,16 +178,17 @@ fn accept_and_save(
     or not (last blockages.open_cavities returned open
       and entry.counts.good_parts + entry.counts.scrap_parts == entry.counts.shots * open
       and last wear.in_period_of returned so_far
-      and so_far.shots_since_maintenance + entry.counts.shots
+      and so_far.shots_since_maintenance + so_far.held_shots + entry.counts.shots
         <= mold.shot_limit + so_far.released_shots)
 
   require_press(edit tx, entry.press_id)
+  mold.require_no_job_at(entry.started_at)
   refuse_duplicate(edit tx, mold, entry)
   open_cavities = blockages.open_cavities(edit tx, mold, entry.started_at)
   so_far = wear.in_period_of(edit tx, mold, entry.started_at)
   replaced_shots = entry.replaces?.shots else 0
   run = rules.accept(entry.counts, open_cavities, so_far, replaced_shots) catch refusal {
-    fail explain(refusal)
+    fail explain(refusal, so_far.held_shots)
   }
 
   insert(edit tx, runs, mold, entry, run)
@@ -236,12 +241,16 @@ fn require_press(edit tx: Tx, id: Int) {
   }
 }
 
-fn explain(refusal: Refusal) -> error.Error {
+fn explain(refusal: Refusal, held_shots: Int) -> error.Error {
   match refusal {
     :parts_mismatch(expected) => error.new(
       422,
       "good parts plus scrap must be {expected}, which is the shots times the open cavities",
       code: "parts_mismatch",
+    )
+    :over_limit(uncovered) if held_shots > 0 => error.conflict(
+      "the run and the shots that a job holds would take the mold past its limit; shots that no release covers: {uncovered}",
+      code: "over_limit",
     )
     :over_limit(uncovered) => error.conflict(
       "the run would take the mold past its limit; shots that no release covers: {uncovered}",

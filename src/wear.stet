@@ -57,13 +57,14 @@ pub fn standings(time: Moment? = none) -> sql.Rows<Standing> {
     """
 }
 
-data Counted is Row { shots_since_maintenance: Size, released_shots: Size }
+data Counted is Row { shots_since_maintenance: Size, released_shots: Size, held_shots: Size }
 
 // This counts the whole period, so a run that's logged late also has to fit beside later ones.
 pub fn in_period_of(edit tx: Tx, mold: LockedMold, time: Moment) -> Wear {
-  Counted { shots_since_maintenance, released_shots } = row.required(tx.one<Counted>("""
-    select shots_since_maintenance, released_shots from {standings(time)} where id = {mold.id}
+  Counted { shots_since_maintenance, released_shots, held_shots } = row.required(tx.one<Counted>("""
+    select shots_since_maintenance, released_shots, held_shots from {standings(time)}
+    where id = {mold.id}
     """))
 
-  Wear { shot_limit: mold.shot_limit, released_shots, shots_since_maintenance }
+  Wear { shot_limit: mold.shot_limit, released_shots, shots_since_maintenance, held_shots }
 }

@@ -104,6 +104,22 @@ pub RunLogger is verbs.Caller<Text> {
   }
 }
 
+pub check JobCanceller { pub id: Id<Accounts>, is_operator: Bool }
+
+pub JobCanceller is verbs.Caller<Text> {
+  checks = ["operator, supervisor or toolroom"]
+  fn admit(take by: http.SignedIn<Text>, _given: (), edit _tx: NoDatabase) -> JobCanceller {
+    claim succeeds
+      == (by.role == Int(Role.operator)
+        or by.role == Int(Role.supervisor)
+        or by.role == Int(Role.toolroom))
+    claim if succeeds { result.is_operator == (by.role == Int(Role.operator)) }
+
+    require_role(by, [:operator, :supervisor, :toolroom])
+    JobCanceller { id: account_id(by), is_operator: by.role == Int(Role.operator) }
+  }
+}
+
 // ## Tables
 // Anyone who's signed in may read any record. An `Id` line lets a change's reply name its row.
 
@@ -308,4 +324,18 @@ pub fn running_jobs() -> sql.Rows<Jobs> { job_history().where("status = 'running
 
 pub fn RunLogger.jobs(self, mold: LockedMold) -> sql.Writable<Jobs, sql.Everyone> {
   Jobs.rows().restrict_to("mold_id = {mold.id}")
+}
+
+// Just this job's row. An operator gets 403 unless they started it.
+pub fn JobCanceller.job(self, job: RunningJob) -> sql.Writable<Jobs, sql.Everyone> {
+  claim fails == (@is_operator and job.started_by != @id.value)
+
+  if @is_operator and job.started_by != @id.value {
+    fail error.forbidden(
+      "an operator may only cancel a job that they started",
+      code: "not_your_job",
+    )
+  }
+
+  Jobs.rows().restrict_to("id = {job.id}")
 }

@@ -3,7 +3,7 @@ import server/access_test { Customer }
 import server/request_search
 import server/scenarios { anonymous }
 import server/test_db
-import ./plant { admin, blockage_body, february, void_as, with_plant, with_server }
+import ./plant { admin, blockage_body, cancel_as, february, void_as, with_plant, with_server }
 
 with scenarios, Keys, KeyChecks = plant.fake_keys()
 
@@ -26,6 +26,8 @@ test "each job is open to its roles and no others" {
     ("POST /molds/1/runs/1/void", "supervisor"),
     ("POST /molds/1/runs/1/correction", "supervisor"),
     ("POST /molds/1/jobs", "operator supervisor"),
+    ("POST /molds/1/jobs/1/finish", "operator supervisor"),
+    ("POST /molds/1/jobs/1/cancel", "operator toolroom supervisor"),
     ("GET /jobs", "operator toolroom supervisor admin"),
     ("GET /molds/1/jobs", "operator toolroom supervisor admin"),
     ("GET /reports/nearest-limits", "supervisor"),
@@ -54,6 +56,7 @@ test "a record can't be changed through another mold" {
   with_plant(floor => {
     floor.add_one_of_each()
     lid = floor.at_mold(floor.add_mold("Lid", 1000))
+    expect floor.start_job(10).status() == 201 and lid.start_job(10, press_id: 2).status() == 201
     before = (floor.everything(), lid.everything())
     replies = [
       void_as(lid.sue, "runs/1", lid.mold_id),
@@ -63,6 +66,8 @@ test "a record can't be changed through another mold" {
       lid.correct_run(1, 10, 40),
       lid.tom.post("/molds/2/blockages/1/correction", blockage_body(2)),
       lid.unblock(1),
+      lid.finish_job(1, 10),
+      cancel_as(lid.tom, 1, lid.mold_id),
     ]
 
     for reply in replies { expect reply.status() == 404 }
@@ -101,6 +106,11 @@ fn set_up_shift(name: Str) -> Customer {
   open = tom.post("/molds/1/blockages", blockage_body(4)).int_at("id")
   expect tom.post("/molds/1/blockages/{open}/unblock", `{}`).status() == 200
 
+  // A running job would turn most other requests away, so both of these are ended.
+  shift = plant.Plant { ann, tom, sue }
+  expect shift.finish_job(shift.start_job(2).int_at("id"), 1, 3).status() == 201
+  expect cancel_as(ann, shift.start_job(2).int_at("id")).status() == 200
+
   Customer {
     people: [admin(), sue, tom, ann],
     never_changes: [
@@ -109,6 +119,7 @@ fn set_up_shift(name: Str) -> Customer {
       ([ann, sue], "select * from shot_release"),
       ([ann, sue], "select * from blockage"),
       ([ann, tom], "select id from run where voided_at is not null"),
+      ([tom], "select id, run_id from job"),
       ([ann, tom, sue], "select id, role, token_hash::text from account"),
     ],
   }

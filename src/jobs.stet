@@ -8,16 +8,19 @@ import server/http { Created, SignedIn }
 import server/row
 import server/row_ids { Id }
 import server/verbs { Verbs }
-import ./access { Jobs, LockedMold, RunLogger }
-import ./fields { Paging, Shots }
+import ./access { JobCanceller, Jobs, LockedMold, RunLogger, RunningJob }
+import ./fields { Paging, Parts, Reason, Shots }
 import ./presses
-import ./rules { Shortfall }
+import ./rules { Counts, Shortfall }
+import ./runs { Run }
 import ./wear
 
 pub fn add_routes(edit router: http.Router<Text>) {
   router.read("GET /jobs", list_running_jobs)
   router.read("GET /molds/:mold_id/jobs", list_jobs)
   router.change("POST /molds/:mold_id/jobs", start_job)
+  router.change("POST /molds/:mold_id/jobs/:id/finish", finish_job)
+  router.change("POST /molds/:mold_id/jobs/:id/cancel", cancel_job)
 }
 
 type Status = running | finished | cancelled
@@ -80,5 +83,45 @@ fn insert(edit tx: Tx, logger: RunLogger, mold: LockedMold, new: NewJob) -> Job 
     insert into {logger.jobs(mold)} (mold_id, press_id, planned_shots, started_at, started_by)
     values ({mold.id}, {new.press_id}, {new.planned_shots}, {mold.now}, {logger.id})
     returning *
+    """))
+}
+
+// Fails unless the mold has a job with this id, and it's still running.
+fn require_running(edit tx: Tx, mold: LockedMold, id: Int) -> RunningJob {
+  if mold.job is some(job) and job.id == id { return job }
+
+  _ = error.found(tx.find<Job>(access.job_history().where("mold_id = {mold.id}"), id))
+  fail error.conflict("that job has already ended", code: "job_ended")
+}
+
+data Finish is Json { shots: Shots, good_parts: Parts, scrap_parts: Parts }
+
+fn finish_job(logger: RunLogger, edit tx: Tx, mold_id: Int, id: Int, made: Finish) -> Created<Run> {
+  mold = access.lock_mold(edit tx, mold_id)
+  job = require_running(edit tx, mold, id)
+  counts = Counts { shots: made.shots, good_parts: made.good_parts, scrap_parts: made.scrap_parts }
+  run = runs.log_for_job(edit tx, logger, mold, job, counts)
+  mark_finished(edit tx, logger, mold, job, run)
+  Created(run)
+}
+
+fn mark_finished(edit tx: Tx, logger: RunLogger, mold: LockedMold, job: RunningJob, run: Run) {
+  tx.must_change("""
+    update {logger.jobs(mold)}
+    set status = 'finished', ended_at = {mold.now}, ended_by = {logger.id}, run_id = {run.id}
+    where id = {job.id}
+    """)
+}
+
+data Cancel is Json { reason: Reason }
+
+fn cancel_job(caller: JobCanceller, edit tx: Tx, mold_id: Int, id: Int, given: Cancel) -> Job {
+  mold = access.lock_mold(edit tx, mold_id)
+  job = require_running(edit tx, mold, id)
+  row.required(tx.execute_one<Job>("""
+    update {caller.job(job)}
+    set status = 'cancelled', ended_at = {mold.now}, ended_by = {caller.id},
+      cancel_reason = {given.reason}
+    where id = {job.id} returning *
     """))
 }

@@ -4,7 +4,8 @@ import tasks
 import time
 import server/scenarios { Reply }
 import ./plant {
-  Plant, correction_body, june, outcome, refusal, run_body, void_as, with_plant, with_plant_in_june,
+  Plant, cancel_as, correction_body, hire, june, outcome, refusal, run_body, void_as, with_plant,
+  with_plant_in_june,
 }
 
 with scenarios, Keys, KeyChecks = plant.fake_keys()
@@ -157,5 +158,118 @@ test "of a job and an earlier run that race for the same shots, one gets them" {
     replies = race(i => if i == 0 { floor.start_job(600) } else { floor.run(600, 4, june(6)) })
     expect replies.map(outcome).sorted() == ["201", "409 over_limit"]
     expect floor.held_and_free() == (if replies[0].status() == 201 { 600 } else { 0 }, 400)
+  })
+}
+
+test "a job holds its shots until anyone finishes it, and that logs its run" {
+  with_plant_in_june(floor => {
+    expect floor.run(900).status() == 201
+    refused = floor.start_job(400, press_id: 2)
+    expect refusal(refused) == "409 over_limit" and refused.contains("by 300")
+    expect floor.release(300).status() == 201
+    job = floor.start_job(400, press_id: 2)
+    expect job.status() == 201
+
+    for shown in [floor.mold().body, floor.sue.get("/reports/nearest-limits").body] {
+      expect shown.contains(
+        `"shots_since_maintenance":900,"released_shots":300,"shots_to_limit":100,"held_shots":400,"free_shots":0`
+      )
+    }
+
+    next_shift = Plant { ..floor, ann: hire("bo", "operator") }
+    run = next_shift.finish_job(1, 350)
+    expect run.status() == 201 and run.int_at("press_id") == 2 and run.int_at("recorded_by") == 5
+    expect run.text_at("started_at") == job.text_at("started_at")
+    expect floor.shots() == (1250, 1250) and floor.held_and_free() == (0, 50)
+
+    ended = floor.ann.get("/molds/1/jobs")
+    expect ended.text_at("items.0.status") == "finished" and ended.int_at("items.0.ended_by") == 5
+    expect ended.int_at("items.0.run_id") == run.int_at("id")
+    expect ended.text_at("items.0.ended_at") == run.text_at("recorded_at")
+    for shift in [floor, next_shift] {
+      expect refusal(shift.finish_job(1, 10)) == "409 job_ended"
+      expect refusal(cancel_as(shift.ann, 1)) == "409 job_ended"
+    }
+
+    expect refusal(floor.run_on(2, 10, job.text_at("started_at"))) == "409 duplicate_run"
+    expect floor.start_job(50, press_id: 2).status() == 201
+    expect refusal(floor.finish_job(1, 10)) == "409 job_ended"
+    expect floor.finish_job(3, 10).status() == 404
+  })
+}
+
+test "a job's starter, a supervisor or the toolroom cancels it, which frees all that it held" {
+  with_plant_in_june(floor => {
+    lid = floor.at_mold(floor.add_mold("Lid", 1000))
+    expect floor.start_job(400).status() == 201 and lid.start_job(400, press_id: 2).status() == 201
+    expect ids(floor.ann.get("/jobs")) == [1, 2]
+    bo = hire("bo", "operator")
+    expect refusal(cancel_as(bo, 1)) == "403 not_your_job"
+
+    for i, canceller in [floor.ann, floor.tom, floor.sue] {
+      id = ids(floor.ann.get("/molds/1/jobs"))[0]
+      job = cancel_as(canceller, id)
+      expect job.status() == 200 and job.text_at("status") == "cancelled"
+      expect job.int_at("ended_by") == 2 + i and job.is_time_near("ended_at", 0s)
+      expect job.text_at("cancel_reason") == "no resin" and job.json_at("run_id") == "null"
+      expect refusal(floor.finish_job(id, 10)) == "409 job_ended"
+      expect floor.shots() == (0, 0) and floor.held_and_free() == (0, 1000)
+      expect floor.start_job(400).status() == 201
+    }
+
+    expect ids(bo.get("/jobs")) == [2, 5] and ids(bo.get("/molds/1/jobs")) == [5, 4, 3, 1]
+  })
+}
+
+test "a refused finish leaves the job running, and voiding its run leaves it finished" {
+  with_plant_in_june(floor => {
+    expect floor.start_job(400).status() == 201
+    expect refusal(floor.finish_job(1, 400, 1599)) == "422 parts_mismatch"
+    expect refusal(floor.finish_job(1, 1001)) == "409 over_limit"
+    expect ids(floor.ann.get("/jobs")) == [1] and floor.held_and_free() == (400, 600)
+
+    keyed = Plant { ..floor, ann: floor.ann.with_header("idempotency-key", "job 1") }
+    run = keyed.finish_job(1, 1000)
+    retried = keyed.finish_job(1, 1000)
+    expect run.status() == 201 and retried.status() == 201 and retried.body == run.body
+
+    finished = floor.ann.get("/molds/1/jobs")
+    expect finished.text_at("items.0.status") == "finished"
+    expect void_as(floor.sue, "runs/1").status() == 200
+    expect floor.shots() == (0, 0) and floor.held_and_free() == (0, 1000)
+    expect floor.ann.get("/molds/1/jobs").body == finished.body
+  })
+}
+
+test "earlier records have to leave a job its shots, and its finish is judged by them" {
+  with_plant_in_june(floor => {
+    expect floor.start_job(400).status() == 201
+    for reply in [floor.run(10), floor.maintain(), floor.block(3)] {
+      expect refusal(reply) == "409 mold_busy"
+    }
+
+    expect refusal(floor.run(601, 4, june(6))) == "409 over_limit"
+    expect floor.run(600, 4, june(6)).status() == 201
+    expect refusal(floor.correct_run(1, 601, 2404)) == "409 over_limit"
+    expect floor.correct_run(1, 500, 2000).status() == 201
+    expect floor.block(3, june(8)).status() == 201 and refusal(floor.unblock(1)) == "409 mold_busy"
+    expect refusal(floor.finish_job(1, 400, 1600)) == "422 parts_mismatch"
+    expect floor.finish_job(1, 400, 1200).status() == 201 and floor.shots() == (900, 900)
+    expect floor.unblock(1).status() == 200
+  })
+}
+
+test "of two people who end a job at once, one does, and it makes at most one run" {
+  with_plant(floor => {
+    expect floor.start_job(400).status() == 201
+    is_cancel = each(false, true)
+    replies = race(i => {
+      if i == 1 and is_cancel { cancel_as(floor.tom, 1) } else { floor.finish_job(1, 400) }
+    })
+
+    runs = if is_cancel and replies[1].status() == 200 { 0 } else { 1 }
+    expect replies.map(outcome).sorted() == [if runs == 0 { "200" } else { "201" }, "409 job_ended"]
+    expect floor.ann.get("/molds/1/runs").int_at("items.size") == runs
+    expect floor.held_and_free() == (0, 1000 - 400 * runs)
   })
 }

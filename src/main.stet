@@ -51,11 +51,13 @@ claim before runs.insert(_, _, mold, entry, run) inside db.change {
     and run.counts.good_parts + run.counts.scrap_parts == run.counts.shots * open
 }
 
-// It fits its period's limit and releases, beside any shots that a job holds, or else it's a
-// correction that adds no shots.
+// It fits its period's limit and releases, beside any shots that are held for another run, or else
+// it's a correction that adds no shots.
 claim before runs.insert(_, _, mold, entry, run) inside db.change {
   last wear.in_period_of(_, mold, entry.started_at) returned so_far
-    and (so_far.shots_since_maintenance + so_far.held_shots + run.counts.shots
+    and (so_far.shots_since_maintenance
+          + run.counts.shots
+          + (if entry.finishes_job { 0 } else { so_far.held_shots })
         <= mold.shot_limit + so_far.released_shots
       or run.counts.shots <= (entry.replaces?.shots else 0))
 }
@@ -85,9 +87,14 @@ claim before runs.insert inside runs.accept_and_save {
   blockages.open_cavities called and wear.in_period_of called
 }
 
-// While a job is running, a run or a maintenance is only saved with an earlier time.
+// While a job is running, a run or a maintenance is only saved with an earlier time, apart from
+// the job's own run, which has its press and start.
 claim before runs.insert(_, _, mold, entry) {
-  if mold.job is some(job) { entry.started_at < job.started_at }
+  if entry.finishes_job {
+    mold.job is some(job) and entry.press_id == job.press_id and entry.started_at == job.started_at
+  } else {
+    if mold.job is some(job) { entry.started_at < job.started_at }
+  }
 }
 
 claim before maintenance.insert(_, _, mold, _, done_at) {
@@ -95,8 +102,9 @@ claim before maintenance.insert(_, _, mold, _, done_at) {
 }
 
 // Lifetime shots are a mold's opening count and its runs. These are all that can change either.
-claim never uses access.RunLogger.runs except [runs.log_run]
+claim never uses access.RunLogger.runs except [runs.log_run, runs.log_for_job]
 claim never uses access.Supervisor.runs except [runs.void_run, runs.correct_run]
+claim never uses runs.log_for_job except [jobs.finish_job]
 
 claim never uses access.Toolroom.molds except [
   molds.add_mold,
@@ -134,7 +142,9 @@ claim never uses Db.write except [
   accounts.revoke_token,
   blockages.add,
   blockages.unblock,
+  jobs.cancel_job,
   jobs.insert,
+  jobs.mark_finished,
   maintenance.insert,
   molds.add_mold,
   molds.correct_mold,

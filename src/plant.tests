@@ -131,6 +131,19 @@ pub fn Plant.start_job(self, planned_shots: Int, press_id: Int = 1) -> Reply {
   @ann.post("/molds/{@mold_id}/jobs", body.finish())
 }
 
+// Ann finishes it, with no scrap.
+pub fn Plant.finish_job(self, id: Int, shots: Int, good_parts: Int? = none) -> Reply {
+  body = json.object()
+    .put("shots", shots)
+    .put("good_parts", good_parts else (4 * shots))
+    .put("scrap_parts", 0)
+  @ann.post("/molds/{@mold_id}/jobs/{id}/finish", body.finish())
+}
+
+pub fn cancel_as(client: TestClient, id: Int, mold_id: Int = 1) -> Reply {
+  client.post("/molds/{mold_id}/jobs/{id}/cancel", `{"reason":"no resin"}`)
+}
+
 pub fn Plant.held_and_free(self) -> (Int, Int) {
   mold = @mold()
   (mold.int_at("held_shots"), mold.int_at("free_shots"))

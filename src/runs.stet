@@ -7,7 +7,7 @@ import server/http { Created, SignedIn }
 import server/row
 import server/row_ids { Id }
 import server/verbs { Verbs }
-import ./access { Accounts, LockedMold, RunLogger, Runs, Supervisor }
+import ./access { Accounts, LockedMold, RunLogger, RunningJob, Runs, Supervisor }
 import ./blockages
 import ./fields { Paging, Parts, Reason, Shots }
 import ./maintenance
@@ -69,6 +69,7 @@ fn log_run(logger: RunLogger, edit tx: Tx, mold_id: Int, new: NewRun) -> Created
       and entry.recorded_by == logger.id
       and entry.started_at == (new.started_at else mold.now)
       and entry.replaces is none
+      and not entry.finishes_job
       and has_counts(run, new.shots, new.good_parts, new.scrap_parts)
   }
 
@@ -100,6 +101,23 @@ fn log_run(logger: RunLogger, edit tx: Tx, mold_id: Int, new: NewRun) -> Created
   }))
 }
 
+// The run that the mold's running job has made. The caller has to end that job.
+pub fn log_for_job(
+  edit tx: Tx,
+  logger: RunLogger,
+  mold: LockedMold,
+  job: RunningJob,
+  counts: Counts,
+) -> Run {
+  accept_and_save(edit tx, logger.runs(mold), mold, Entry {
+    press_id: job.press_id,
+    started_at: job.started_at,
+    counts,
+    recorded_by: logger.id,
+    finishes_job: true,
+  })
+}
+
 fn void_run(supervisor: Supervisor, edit tx: Tx, mold_id: Int, id: Int, given: Voiding) -> Run {
   mold = access.lock_mold(edit tx, mold_id)
   voiding.void(edit tx, supervisor.runs(mold), id, mold, supervisor.id, given.reason)
@@ -129,6 +147,7 @@ fn correct_run(
       and last voiding.void<Run>(_, _, id, mold, supervisor.id, new.reason) returned mistake
       and entry.started_at == mistake.started_at
       and entry.replaces == some(mistake)
+      and not entry.finishes_job
   }
 
   claim succeeds == (insert returned _)
@@ -151,6 +170,7 @@ pub data Entry {
   counts: Counts,
   recorded_by: Id<Accounts>,
   replaces: Run? = none,
+  finishes_job: Bool = false,  // The mold's running job made it, so the held shots are its own.
 }
 
 fn accept_and_save(
@@ -164,7 +184,8 @@ fn accept_and_save(
 
   // A run that's dated from a running job's start on, or is already on record, is refused before
   // its counts are judged, and no other is.
-  spec is_under_a_job = mold.job is some(job) and job.started_at <= entry.started_at
+  spec is_under_a_job =
+    not entry.finishes_job and mold.job is some(job) and job.started_at <= entry.started_at
   claim if is_under_a_job { blockages.open_cavities never called }
 
   spec keeps_its_press = entry.replaces?.press_id == some(entry.press_id)
@@ -178,14 +199,17 @@ fn accept_and_save(
     or not (last blockages.open_cavities returned open
       and entry.counts.good_parts + entry.counts.scrap_parts == entry.counts.shots * open
       and last wear.in_period_of returned so_far
-      and so_far.shots_since_maintenance + so_far.held_shots + entry.counts.shots
+      and so_far.shots_since_maintenance
+          + entry.counts.shots
+          + (if entry.finishes_job { 0 } else { so_far.held_shots })
         <= mold.shot_limit + so_far.released_shots)
 
   require_press(edit tx, entry.press_id)
-  mold.require_no_job_at(entry.started_at)
+  if not entry.finishes_job { mold.require_no_job_at(entry.started_at) }
   refuse_duplicate(edit tx, mold, entry)
   open_cavities = blockages.open_cavities(edit tx, mold, entry.started_at)
-  so_far = wear.in_period_of(edit tx, mold, entry.started_at)
+  var so_far = wear.in_period_of(edit tx, mold, entry.started_at)
+  if entry.finishes_job { so_far.held_shots = 0 }
   replaced_shots = entry.replaces?.shots else 0
   run = rules.accept(entry.counts, open_cavities, so_far, replaced_shots) catch refusal {
     fail explain(refusal, so_far.held_shots)

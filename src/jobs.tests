@@ -273,3 +273,61 @@ test "of two people who end a job at once, one does, and it makes at most one ru
     expect floor.held_and_free() == (0, 1000 - 400 * runs)
   })
 }
+
+test "a limit can't be lowered, or a release voided, from under a job until it's cancelled" {
+  with_plant_in_june(floor => {
+    history = [floor.run(900), floor.release(300), floor.start_job(300)]
+    expect history.all(reply => reply.status() == 201)
+    before = floor.everything()
+    for refused in [floor.set_limit(899), void_as(floor.tom, "releases/1")] {
+      expect refusal(refused) == "409 shots_held" and refused.text_at("error").ends_with("job 1")
+    }
+
+    expect floor.everything() == before
+    expect floor.set_limit(900).status() == 201
+    expect refusal(void_as(floor.tom, "releases/1")) == "409 shots_held"
+
+    expect cancel_as(floor.tom, 1).status() == 200
+    expect void_as(floor.tom, "releases/1").status() == 200
+    expect floor.set_limit(800).status() == 201 and floor.held_and_free() == (0, -100)
+  })
+}
+
+test "maintenance that a job relies on can't be voided" {
+  with_plant_in_june(floor => {
+    history = [floor.run(900, 4, june(6)), floor.maintain(june(8)), floor.start_job(400)]
+    expect history.all(reply => reply.status() == 201)
+    expect refusal(void_as(floor.tom, "maintenance/1")) == "409 shots_held"
+    expect floor.held_and_free() == (400, 600)
+
+    expect floor.correct_run(1, 600, 2400).status() == 201
+    expect void_as(floor.tom, "maintenance/1").status() == 200
+    expect floor.held_and_free() == (400, 0) and floor.finish_job(1, 400).status() == 201
+  })
+}
+
+test "maintenance can't be backdated so as to end a release that a job needs" {
+  with_plant_in_june(floor => {
+    history = [floor.release(300, june(6)), floor.run(900, 4, june(10)), floor.start_job(400)]
+    expect history.all(reply => reply.status() == 201)
+    expect refusal(floor.maintain(june(8))) == "409 shots_held"
+    expect floor.maintain(june(12)).status() == 201 and floor.held_and_free() == (400, 600)
+  })
+}
+
+test "a job that races a loss of room either doesn't start, or can be finished" {
+  with_plant_in_june(floor => {
+    expect floor.release(300).status() == 201
+    is_limit = each(false, true)
+    replies = race(i => {
+      if i == 0 { return floor.start_job(1300) }
+      if is_limit { floor.set_limit(999) } else { void_as(floor.tom, "releases/1") }
+    })
+
+    if replies[0].status() == 201 {
+      expect refusal(replies[1]) == "409 shots_held" and floor.finish_job(1, 1300).status() == 201
+    } else {
+      expect refusal(replies[0]) == "409 over_limit" and replies[1].status() is 200 | 201
+    }
+  })
+}

@@ -11,6 +11,7 @@ import server/verbs { Verbs }
 import ./access { LockedMold, Maintenances, Toolroom }
 import ./fields { Paging, Reason }
 import ./voiding { Voiding }
+import ./wear
 
 pub fn add_routes(edit router: http.Router<Text>) {
   router.read("GET /molds/:mold_id/maintenance", list_maintenance)
@@ -56,8 +57,13 @@ fn record_maintenance(
   mold_id: Int,
   new: NewMaintenance,
 ) -> Created<Maintenance> {
-  // It can't erase lifetime shots, since it reaches no other table, except to take the lock.
-  claim never uses tables.Shared.rows except [access.lock_mold, Toolroom.maintenances]
+  // It can't erase lifetime shots, since it reaches no other table, except to take the lock and to
+  // read what a job needs.
+  claim never uses tables.Shared.rows except [
+    access.lock_mold,
+    Toolroom.maintenances,
+    wear.protect_held_shots,
+  ]
 
   // The new period begins when the caller says, on the mold that they name.
   claim before insert(_, _, mold, _, done_at) {
@@ -66,12 +72,14 @@ fn record_maintenance(
       and mold.tracked_from <= done_at <= mold.now
   }
 
-  claim succeeds == (insert returned _)
+  claim succeeds == (insert returned _ and wear.protect_held_shots returned _)
 
   mold = access.lock_mold(edit tx, mold_id)
   done_at = mold.time_of(new.done_at)
   mold.require_no_job_at(done_at)
-  Created(insert(edit tx, toolroom, mold, new.work, done_at))
+  saved = insert(edit tx, toolroom, mold, new.work, done_at)
+  wear.protect_held_shots(edit tx, mold)  // A release that the job needs may now have ended.
+  Created(saved)
 }
 
 fn insert(
@@ -89,7 +97,7 @@ fn insert(
 }
 
 // The periods on either side become one. That may show the mold to be past its limit, and is still
-// allowed, since it's the truth.
+// allowed, since it's the truth, unless a running job has to be cancelled first.
 fn void_maintenance(
   toolroom: Toolroom,
   edit tx: Tx,
@@ -97,8 +105,15 @@ fn void_maintenance(
   id: Int,
   given: Voiding,
 ) -> Maintenance {
-  claim never uses tables.Shared.rows except [access.lock_mold, Toolroom.maintenances]
+  claim never uses tables.Shared.rows except [
+    access.lock_mold,
+    Toolroom.maintenances,
+    wear.protect_held_shots,
+  ]
 
   mold = access.lock_mold(edit tx, mold_id)
-  voiding.void(edit tx, toolroom.maintenances(mold), id, mold, toolroom.id, given.reason)
+  voided: Maintenance =
+    voiding.void(edit tx, toolroom.maintenances(mold), id, mold, toolroom.id, given.reason)
+  wear.protect_held_shots(edit tx, mold)
+  voided
 }

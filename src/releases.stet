@@ -10,6 +10,7 @@ import server/verbs { Verbs }
 import ./access { Releases, Toolroom }
 import ./fields { Paging, Reason, Shots }
 import ./voiding { Voiding }
+import ./wear
 
 pub fn add_routes(edit router: http.Router<Text>) {
   router.read("GET /molds/:mold_id/releases", list_releases)
@@ -57,8 +58,11 @@ fn grant_release(
 }
 
 // The toolroom can always stop a mold, so this is allowed even if runs have used the release. They
-// stand.
+// stand. A running job that needs it has to be cancelled first.
 fn void_release(toolroom: Toolroom, edit tx: Tx, mold_id: Int, id: Int, given: Voiding) -> Release {
   mold = access.lock_mold(edit tx, mold_id)
-  voiding.void(edit tx, toolroom.releases(mold), id, mold, toolroom.id, given.reason)
+  voided: Release =
+    voiding.void(edit tx, toolroom.releases(mold), id, mold, toolroom.id, given.reason)
+  wear.protect_held_shots(edit tx, mold)
+  voided
 }

@@ -8,6 +8,7 @@ import server/row_ids { Id }
 import server/verbs { Verbs }
 import ./access { LimitChanges, Toolroom }
 import ./fields { Paging, Reason, Shots }
+import ./wear
 
 pub fn add_routes(edit router: http.Router<Text>) {
   router.read("GET /molds/:mold_id/limit-changes", list_changes)
@@ -36,6 +37,7 @@ fn list_changes(_: SignedIn<Text>, mold_id: Int, paging: Paging) -> Page<LimitCh
 data NewLimit is Json { shot_limit: Shots, reason: Reason }
 
 // A limit may be lowered below the shots that the mold has made. Its next run is then refused.
+// But a running job keeps its shots.
 fn change_limit(
   toolroom: Toolroom,
   edit tx: Tx,
@@ -44,6 +46,7 @@ fn change_limit(
 ) -> Created<LimitChange> {
   mold = access.lock_mold(edit tx, mold_id)
   tx.must_change("update {toolroom.molds()} set shot_limit = {new.shot_limit} where id = {mold.id}")
+  wear.protect_held_shots(edit tx, mold)
   Created(row.required(tx.execute_one<LimitChange>("""
     insert into {toolroom.limit_changes(mold)} (
       mold_id, previous_limit, shot_limit, reason, recorded_by, recorded_at)

@@ -3,8 +3,9 @@
 //
 // A *period* runs from one maintenance until just before the next. The first has no beginning and
 // includes the mold's opening count, and the current one has no end.
+import error
 import sql { Row }
-import server/db { Tx }
+import server/db { Db, Tx }
 import server/row
 import ./access { LockedMold }
 import ./rules { Wear }
@@ -67,4 +68,20 @@ pub fn in_period_of(edit tx: Tx, mold: LockedMold, time: Moment) -> Wear {
     """))
 
   Wear { shot_limit: mold.shot_limit, released_shots, shots_since_maintenance, held_shots }
+}
+
+// Call this after a write that may take room from a running job. Failing undoes that write.
+pub fn protect_held_shots(edit tx: Tx, mold: LockedMold) {
+  claim never uses Db.write
+  claim succeeds == (mold.job is none or (last free_shots(_, mold) returned free and free >= 0))
+
+  job = mold.job else return
+  if free_shots(edit tx, mold) < 0 {
+    fail error.conflict("that would take shots that are held for job {job.id}", code: "shots_held")
+  }
+}
+
+// This reads the limit again, since the transaction may have changed it.
+fn free_shots(edit tx: Tx, mold: LockedMold) -> Int {
+  row.required(tx.one<Int>("select free_shots from {standings()} where id = {mold.id}"))
 }

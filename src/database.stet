@@ -86,6 +86,24 @@ const keeps_releases_with_runs: Literal = """
     where mold.id = new.mold_id) sides)
   """
 
+// A running job's planned shots fit the mold's current period, and it started in that period.
+const keeps_held_shots: Literal = """
+  not exists (
+    select 1 from job
+    cross join lateral (
+      select coalesce(max(done_at), '-infinity') as begins from maintenance
+      where maintenance.mold_id = mold.id and voided_at is null) period
+    where job.mold_id = mold.id and job.status = 'running'
+      and (job.started_at < period.begins
+        or job.planned_shots
+          + case when period.begins = '-infinity' then mold.opening_shots_since_maintenance else 0 end
+          + (select coalesce(sum(shots), 0) from run
+            where run.mold_id = mold.id and voided_at is null and run.started_at >= period.begins)
+        > mold.shot_limit + (
+          select coalesce(sum(extra_shots), 0) from shot_release
+          where shot_release.mold_id = mold.id and voided_at is null and applies_at >= period.begins)))
+  """
+
 pub type Migrations {}
 
 // At startup the server runs any of these that it hasn't run before. To change a table, add a step
@@ -404,6 +422,38 @@ pub Migrations is db.Schema {
         create index job_by_mold on job (mold_id, id);
         create unique index one_job_on_a_mold on job (mold_id) where status = 'running';
         create unique index one_job_on_a_press on job (press_id) where status = 'running'
+        """,
+    ),
+    db_rules.on_update(
+      "mold_with_a_job_keeps_its_details",
+      "mold",
+      """
+        new.cavities = old.cavities and new.tracked_from = old.tracked_from
+          and new.opening_lifetime_shots = old.opening_lifetime_shots
+          and new.opening_shots_since_maintenance = old.opening_shots_since_maintenance
+        or not exists (select 1 from job where mold_id = new.id and status = 'running')
+        """,
+      message: "only the name can change while the mold has records that aren't voided",
+    ),
+    db_rules.always("running_job_keeps_its_shots", "mold", keeps_held_shots),
+    db_rules.on_delete("job_is_kept", "job", "false"),
+    db_rules.on_update(
+      "job_is_only_ended",
+      "job",
+      """
+        old.status = 'running'
+          and (new.id, new.mold_id, new.press_id, new.planned_shots, new.started_at, new.started_by)
+            = (old.id, old.mold_id, old.press_id, old.planned_shots, old.started_at, old.started_by)
+        """,
+    ),
+    db_rules.on_update(
+      "job_is_finished_by_its_run",
+      "job",
+      """
+        new.run_id is null or exists (
+          select 1 from run
+          where id = new.run_id and mold_id = new.mold_id and press_id = new.press_id
+            and started_at = new.started_at)
         """,
     ),
   ]

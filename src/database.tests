@@ -247,3 +247,82 @@ test "the database refuses a second run with the same mold, press and start" {
     )
   })
 }
+
+fn insert_job(mold_id: Int, press_id: Int, planned_shots: Int) -> Sql {
+  """
+    insert into job (mold_id, press_id, planned_shots, started_at, started_by)
+    values ({mold_id}, {press_id}, {planned_shots}, now(), 2)
+    """
+}
+
+test "the database lets a mold, and a press, have one running job" {
+  with_plant(floor => {
+    expect floor.add_mold("Lid", 1000) == 2 and floor.start_job(10).status() == 201
+    expect is_refused_by("one_job_on_a_mold", insert_job(1, 2, 10))
+    expect is_refused_by("one_job_on_a_press", insert_job(2, 1, 10))
+    expect refuser(insert_job(2, 2, 10)) is none
+  })
+}
+
+test "the database lets nothing take a running job's shots, whoever sends it" {
+  with_plant(floor => {
+    history = [
+      floor.run(1, 4, february(2)),
+      floor.maintain(february(3)),
+      floor.release(300, february(4)),
+      floor.run(900, 4, february(6)),
+    ]
+    expect history.all(reply => reply.status() == 201)
+
+    rule = "running_job_keeps_its_shots"
+    expect is_refused_by(rule, insert_job(1, 1, 401))
+    expect refuser(insert_job(1, 1, 400)) is none
+    expect is_refused_by(rule, insert_run(1, 4, 4, february(7)))
+    expect is_refused_by(rule, "update mold set shot_limit = 999")
+    for table in voidable_tables[2..] {
+      void: Sql =
+        "update {Sql.name(table)} set voided_at = now(), voided_by = 3, void_reason = 'typo'"
+      expect is_refused_by(rule, void)
+    }
+
+    for done_at in [february(5), "2027-04-01Z"] {
+      maintain: Sql = """
+        insert into maintenance (mold_id, work, done_at, recorded_by, recorded_at)
+        values (1, 'cleaned', {done_at}::text::timestamptz, 3, now())
+        """
+      expect is_refused_by(rule, maintain)
+    }
+
+    expect floor.finish_job(2, 400).status() == 201
+  })
+}
+
+test "the database keeps a job, and only lets it end once, with its own run or with none" {
+  with_records(floor => {
+    expect floor.start_job(10).status() == 201
+    expect is_refused_by(
+      "job_is_finished_by_its_run",
+      "update job set status = 'finished', ended_at = now(), ended_by = 2, run_id = 1",
+    )
+
+    rules = ["job_is_only_ended", "job_fits_its_status"]
+    for is_finished in [false, true] {
+      if is_finished {
+        expect floor.finish_job(1, 5, 15).status() == 201 and floor.run(1, 3).status() == 201
+      }
+
+      before = floor.everything()
+      for update in small_edits("job") {
+        expect refuser(update) is some(why) and rules.any(rule => why.contains(rule))
+      }
+
+      expect is_refused_by("job_is_kept", "delete from job")
+      expect floor.everything() == before
+    }
+
+    expect is_refused_by(
+      "job_is_only_ended",
+      "update job set status = 'running', ended_at = null, ended_by = null, run_id = null",
+    )
+  })
+}

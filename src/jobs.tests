@@ -2,7 +2,11 @@ import keys { FakeKeys }
 import sim
 import tasks
 import time
+import server/db { Schema }
 import server/scenarios { Reply }
+import server/test_db
+import ./database
+import ./main
 import ./plant {
   Plant, cancel_as, correction_body, hire, june, outcome, refusal, run_body, void_as, with_plant,
   with_plant_in_june,
@@ -329,5 +333,47 @@ test "a job that races a loss of room either doesn't start, or can be finished" 
     } else {
       expect refusal(replies[0]) == "409 over_limit" and replies[1].status() is 200 | 201
     }
+  })
+}
+
+test "a running job fixes its mold's details, as a run does" {
+  with_plant_in_june(floor => {
+    lid = floor.at_mold(floor.add_mold("Lid", 1000))
+    expect floor.start_job(400).status() == 201 and lid.run(1).status() == 201
+    opening = `{"opening":{"lifetime_shots":900,"shots_since_maintenance":900}}`
+    for change in [opening, `{"cavities":8}`, `{"tracked_from":"2026-01-01T00:00:00Z"}`] {
+      refused = floor.tom.patch("/molds/1", change)
+      expect refused.status() == 409 and refused.body == floor.tom.patch("/molds/2", change).body
+    }
+
+    expect floor.tom.patch("/molds/1", `{"name":"Cap 28"}`).status() == 200
+    expect cancel_as(floor.tom, 1).status() == 200
+    expect floor.tom.patch("/molds/1", opening).status() == 200
+  })
+}
+
+// The migrations of the last program that had no jobs, and a mold that it left.
+const steps_before_jobs = 34
+
+const a_released_mold: Sql = """
+  insert into press (name) values ('P1');
+  insert into mold (
+    name, cavities, shot_limit, tracked_from, last_change_at,
+    opening_lifetime_shots, opening_shots_since_maintenance)
+  values ('Cap', 4, 1000, '2026-06-01Z', now(), 0, 0);
+  insert into run (
+    mold_id, press_id, started_at, shots, open_cavities, good_parts, scrap_parts,
+    recorded_by, recorded_at)
+  values (1, 1, '2026-06-01 06:00Z', 900, 4, 3600, 0, 1, now());
+  insert into shot_release (mold_id, extra_shots, reason, applies_at, recorded_by, recorded_at)
+  values (1, 300, 'rush order', '2026-06-01 07:00Z', 1, now())
+  """
+
+test "a mold in a database from before jobs holds nothing, and can start one" {
+  older = database.Migrations.steps[..steps_before_jobs]
+  test_db.run(main.main, older, inserts: [a_released_mold], () => {
+    floor = plant.hire_staff()
+    expect floor.held_and_free() == (0, 400) and ids(floor.ann.get("/molds/1/jobs")).is_empty()
+    expect floor.start_job(400).status() == 201 and floor.finish_job(1, 400).status() == 201
   })
 }

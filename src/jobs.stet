@@ -55,6 +55,22 @@ fn list_jobs(_: SignedIn<Text>, mold_id: Int, paging: Paging) -> Page<Job> {
 data NewJob is Json { press_id: Int, planned_shots: Shots }
 
 fn start_job(logger: RunLogger, edit tx: Tx, mold_id: Int, new: NewJob) -> Created<Job> {
+  // It's saved as it was sent, only if its mold and its press were free, and its shots fit.
+  claim before insert(_, by, mold, saved) {
+    by.id == logger.id
+      and saved == new
+      and mold.id == mold_id
+      and last access.lock_mold returned mold
+      and (if mold.job is some(job) { mold.now < job.started_at })
+      and last find_on_press(_, new.press_id) returned none
+      and last wear.in_period_of(_, mold, mold.now) returned so_far
+      and so_far.shots_since_maintenance + new.planned_shots
+        <= mold.shot_limit + so_far.released_shots
+  }
+
+  claim before find_on_press { access.lock_press(_, new.press_id) returned true }
+  claim succeeds == (insert returned _)
+
   mold = access.lock_mold(edit tx, mold_id)
   if not access.lock_press(edit tx, new.press_id) { fail presses.unknown(new.press_id) }
   mold.require_no_job_at(mold.now)
@@ -97,6 +113,19 @@ fn require_running(edit tx: Tx, mold: LockedMold, id: Int) -> RunningJob {
 data Finish is Json { shots: Shots, good_parts: Parts, scrap_parts: Parts }
 
 fn finish_job(logger: RunLogger, edit tx: Tx, mold_id: Int, id: Int, made: Finish) -> Created<Run> {
+  // Only the running job that was named makes a run, which has the counts that were sent.
+  claim before runs.log_for_job(_, by, mold, job, counts) {
+    by.id == logger.id
+      and mold.id == mold_id
+      and mold.job == some(job)
+      and job.id == id
+      and counts.shots == made.shots
+      and counts.good_parts == made.good_parts
+      and counts.scrap_parts == made.scrap_parts
+  }
+
+  claim succeeds == (mark_finished returned _)
+
   mold = access.lock_mold(edit tx, mold_id)
   job = require_running(edit tx, mold, id)
   counts = Counts { shots: made.shots, good_parts: made.good_parts, scrap_parts: made.scrap_parts }

@@ -11,6 +11,11 @@
 //   `runs.accept_and_save` refuses it under the mold's lock, and the database checks again.
 // - A release is used twice. The database refuses maintenance that's dated between a release and
 //   the shots that it covers.
+// - A job is refused as over the limit within its plan. `rules.accept` keeps other runs off its
+//   shots, `wear.protect_held_shots` undoes any other write that takes them, and the database
+//   checks again, and fixes the mold's details.
+// - A mold or a press has two running jobs, or a job makes two runs. jobs.stet looks under their
+//   locks, and the database has a unique index for each, and lets a job end once.
 // - Lifetime shots are lost. They're the sum of the runs, which the database won't let be deleted
 //   or rewritten, and maintenance.stet claims that it reaches no run.
 // - A record is rewritten, or a voiding is undone. The database refuses both.

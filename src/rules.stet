@@ -93,3 +93,10 @@ pub fn hold(planned_shots: Shots, wear: Wear) {
   free_shots = wear.free_shots()
   if planned_shots > free_shots { fail Shortfall { shots: planned_shots - free_shots } }
 }
+
+// A job is never over the limit within its plan, as long as its mold's free shots aren't negative.
+// Its run is judged with nothing held, since those shots are its own.
+pub proof fn held_shots_can_be_made(run: Counts, wear: Wear) {
+  require wear.free_shots() >= 0, run.shots <= wear.held_shots
+  claim excess(run, Wear { ..wear, held_shots: 0 }) <= wear.released_shots
+}

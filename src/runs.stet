@@ -12,7 +12,7 @@ import ./blockages
 import ./fields { Paging, Parts, Reason, Shots }
 import ./maintenance
 import ./presses
-import ./rules { Accepted, Counts, Refusal }
+import ./rules { Accepted, Counts, Refusal, Wear }
 import ./voiding { Voiding }
 import ./wear
 
@@ -204,12 +204,22 @@ fn accept_and_save(
           + (if entry.finishes_job { 0 } else { so_far.held_shots })
         <= mold.shot_limit + so_far.released_shots)
 
+  // And no other is saved, unless it's a correction that adds no shots.
+  claim before insert(_, _, _, _, run) {
+    last wear.in_period_of(_, mold, entry.started_at) returned so_far
+      and (so_far.shots_since_maintenance
+            + run.counts.shots
+            + (if entry.finishes_job { 0 } else { so_far.held_shots })
+          <= mold.shot_limit + so_far.released_shots
+        or run.counts.shots <= (entry.replaces?.shots else 0))
+  }
+
   require_press(edit tx, entry.press_id)
   if not entry.finishes_job { mold.require_no_job_at(entry.started_at) }
   refuse_duplicate(edit tx, mold, entry)
   open_cavities = blockages.open_cavities(edit tx, mold, entry.started_at)
-  var so_far = wear.in_period_of(edit tx, mold, entry.started_at)
-  if entry.finishes_job { so_far.held_shots = 0 }
+  period = wear.in_period_of(edit tx, mold, entry.started_at)
+  so_far = Wear { ..period, held_shots: if entry.finishes_job { 0 } else { period.held_shots } }
   replaced_shots = entry.replaces?.shots else 0
   run = rules.accept(entry.counts, open_cavities, so_far, replaced_shots) catch refusal {
     fail explain(refusal, so_far.held_shots)

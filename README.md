@@ -22,10 +22,12 @@ It listens on 127.0.0.1:8080, unless you set HOST and PORT. To try it on a devel
     call $tom /molds '{"name": "Cap 28", "cavities": 4, "shot_limit": 1000}'
     call $tom /molds/1/blockages '{"cavity": 3, "reason": "flash"}'
 
-    run='{"press_id": 1, "shots": 1100, "good_parts": 3267, "scrap_parts": 33}'
-    call $ann /molds/1/runs "$run"    # refused: 100 shots past the limit
+    job='{"press_id": 1, "planned_shots": 1100}'
+    call $ann /molds/1/jobs "$job"    # refused before the press starts: 100 shots too many
     call $tom /molds/1/releases '{"extra_shots": 100, "reason": "finish the order"}'
-    call $ann /molds/1/runs "$run"    # accepted
+    call $ann /molds/1/jobs "$job"    # started
+    call $ann /molds/1                # 1100 shots held, and 0 free
+    call $ann /molds/1/jobs/1/finish '{"shots": 1100, "good_parts": 3267, "scrap_parts": 33}'
 
     call $sue /reports/nearest-limits
     call $tom /molds/1/maintenance '{"work": "cleaned and polished"}'
@@ -43,6 +45,9 @@ Bodies are JSON, and a field marked `?` may be left out. Times are RFC 3339, and
 | `POST /molds` | toolroom | `name`, `cavities`, `shot_limit`, `tracked_from?`, and for a used mold `opening?`, which has `lifetime_shots` and `shots_since_maintenance` |
 | `PATCH /molds/:id` | toolroom | Any of those but `shot_limit` |
 | `POST …/limit-changes` | toolroom | `shot_limit`, `reason` |
+| `POST …/jobs` | operator, supervisor | `press_id`, `planned_shots` |
+| `POST …/jobs/:id/finish` | operator, supervisor | `shots`, `good_parts`, `scrap_parts`. The reply is the run |
+| `POST …/jobs/:id/cancel` | its starter, supervisor, toolroom | `reason` |
 | `POST …/runs` | operator, supervisor | `press_id`, `shots`, `good_parts`, `scrap_parts`, `started_at?` |
 | `POST …/runs/:id/correction` | supervisor | `press_id`, `shots`, `good_parts`, `scrap_parts`, `reason` |
 | `POST …/runs/:id/void` | supervisor | `reason` |
@@ -55,6 +60,8 @@ Bodies are JSON, and a field marked `?` may be left out. Times are RFC 3339, and
 | `GET /reports/nearest-limits` | supervisor | |
 | `GET /me`, `/accounts`, `/presses`, `/molds`, `/molds/:id` | anyone signed in | |
 | `GET …/runs`, `…/blockages`, `…/maintenance`, `…/releases`, `…/limit-changes` | anyone signed in | None. The last to be recorded comes first, and voided records are included |
+| `GET …/jobs` | anyone signed in | None. The latest comes first, and ended jobs are included |
+| `GET /jobs` | anyone signed in | None. The plant's running jobs, oldest first |
 | `GET /healthz` | anyone | |
 
 A list has up to 100 `items`, or fewer with `?limit=`. Pass its `next` as `?after=` for more. Send an `Idempotency-Key` header with a write, and a retry within a day gets the first reply and isn't counted again.
@@ -63,14 +70,31 @@ A refusal has an `error` in words. A run whose parts don't add up gets 422 with 
 
 Before either of those, a run gets 409 with `duplicate_run` if its mold already has one that isn't voided, on the same press and with the same `started_at`. The `error` ends with that run's id. The counts, the sender and the time's offset make no difference. **Only an exact match is caught.** Runs whose starts differ, even by a microsecond, are different runs, and so are runs that give no start. If one run is entered twice in that way, both count until a supervisor voids one.
 
+## Jobs
+
+A job is a run that's under way. It holds its mold, its press and its planned shots until it's finished or cancelled. A mold, and its line in the report, show those as `held_shots`. Their `free_shots` is the limit plus `released_shots`, less `shots_since_maintenance` and `held_shots`.
+
+| Refusal | When |
+|-|-|
+| 422 `unknown_press`, then 409 `mold_busy`, `press_busy` or `over_limit` | A start, for the first of those that applies |
+| 409 `mold_busy` | A run, maintenance, blocking or unblocking is dated from a running job's start on |
+| 409 `over_limit` | An earlier run, or its correction, would take held shots |
+| 409 `shots_held` | A lower limit, a voided release, or voided or backdated maintenance would. The toolroom can cancel the job first |
+| 409 `job_ended` | The job has already been finished or cancelled |
+
+The `error` of `mold_busy`, `press_busy` and `shots_held` ends with the job's id. A finish is held to every rule of a run, and may have more shots than planned if they're free. If it's refused, the job keeps running. To plug a cavity, finish the job and start another.
+
 ## What's proved, checked and tested
 
 **Proved,** for every input. A proof follows the server's code up to each SQL statement, and can't see what the statement does. So it takes the database's answers as given, and "saved" here means handed to the function that has the `insert`.
-- Every run that's saved has parts that add up, and fits its releases and the limit that its mold has when it's saved. The one exception is a correction that adds no shots to the run that it has just voided, whose parts still have to add up. The cavities, the count and the releases are asked for as of the run's own time, after the mold's lock is taken in the same transaction. The SQL that finds them, and that the lock holds others off, are only tested.
+- Every run that's saved has parts that add up, and fits its releases and the limit that its mold has when it's saved, beside any shots that a job holds for another run. The one exception is a correction that adds no shots to the run that it has just voided, whose parts still have to add up. The cavities, the count and the releases are asked for as of the run's own time, after the mold's lock is taken in the same transaction. The SQL that finds them, and that the lock holds others off, are only tested.
 - A run is saved only if no other was found with its mold, press and start, after that lock was taken. The one exception is a correction that keeps its press. If one is found, the run is refused before its counts are judged. The SQL that finds it, and the refusal's code and words, are only tested.
+- While a job that was found under the mold's lock is running, a run, maintenance, blocking or unblocking is saved only with an earlier time. The one exception is the job's own run, which has its press and start. Finding the job is only tested.
+- A job is saved only if its planned shots fit, no running job was found on its press under the press's lock, and none was found to have started on its mold. Only a job that was found running makes a run.
+- A run that's within its job's plan fits the limit, if the mold's free shots aren't negative. That they never become negative is checked at every commit, and tested.
 - Any other run that adds up and fits is saved, once its cavities, count and releases have been read. It has the counts, press and time that were sent, and a correction keeps its mistake's time.
 - A blockage's correction is saved with the beginning and the end that it gives, or with no end for a null. Where it leaves one out, it has that of the blockage that it has just voided, and a kept end keeps who ended it.
-- Recording or voiding maintenance reaches no other table, apart from taking the mold's lock, so it can't erase a run. It's saved for the mold and the time that were asked for. That the count then starts again, and that lifetime shots are added up rightly, are only tested.
+- Recording or voiding maintenance reaches no other table, apart from taking the mold's lock and reading what a running job needs, so it can't erase a run. It's saved for the mold and the time that were asked for. That the count then starts again, and that lifetime shots are added up rightly, are only tested.
 - Only a caller with the toolroom's role registers or corrects a mold, changes a limit, blocks or unblocks a cavity, records maintenance or grants a release. Only a supervisor voids a run, and only the admin adds an account or hands out a token. A record is voided in its caller's name. An operator's run is saved only if no later maintenance was found. Finding that, and a token's account and role, is only tested.
 - Given a press's good parts and scrap, its scrap rate is right to the nearest millionth. That it's given the right totals is only tested.
 - A run that's logged, or a maintenance, is dated from when its mold was first tracked until now. That the other routes make the same check is only tested.
@@ -82,14 +106,17 @@ The compiler lets only the functions listed in src/main.stet write to the databa
 - No other run that counts has a new run's mold, press and start. A correction that keeps its press is let off.
 - A blockage is of a cavity that the mold has, and can't be added, ended, moved or voided so as to contradict an accepted run.
 - New maintenance doesn't part a release from the shots that it covers under today's limit, which would let it be used again.
+- A mold, and a press, have at most one running job. Its planned shots fit its mold's current period.
+- No job is deleted or rewritten. It ends once, and if it's finished, its one run has its mold, press and start.
 - No run, blockage, maintenance, release or limit change is deleted or rewritten. A blockage can be ended once, and all but a limit change can be voided once, after which who, when and why can't change.
-- A mold's cavities, opening counts and `tracked_from` stay as they are while it has a run, blockage, maintenance or release that isn't voided.
+- A mold's cavities, opening counts and `tracked_from` stay as they are while it has a run, blockage, maintenance or release that isn't voided, or a running job.
 
 The database doesn't check roles, or that a new limit has its limit change, and it takes a record's times as given. So a statement that's typed by hand can clear a count with maintenance in the future, or pass the limit as the correction of a run that was voided earlier, by copying the time of that voiding. A rule covers the writes made since its migration ran.
 
-**Only tested:** all of the SQL, retries, that a voided record no longer counts, that one mold's records leave another's alone, and the report's order.
+**Only tested:** all of the SQL, retries, that a voided record no longer counts, that one mold's records leave another's alone, who may cancel a job, and the report's order.
 - Generated histories of several molds are compared with a plain model.
 - A run is raced against other runs, a copy of itself, a blockage, a correction, maintenance, a lowered limit, and the voiding of a release or of maintenance. Most of those races are also run across two real servers. A blockage's correction is raced against its unblocking.
-- The server is started on an older database that holds a run twice.
+- A job's start is raced against another's, an earlier run, a lowered limit and a voided release, and its finish against another finish and a cancel.
+- The server is started on an older database that holds a run twice, and on one from before jobs.
 - A correction is tried under crashes and lost replies.
 - The counts, the report and each write to a mold are timed in a plant with a million runs.

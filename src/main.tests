@@ -5,7 +5,9 @@ import json { Json }
 import keys { FakeKeys }
 import sim
 import server/scenarios { Reply }
-import ./plant { Plant, RunBody, correction_body, february, refusal, void_as, with_plant }
+import ./plant {
+  Plant, RunBody, cancel_as, correction_body, february, refusal, void_as, with_plant,
+}
 
 with scenarios, Keys, KeyChecks = plant.fake_keys()
 
@@ -16,6 +18,7 @@ const end_of_time = 1000
 
 data ModelRun { id: Int, day: Int, press: Int, shots: Int, good: Int, scrap: Int }
 data ModelBlockage { id: Int, cavity: Int, from: Int, until: Int }
+data ModelJob { id: Int, day: Int, press: Int, planned: Int }
 data Event { id: Int, day: Int, extra_shots: Int = 0 }
 
 // One mold. A voided record is simply taken out.
@@ -29,6 +32,7 @@ data Model {
   blockages: List<ModelBlockage> = [],
   maintenance: List<Event> = [],
   releases: List<Event> = [],
+  job: ModelJob? = none,  // The one that's running.
 }
 
 fn Model.blocked_on(self, day: Int) -> List<Int> {
@@ -66,6 +70,11 @@ fn Model.has_unused_release(self, day: Int) -> Bool {
 }
 
 fn Model.shots_to_limit(self) -> Int { @limit - @shots_around(end_of_time) }
+
+fn Model.held(self) -> Int { @job?.planned else 0 }
+fn Model.free(self) -> Int { @shots_to_limit() + @released_around(end_of_time) - @held() }
+fn Model.starves_its_job(self) -> Bool { @job is not none and @free() < 0 }
+fn Model.is_busy_on(self, day: Int) -> Bool { @job is some(job) and job.day <= day < end_of_time }
 
 fn add_mold(floor: Plant, name: Str) -> Model {
   (cavities, opening_count) = (2 + Sim.below(3), 300 * Sim.below(5))
@@ -106,12 +115,14 @@ fn settle_run(edit model: Model, run: ModelRun, reply: Reply, replaces: ModelRun
   earlier = next.runs.first_where(each => each.press == run.press and each.day == run.day)
   next.runs.push(run)
   adds_shots = run.shots > (replaces?.shots else 0)
-  if earlier is some(other) {
+  if model.is_busy_on(run.day) {
+    expect refusal(reply) == "409 mold_busy"
+  } else if earlier is some(other) {
     expect refusal(reply) == "409 duplicate_run"
     expect reply.text_at("error").ends_with("run {other.id}")
   } else if not next.reconciles() {
     expect refusal(reply) == "422 parts_mismatch"
-  } else if adds_shots and next.is_over(run.day) {
+  } else if next.starves_its_job() or (adds_shots and next.is_over(run.day)) {
     expect refusal(reply) == "409 over_limit"
   } else {
     expect reply.status() == 201
@@ -174,7 +185,9 @@ fn settle_blockage(
   )
 
   next.blockages.push(blockage)
-  if blockage.until <= blockage.from {
+  if model.is_busy_on(blockage.from) or model.is_busy_on(blockage.until) {
+    expect refusal(reply) == "409 mold_busy"
+  } else if blockage.until <= blockage.from {
     expect refusal(reply) == "422 ends_before_start"
   } else if overlaps {
     expect refusal(reply) == "409 already_blocked"
@@ -231,17 +244,65 @@ fn maintain(edit model: Model, floor: Plant, day: Int) {
     and sides.any(side => next.has_unused_release(side))
 
   reply = floor.maintain(as_sent(day))
-  if frees_a_release {
+  if model.is_busy_on(day) {
+    expect refusal(reply) == "409 mold_busy"
+  } else if next.starves_its_job() {
+    expect refusal(reply) == "409 shots_held"
+  } else if frees_a_release {
     expect reply.status() == 409 and reply.contains("void the release")
   } else {
     model.maintenance.push(Event { id: reply.int_at("id"), day })
   }
 }
 
-fn void_event(edit events: List<Event>, floor: Plant, kind: Str) {
+// For a change that's only refused if it takes a job's shots.
+fn settle_room(edit model: Model, next: Model, reply: Reply, status: Int) {
+  if next.starves_its_job() {
+    expect refusal(reply) == "409 shots_held"
+  } else {
+    expect reply.status() == status
+    model = next
+  }
+}
+
+fn void_event(edit model: Model, floor: Plant, kind: Str) {
+  var next = copy model
+  edit events = if kind == "releases" { next.releases } else { next.maintenance }
   if events.is_empty() { return }
   id = events.remove(Sim.below(events.size)).id
-  expect void_as(floor.tom, "{kind}/{id}", floor.mold_id).status() == 200
+  settle_room(edit model, next, void_as(floor.tom, "{kind}/{id}", floor.mold_id), 200)
+}
+
+fn start_job(edit model: Model, floor: Plant, today: Int, busy_presses: [Int]) {
+  (press, planned) = (1 + Sim.below(2), 100 * (1 + Sim.below(8)))
+  reply = floor.start_job(planned, press)
+  if model.job is not none {
+    expect refusal(reply) == "409 mold_busy"
+  } else if busy_presses.has(press) {
+    expect refusal(reply) == "409 press_busy"
+  } else if planned > model.free() {
+    expect refusal(reply) == "409 over_limit"
+    expect reply.text_at("error").ends_with("by {planned - model.free()}")
+  } else {
+    model.job = ModelJob { id: reply.int_at("id"), day: today, press, planned }
+  }
+}
+
+fn end_job(edit model: Model, floor: Plant) {
+  job = copy model.job else return
+  var ended = Model { ..copy model, job: none }
+  if Sim.below(4) == 0 {
+    expect cancel_as(floor.tom, job.id, model.id).status() == 200
+    model = ended
+    return
+  }
+
+  made = some_run(model, job.day)
+  run = ModelRun { ..made, press: job.press, good: made.good + made.scrap, scrap: 0 }
+  reply = floor.finish_job(job.id, run.shots, run.good)
+  if run.shots <= job.planned { expect not reply.contains("over_limit") }
+  settle_run(edit ended, run, reply)
+  if reply.status() == 201 { model = ended }
 }
 
 fn void_run(edit model: Model, floor: Plant) {
@@ -250,9 +311,9 @@ fn void_run(edit model: Model, floor: Plant) {
   expect void_as(floor.sue, "runs/{id}", model.id).status() == 200
 }
 
-fn take_a_step(edit model: Model, floor: Plant, today: Int) {
+fn take_a_step(edit model: Model, floor: Plant, today: Int, busy_presses: [Int]) {
   day = some_day(today)
-  match Sim.below(24) {
+  match Sim.below(30) {
     0 | 1 => maintain(edit model, floor, day)
     2 | 3 => model.releases.push(Event {
       id: floor.release(200, as_sent(day)).int_at("id"),
@@ -263,14 +324,16 @@ fn take_a_step(edit model: Model, floor: Plant, today: Int) {
     7 | 8 => unblock(edit model, floor, day)
     9 => correct_blockage(edit model, floor, day)
     10 => void_blockage(edit model, floor)
-    11 => void_event(edit model.maintenance, floor, "maintenance")
-    12 => void_event(edit model.releases, floor, "releases")
+    11 => void_event(edit model, floor, "maintenance")
+    12 => void_event(edit model, floor, "releases")
     13 => {
-      model.limit = 300 * (1 + Sim.below(4))
-      expect floor.set_limit(model.limit).status() == 201
+      next = Model { ..copy model, limit: 300 * (1 + Sim.below(4)) }
+      settle_room(edit model, next, floor.set_limit(next.limit), 201)
     }
     14 => void_run(edit model, floor)
     15 | 16 => correct_run(edit model, floor)
+    17..=19 => start_job(edit model, floor, today, busy_presses)
+    20..=22 => end_job(edit model, floor)
     else => log_run(edit model, floor, day)
   }
 }
@@ -280,6 +343,7 @@ fn expect_the_same_mold(model: Model, mold: json.Node) {
   expect mold.at("lifetime_shots").int()
     == model.opening_lifetime + model.runs.sum(run => run.shots)
   expect mold.at("shots_since_maintenance").int() == model.shots_around(end_of_time)
+  expect mold.at("held_shots").int() == model.held() and mold.at("free_shots").int() == model.free()
   expect mold.at("blocked_cavities").decode<List<Int>>() == model.blocked_on(end_of_time - 1)
 }
 
@@ -287,6 +351,7 @@ fn expect_the_same_line(model: Model, line: json.Node) {
   expect line.at("id").int() == model.id
   expect line.at("shots_to_limit").int() == model.shots_to_limit()
   expect line.at("released_shots").int() == model.released_around(end_of_time)
+  expect line.at("held_shots").int() == model.held() and line.at("free_shots").int() == model.free()
 
   current = model.runs_around(end_of_time)
   presses = [1, 2].filter(press => current.any(run => run.press == press))
@@ -334,10 +399,11 @@ test "the server agrees with a plain model" (_seed: sim.Seed) {
   with_plant(floor => {
     idle = Model { id: 1, cavities: 4, opening_lifetime: 0, opening_count: 0 }
     var models = [idle, add_mold(floor, "Lid"), add_mold(floor, "Tub")]
-    for today in first_step..first_step + 100 {
+    for today in first_step..first_step + 125 {
       at = 1 + Sim.below(2)
       at_mold = floor.at_mold(models[at].id)
-      take_a_step(edit models[at], at_mold, today)
+      busy_presses = models.filter_map(model => model.job?.press)
+      take_a_step(edit models[at], at_mold, today, busy_presses)
       expect_the_same(models, floor)
     }
 

@@ -19,6 +19,8 @@ psql -q -1 -v ON_ERROR_STOP=1 "$DATABASE_URL" <<'SQL'
 alter table run disable trigger user;
 alter table maintenance disable trigger user;
 alter table blockage disable trigger user;
+alter table shot_release disable trigger user;
+alter table job disable trigger user;
 insert into press (name) select 'P' || n from generate_series(1, 100) n;
 insert into mold (name, cavities, shot_limit, tracked_from, last_change_at,
     opening_lifetime_shots, opening_shots_since_maintenance)
@@ -48,10 +50,15 @@ insert into shot_release (mold_id, extra_shots, reason, applies_at, recorded_by,
   select mold_id, 1, 'rush order', started_at, 1, now() from run where id % 50 = 1 or id % 2000 = 0;
 insert into limit_change (mold_id, previous_limit, shot_limit, reason, recorded_by, recorded_at)
   select mold_id, 100001000, 100001000, 'inspected', 1, now() from maintenance;
+insert into job (mold_id, press_id, planned_shots, started_at, started_by, status, ended_at, ended_by,
+    run_id)
+  select mold_id, press_id, shots, started_at, 1, 'finished', now(), 1, id from run where id % 20 = 0;
+alter table job enable trigger user;
+alter table shot_release enable trigger user;
 alter table run enable trigger user;
 alter table maintenance enable trigger user;
 alter table blockage enable trigger user;
-analyze press, mold, maintenance, run, blockage, shot_release, limit_change;
+analyze press, mold, maintenance, run, blockage, shot_release, limit_change, job;
 SQL
 
 # call TOKEN STATUS PATH [BODY [METHOD]] leaves the reply in reply.json.
@@ -82,7 +89,7 @@ grep -q '"lifetime_shots":100001000' reply.json
 call "$supervisor" 200 /reports/nearest-limits
 grep -q '^{"items":\[{"id":1,' reply.json
 call "$supervisor" 200 /molds
-for kind in runs blockages maintenance releases limit-changes; do
+for kind in runs jobs blockages maintenance releases limit-changes; do
   call "$supervisor" 200 /molds/1/$kind
 done
 
@@ -104,6 +111,19 @@ call "$supervisor" 201 "/molds/1/runs/$late_run/correction" "${run%?}, \"reason\
 call "$supervisor" 201 "/molds/1/runs/$(last_id)/correction" \
   '{"press_id": 2, "shots": 1000, "good_parts": 4000, "scrap_parts": 0, "reason": "wrong press"}'
 call "$supervisor" 200 "/molds/1/runs/$(last_id)/void" "$void"
+
+job='{"press_id": 1, "planned_shots": 1000}'
+call "$supervisor" 201 /molds/1/jobs "$job"
+call "$toolmaker" 200 "/molds/1/jobs/$(last_id)/cancel" "$void"
+call "$supervisor" 201 /molds/1/jobs "$job"
+running_job=$(last_id)
+call "$supervisor" 200 /jobs
+call "$toolmaker" 409 /molds/1/limit-changes '{"shot_limit": 1, "reason": "worn"}'
+grep -q shots_held reply.json
+call "$toolmaker" 201 /molds/1/limit-changes '{"shot_limit": 100003000, "reason": "inspected"}'
+call "$supervisor" 201 /molds/1/runs "${run%?}, \"started_at\": $long_ago}"
+call "$supervisor" 201 "/molds/1/jobs/$running_job/finish" \
+  '{"shots": 1000, "good_parts": 4000, "scrap_parts": 0}'
 
 call "$toolmaker" 201 /molds/1/maintenance '{"work": "cleaned"}'
 call "$toolmaker" 200 "/molds/1/maintenance/$(last_id)/void" "$void"

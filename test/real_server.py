@@ -149,11 +149,44 @@ def race_to_enter_one_run(operators, toolmaker, name):
     assert call(toolmaker, mold)[1]["lifetime_shots"] == 450
 
 
+def race_jobs(operators, toolmaker, supervisor, name):
+    """Eight molds race for one press, and the winner's job is then finished eight times."""
+    press = add(supervisor, "/presses", {"name": name})["id"]
+    molds = [add_mold(toolmaker, f"{name} {i}", 4, 1000) for i in range(8)]
+    job = {"press_id": press, "planned_shots": 600}
+    replies = at_once(8, lambda i: call(operators[i % 4], f"{molds[i]}/jobs", job, i % 2))
+    outcomes = Counter((status, reply.get("code")) for status, reply in replies)
+    assert outcomes == {(201, None): 1, (409, "press_busy"): 7}, outcomes
+
+    started = next(reply for status, reply in replies if status == 201)
+    mold = f"/molds/{started['mold_id']}"
+    made = {"shots": 400, "good_parts": 1600, "scrap_parts": 0}
+    finish = f"{mold}/jobs/{started['id']}/finish"
+    replies = at_once(8, lambda i: call(operators[i % 4], finish, made, i % 2))
+    outcomes = Counter((status, reply.get("code")) for status, reply in replies)
+    assert outcomes == {(201, None): 1, (409, "job_ended"): 7}, outcomes
+
+    # The last 600 shots go to a job or to an earlier run.
+    run = {**run_of(600, 4), "started_at": call(toolmaker, mold)[1]["tracked_from"]}
+    rivals = [(f"{mold}/jobs", job), (f"{mold}/runs", run)]
+    replies = at_once(2, lambda i: call(operators[i], *rivals[i], i))
+    outcomes = Counter((status, reply.get("code")) for status, reply in replies)
+    assert outcomes == {(201, None): 1, (409, "over_limit"): 1}, outcomes
+    assert call(toolmaker, mold)[1]["free_shots"] == 0
+
+
 def send_the_largest_inputs(operator, toolmaker, supervisor):
     shots, cavities = 10**9, 10**4
     mold = add_mold(toolmaker, "\U0001f527" * 100, cavities, shots)
     add(toolmaker, f"{mold}/releases", {"extra_shots": shots, "reason": "\U0001f527" * 2000})
     add(operator, f"{mold}/runs", run_of(shots, cavities))
+    plan = {"press_id": 1, "planned_shots": shots}
+    job = add(operator, f"{mold}/jobs", plan)
+    assert call(operator, f"{mold}/jobs/{job['id']}/cancel", {"reason": "\U0001f527" * 2000})[0] == 200
+    job = add(operator, f"{mold}/jobs", plan)
+    made = {"shots": shots, "good_parts": shots * cavities, "scrap_parts": 0}
+    run = add(operator, f"{mold}/jobs/{job['id']}/finish", made)
+    assert call(supervisor, f"{mold}/runs/{run['id']}/void", {"reason": "typo"})[0] == 200
     add(operator, f"{mold}/runs", {**run_of(shots, 0), "scrap_parts": shots * cavities})
     nearest = call(supervisor, "/reports/nearest-limits")[1]["items"][0]
     assert nearest["shots_to_limit"] == -shots, nearest
@@ -170,6 +203,7 @@ try:
     for turn in range(5):
         race_for_the_last_shots(operators, toolmaker, f"Raced {turn}")
         race_to_enter_one_run(operators, toolmaker, f"Entered {turn}")
+        race_jobs(operators, toolmaker, supervisor, f"Jobs {turn}")
         for kind in ["correction", "maintenance", "lowered limit", "voided release"]:
             race_runs_with_a_change(operators, toolmaker, supervisor, kind, turn)
     race_one_run_with_its_retries(operators[0], toolmaker)

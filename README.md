@@ -90,9 +90,9 @@ The `error` of `mold_busy`, `press_busy` and `shots_held` ends with the job's id
 - Every run that's saved has parts that add up, and fits its releases and the limit that its mold has when it's saved, beside any shots that a job holds for another run. The one exception is a correction that adds no shots to the run that it has just voided, whose parts still have to add up. The cavities, the count and the releases are asked for as of the run's own time, after the mold's lock is taken in the same transaction. The SQL that finds them, and that the lock holds others off, are only tested.
 - A run is saved only if no other was found with its mold, press and start, after that lock was taken. The one exception is a correction that keeps its press. If one is found, the run is refused before its counts are judged. The SQL that finds it, and the refusal's code and words, are only tested.
 - While a job that was found under the mold's lock is running, a run, maintenance, blocking or unblocking is saved only with an earlier time. The one exception is the job's own run, which has its press and start. Finding the job is only tested.
-- A job is saved only if its planned shots fit, no running job was found on its press under the press's lock, and none was found to have started on its mold. Only a job that was found running makes a run.
-- A run that's within its job's plan fits the limit, if the mold's free shots aren't negative. That they never become negative is checked at every commit, and tested.
 - Any other run that adds up and fits is saved, once its cavities, count and releases have been read. It has the counts, press and time that were sent, and a correction keeps its mistake's time.
+- A job is saved only if its planned shots fit, no running job was found on its press under the press's lock, and none was found to have started on its mold. Only a job that was found running makes a run.
+- A job's run fits the limit if it's within the shots that are held, and the mold's free shots aren't negative. That the held shots are the job's plan is only tested. That free shots never become negative under a job is checked at every commit.
 - A blockage's correction is saved with the beginning and the end that it gives, or with no end for a null. Where it leaves one out, it has that of the blockage that it has just voided, and a kept end keeps who ended it.
 - Recording or voiding maintenance reaches no other table, apart from taking the mold's lock and reading what a running job needs, so it can't erase a run. It's saved for the mold and the time that were asked for. That the count then starts again, and that lifetime shots are added up rightly, are only tested.
 - Only a caller with the toolroom's role registers or corrects a mold, changes a limit, blocks or unblocks a cavity, records maintenance or grants a release. Only a supervisor voids a run, and only the admin adds an account or hands out a token. A record is voided in its caller's name. An operator's run is saved only if no later maintenance was found. Finding that, and a token's account and role, is only tested.
@@ -116,7 +116,7 @@ The database doesn't check roles, or that a new limit has its limit change, and 
 **Only tested:** all of the SQL, retries, that a voided record no longer counts, that one mold's records leave another's alone, who may cancel a job, and the report's order.
 - Generated histories of several molds are compared with a plain model.
 - A run is raced against other runs, a copy of itself, a blockage, a correction, maintenance, a lowered limit, and the voiding of a release or of maintenance. Most of those races are also run across two real servers. A blockage's correction is raced against its unblocking.
-- A job's start is raced against another's, an earlier run, a lowered limit and a voided release, and its finish against another finish and a cancel.
+- A job's start is raced against another's, an earlier run, a lowered limit and a voided release, and its finish against another finish and a cancel. Starts and finishes are also raced across two real servers.
 - The server is started on an older database that holds a run twice, and on one from before jobs.
 - A correction is tried under crashes and lost replies.
 - The counts, the report and each write to a mold are timed in a plant with a million runs.

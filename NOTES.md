@@ -1,8 +1,8 @@
 # Notes
 
 ## Open questions
-1. Should a job hold its press against other molds' runs? Today it only holds it against their jobs, since a mold with no running job behaves as it always has. So a run of another mold can be logged on a busy press.
-2. Should a job that's cancelled after its press has started count any wear? Today it counts none, as asked, and its starter may cancel it. Shots that it made only count if someone logs them as a run.
+1. Should a job be able to start before its mold's last maintenance? The ticket for late jobs lists no such refusal, but today it gets 403 `before_maintenance`, even from a supervisor. Its shots would count in a period that's over, and leave the current limit untouched, against rules 2 and 4. A supervisor can log the earlier shots as a run, and the job can start at the maintenance.
+2. Should a blocking or an unblocking that's already on record stop a job with an earlier start? Today it doesn't, and the job's run is judged by the cavities at its start. So if the press ran through that change, the job's true parts won't add up. It then has to be finished with the shots from before the change, and the rest logged as a run.
 
 ## Rules that must always hold
 1. A run is accepted only if its good parts plus its scrap equal its shots times the cavities that were open when it ran, and nothing recorded later makes that untrue.
@@ -15,6 +15,8 @@
 8. A run that's entered twice with the same mold, press and start is counted once, even when two operators submit it at once. If a database already held such a pair, both count until a supervisor voids one.
 9. Once a job has started, finishing it with no more than its planned shots is never refused as over the limit, whatever was recorded meanwhile.
 10. A mold, and a press, each have at most one running job, and a job makes at most one run, even when people submit at once.
+11. A job's run has the start that the job was given.
+12. A job's `recorded_at` is when it was entered, and never changes.
 
 ## Other rules
 A *period* is the time from one maintenance until the next. A *job* is a run that's under way.
@@ -39,9 +41,13 @@ A *period* is the time from one maintenance until the next. A *job* is a run tha
 - A blockage can't be added, ended, corrected or voided in a way that changes an accepted run's open cavities. Void the run first.
 - Maintenance doesn't unblock cavities.
 - Shots with every cavity blocked are accepted with no parts, since they still wear the mold.
-- A job holds its planned shots in the current period, from its start until it's finished or cancelled. It never expires. A supervisor's run in an earlier period doesn't have to leave room for it.
+- A job that's entered late may give its start. A run of its mold that's already on record with a later start stands, and doesn't stop it. That run can be voided while the job is running, but its correction gets `mold_busy` until the job ends.
+- A job is refused as a duplicate if a run that isn't voided has its mold, press and start, since it could never be finished.
+- A job holds its press against other jobs only. Another mold's run may be logged on that press.
+- A cancelled job counts no wear.
+- A job holds its planned shots in the current period, from when it's entered until it's finished or cancelled. It never expires. A supervisor's run in an earlier period doesn't have to leave room for it.
 - While a job is running, no run, maintenance, blocking or unblocking of its mold may be dated from its start on. That includes the end of a blockage that's recorded whole. A time in the future, and a run's unknown press, still get their 422 first.
-- A running job doesn't stop a release, a higher limit, or the voiding of a run or a blockage. Nor does it stop a blockage's correction that gives no time from its start on, even one whose null reopens the blockage.
+- A running job doesn't stop a release, a higher limit, or the voiding of a run or a blockage. Nor does it stop a blockage's correction that neither gives nor keeps a time from its start on, even one whose null reopens the blockage.
 - A job's run is judged by the cavities that are on record, when it's finished, as open at its start.
 - A job that has ended gets 409 `job_ended` even from an operator who couldn't have cancelled it.
 - A job keeps the id of the run that finished it, even once that's corrected or voided.

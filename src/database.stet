@@ -456,5 +456,14 @@ pub Migrations is db.Schema {
             and started_at = new.started_at)
         """,
     ),
+
+    // It's null for a job that an older build entered, which it did as the job started. Filling
+    // those in would rewrite ended jobs, and miss any that it enters while it's still serving.
+    db.step("add_job_recorded_at", "alter table job add column recorded_at timestamptz"),
+    db_rules.on_update(
+      "job_keeps_its_recorded_at",
+      "job",
+      "new.recorded_at is not distinct from old.recorded_at",
+    ),
   ]
 }

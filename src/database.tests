@@ -305,7 +305,7 @@ test "the database keeps a job, and only lets it end once, with its own run or w
       "update job set status = 'finished', ended_at = now(), ended_by = 2, run_id = 1",
     )
 
-    rules = ["job_is_only_ended", "job_fits_its_status"]
+    rules = ["job_is_only_ended", "job_fits_its_status", "job_keeps_its_recorded_at"]
     for is_finished in [false, true] {
       if is_finished {
         expect floor.finish_job(1, 5, 15).status() == 201 and floor.run(1, 3).status() == 201
@@ -324,5 +324,24 @@ test "the database keeps a job, and only lets it end once, with its own run or w
       "job_is_only_ended",
       "update job set status = 'running', ended_at = null, ended_by = null, run_id = null",
     )
+  })
+}
+
+test "the database lets no job's recorded_at change, even as the job ends" {
+  with_plant(floor => {
+    expect floor.add_mold("Lid", 1000) == 2 and floor.start_job(10).status() == 201
+    expect refuser(insert_job(2, 2, 10)) is none  // An older build saves no recorded_at.
+    for id in [1, 2] {
+      expect is_refused_by(
+        "job_keeps_its_recorded_at",
+        """
+          update job set status = 'cancelled', ended_at = now(), ended_by = 2,
+            cancel_reason = 'no resin', recorded_at = '2027-02-01Z'
+          where id = {id}
+          """,
+      )
+    }
+
+    expect is_refused_by("job_keeps_its_recorded_at", "update job set recorded_at = null")
   })
 }

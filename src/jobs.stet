@@ -34,6 +34,7 @@ data Job is Row {
   planned_shots: Int,
   started_at: Moment,
   started_by: Int,
+  recorded_at: Moment,
   status: Status,
   ended_at: Moment?,
   ended_by: Int?,
@@ -43,13 +44,26 @@ data Job is Row {
 
 Job is Json { writes_null = true }
 
+// A job that was saved with no `recorded_at` was entered as it started.
+const job_columns: Sql = """
+  id, mold_id, press_id, planned_shots, started_at, started_by,
+  coalesce(recorded_at, started_at) as recorded_at,
+  status, ended_at, ended_by, run_id, cancel_reason
+  """
+
+fn as_shown(jobs: sql.Rows<Jobs>) -> sql.Rows<Job> { "select {job_columns} from {jobs}" }
+
 fn list_running_jobs(_: SignedIn<Text>, paging: Paging) -> Page<Job> {
-  db.page<Job>(access.running_jobs(), "started_at, id", paging.page())
+  db.page<Job>(as_shown(access.running_jobs()), "started_at, id", paging.page())
 }
 
 fn list_jobs(_: SignedIn<Text>, mold_id: Int, paging: Paging) -> Page<Job> {
   access.require_mold(mold_id)
-  db.page<Job>(access.job_history().where("mold_id = {mold_id}"), "id desc", paging.page())
+  db.page<Job>(
+    as_shown(access.job_history()).where("mold_id = {mold_id}"),
+    "id desc",
+    paging.page(),
+  )
 }
 
 data NewJob is Json { press_id: Int, planned_shots: Shots }
@@ -96,9 +110,10 @@ fn find_on_press(edit tx: Tx, press_id: Int) -> Int? {
 
 fn insert(edit tx: Tx, logger: RunLogger, mold: LockedMold, new: NewJob) -> Job {
   row.required(tx.execute_one<Job>("""
-    insert into {logger.jobs(mold)} (mold_id, press_id, planned_shots, started_at, started_by)
-    values ({mold.id}, {new.press_id}, {new.planned_shots}, {mold.now}, {logger.id})
-    returning *
+    insert into {logger.jobs(mold)} (
+      mold_id, press_id, planned_shots, started_at, started_by, recorded_at)
+    values ({mold.id}, {new.press_id}, {new.planned_shots}, {mold.now}, {logger.id}, {mold.now})
+    returning {job_columns}
     """))
 }
 
@@ -106,7 +121,7 @@ fn insert(edit tx: Tx, logger: RunLogger, mold: LockedMold, new: NewJob) -> Job 
 fn require_running(edit tx: Tx, mold: LockedMold, id: Int) -> RunningJob {
   if mold.job is some(job) and job.id == id { return job }
 
-  _ = error.found(tx.find<Job>(access.job_history().where("mold_id = {mold.id}"), id))
+  _ = error.found(tx.find<Job>(as_shown(access.job_history()).where("mold_id = {mold.id}"), id))
   fail error.conflict("that job has already ended", code: "job_ended")
 }
 
@@ -151,6 +166,6 @@ fn cancel_job(caller: JobCanceller, edit tx: Tx, mold_id: Int, id: Int, given: C
     update {caller.job(job)}
     set status = 'cancelled', ended_at = {mold.now}, ended_by = {caller.id},
       cancel_reason = {given.reason}
-    where id = {job.id} returning *
+    where id = {job.id} returning {job_columns}
     """))
 }

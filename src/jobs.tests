@@ -33,7 +33,7 @@ test "a job starts now, in its sender's name, and is listed" {
     job = floor.start_job(400, press_id: 2)
     expect job.status() == 201 and job.is_time_near("started_at", 0s)
     expect job.body.replace(job.text_at("started_at"), "now")
-      == `{"id":1,"mold_id":1,"press_id":2,"planned_shots":400,"started_at":"now","started_by":2,"status":"running","ended_at":null,"ended_by":null,"run_id":null,"cancel_reason":null}`
+      == `{"id":1,"mold_id":1,"press_id":2,"planned_shots":400,"started_at":"now","started_by":2,"recorded_at":"now","status":"running","ended_at":null,"ended_by":null,"run_id":null,"cancel_reason":null}`
     for path in ["/jobs", "/molds/1/jobs"] {
       expect floor.tom.get(path).json_at("items") == "[{job.body}]"
     }
@@ -375,5 +375,40 @@ test "a mold in a database from before jobs holds nothing, and can start one" {
     floor = plant.hire_staff()
     expect floor.held_and_free() == (0, 400) and ids(floor.ann.get("/molds/1/jobs")).is_empty()
     expect floor.start_job(400).status() == 201 and floor.finish_job(1, 400).status() == 201
+  })
+}
+
+// The migrations of the last program whose jobs had no `recorded_at`, and the jobs that it left.
+const steps_before_recorded_at = 40
+
+const a_job_of_each_status: Sql = """
+  insert into job (
+    mold_id, press_id, planned_shots, started_at, started_by,
+    status, ended_at, ended_by, run_id, cancel_reason)
+  values
+    (1, 1, 900, '2026-06-01 06:00Z', 1, 'finished', '2026-06-01 07:00Z', 1, 1, null),
+    (1, 1, 400, '2026-06-01 08:00Z', 1, 'cancelled', '2026-06-01 09:00Z', 1, null, 'no resin'),
+    (1, 1, 400, '2026-06-01 10:00Z', 1, 'running', null, null, null, null)
+  """
+
+test "the jobs in an older database were recorded as they started, and a running one can end" {
+  older = database.Migrations.steps[..steps_before_recorded_at]
+  test_db.run(main.main, older, inserts: [a_released_mold, a_job_of_each_status], () => {
+    floor = plant.hire_staff()
+    listed = floor.ann.get("/molds/1/jobs")
+    for i, hour in [10, 8, 6] {
+      expect listed.text_at("items.{i}.started_at") == june(hour)
+      expect listed.text_at("items.{i}.recorded_at") == june(hour)
+    }
+
+    expect floor.ann.get("/jobs").text_at("items.0.recorded_at") == june(10)
+    if each(false, true) {
+      expect cancel_as(floor.tom, 3).text_at("recorded_at") == june(10)
+    } else {
+      expect floor.finish_job(3, 400).status() == 201
+    }
+
+    expect floor.ann.get("/molds/1/jobs").text_at("items.0.recorded_at") == june(10)
+    expect refusal(floor.finish_job(3, 400)) == "409 job_ended"
   })
 }

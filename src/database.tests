@@ -248,10 +248,10 @@ test "the database refuses a second run with the same mold, press and start" {
   })
 }
 
-fn insert_job(mold_id: Int, press_id: Int, planned_shots: Int) -> Sql {
+fn insert_job(mold_id: Int, press_id: Int, planned_shots: Int, started_at: Text? = none) -> Sql {
   """
     insert into job (mold_id, press_id, planned_shots, started_at, started_by)
-    values ({mold_id}, {press_id}, {planned_shots}, now(), 2)
+    values ({mold_id}, {press_id}, {planned_shots}, coalesce({started_at}::text::timestamptz, now()), 2)
     """
 }
 
@@ -294,6 +294,14 @@ test "the database lets nothing take a running job's shots, whoever sends it" {
     }
 
     expect floor.finish_job(2, 400).status() == 201
+  })
+}
+
+test "the database refuses a running job from before the last maintenance" {
+  with_plant(floor => {
+    expect floor.maintain(february(5)).status() == 201
+    expect is_refused_by("running_job_keeps_its_shots", insert_job(1, 1, 10, february(4)))
+    expect refuser(insert_job(1, 1, 10, february(5))) is none
   })
 }
 

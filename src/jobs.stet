@@ -10,6 +10,7 @@ import server/row_ids { Id }
 import server/verbs { Verbs }
 import ./access { JobCanceller, Jobs, LockedMold, RunLogger, RunningJob }
 import ./fields { Paging, Parts, Reason, Shots }
+import ./maintenance
 import ./presses
 import ./rules { Counts, Shortfall }
 import ./runs { Run }
@@ -66,7 +67,8 @@ fn list_jobs(_: SignedIn<Text>, mold_id: Int, paging: Paging) -> Page<Job> {
   )
 }
 
-data NewJob is Json { press_id: Int, planned_shots: Shots }
+// `started_at` is for a job that's entered after its press has started.
+data NewJob is Json { press_id: Int, planned_shots: Shots, started_at: Moment? = none }
 
 fn start_job(logger: RunLogger, edit tx: Tx, mold_id: Int, new: NewJob) -> Created<Job> {
   // It's saved as it was sent, only if its mold and its press were free, and its shots fit.
@@ -82,10 +84,19 @@ fn start_job(logger: RunLogger, edit tx: Tx, mold_id: Int, new: NewJob) -> Creat
         <= mold.shot_limit + so_far.released_shots
   }
 
+  // It has the start that was given, which can't be a way to keep its shots out of today's count.
+  claim before insert(_, _, mold, _, started_at) {
+    started_at == (new.started_at else mold.now)
+      and mold.tracked_from <= started_at <= mold.now
+      and (new.started_at is none
+        or last maintenance.was_done_after(_, mold, started_at) returned false)
+  }
+
   claim before find_on_press { access.lock_press(_, new.press_id) returned true }
   claim succeeds == (insert returned _)
 
   mold = access.lock_mold(edit tx, mold_id)
+  started_at = mold.time_of(new.started_at)
   if not access.lock_press(edit tx, new.press_id) { fail presses.unknown(new.press_id) }
   mold.require_no_job_at(mold.now)
   if find_on_press(edit tx, new.press_id) is some(id) {
@@ -100,7 +111,19 @@ fn start_job(logger: RunLogger, edit tx: Tx, mold_id: Int, new: NewJob) -> Creat
     )
   }
 
-  Created(insert(edit tx, logger, mold, new))
+  if new.started_at is not none { require_current_period(edit tx, mold, started_at) }
+  Created(insert(edit tx, logger, mold, new, started_at))
+}
+
+// A job's run counts in the period of its start. If that were over, the shots that the press is
+// making now would never count toward the limit, so not even a supervisor may start one there.
+fn require_current_period(edit tx: Tx, mold: LockedMold, started_at: Moment) {
+  if maintenance.was_done_after(edit tx, mold, started_at) {
+    fail error.forbidden(
+      "a job can't start before the mold's last maintenance",
+      code: "before_maintenance",
+    )
+  }
 }
 
 // The id of the press's running job.
@@ -108,11 +131,17 @@ fn find_on_press(edit tx: Tx, press_id: Int) -> Int? {
   tx.one<Int>("select id from {access.running_jobs()} where press_id = {press_id}")
 }
 
-fn insert(edit tx: Tx, logger: RunLogger, mold: LockedMold, new: NewJob) -> Job {
+fn insert(
+  edit tx: Tx,
+  logger: RunLogger,
+  mold: LockedMold,
+  new: NewJob,
+  started_at: Moment,
+) -> Job {
   row.required(tx.execute_one<Job>("""
     insert into {logger.jobs(mold)} (
       mold_id, press_id, planned_shots, started_at, started_by, recorded_at)
-    values ({mold.id}, {new.press_id}, {new.planned_shots}, {mold.now}, {logger.id}, {mold.now})
+    values ({mold.id}, {new.press_id}, {new.planned_shots}, {started_at}, {logger.id}, {mold.now})
     returning {job_columns}
     """))
 }

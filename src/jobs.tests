@@ -352,6 +352,173 @@ test "a running job fixes its mold's details, as a run does" {
   })
 }
 
+// Another mold that has been tracked since the start of the day in June.
+fn Plant.add_june_mold(self, name: Str) -> Plant {
+  id = @add_mold(name, 1000)
+  body = json.object().put("tracked_from", june(0)).finish()
+  expect @tom.patch("/molds/{id}", body).status() == 200
+  @at_mold(id)
+}
+
+test "a job that's entered late has the start that it was given, and so does its run" {
+  with_plant_in_june(floor => {
+    job = floor.start_job_at("2026-06-01T10:00:00+02:00", 400)
+    expect job.status() == 201 and job.text_at("started_at") == june(8)
+    expect job.is_time_near("recorded_at", 0s) and floor.held_and_free() == (400, 600)
+
+    scenarios.wait(1h)
+    run = floor.finish_job(1, 400)
+    expect run.status() == 201 and run.text_at("started_at") == june(8)
+    expect floor.shots() == (400, 400)
+    expect floor.ann.get("/molds/1/jobs").text_at("items.0.recorded_at")
+      == job.text_at("recorded_at")
+  })
+}
+
+test "a job's start is from when its mold was first tracked until now, before any other refusal" {
+  with_plant_in_june(floor => {
+    for is_busy in [false, true] {
+      if is_busy { expect floor.start_job_at(june(0), 400).status() == 201 }
+      for press_id in [1, 9] {
+        tomorrow = floor.start_job_at("2027-03-02T09:00:00Z", 400, press_id)
+        expect refusal(tomorrow) == "422 in_the_future"
+        untracked = floor.start_job_at("2026-05-31T23:59:59Z", 400, press_id)
+        expect refusal(untracked) == "422 before_tracking"
+      }
+    }
+
+    expect floor.start_job_at("08:00", 400).status() == 400
+  })
+}
+
+test "a late job's other refusals keep their order, even if it starts before the job in its way" {
+  with_plant_in_june(floor => {
+    lid = floor.add_june_mold("Lid")
+    history = [floor.maintain(june(7)), lid.maintain(june(7)), floor.start_job_at(june(8), 400)]
+    expect history.all(reply => reply.status() == 201)
+    for start in [june(6), june(7), june(9)] {
+      expect refusal(floor.start_job_at(start, 5000, press_id: 9)) == "422 unknown_press"
+      expect refusal(floor.start_job_at(start, 5000)) == "409 mold_busy"
+      expect refusal(lid.start_job_at(start, 5000)) == "409 press_busy"
+      expect refusal(lid.start_job_at(start, 5000, press_id: 2)) == "409 over_limit"
+    }
+  })
+}
+
+test "a late job keeps its mold busy from the start that it was given" {
+  with_plant_in_june(floor => {
+    expect floor.start_job_at(june(8), 400).status() == 201
+    for reply in [
+      floor.run(100, 4, june(8)),
+      floor.run(100, 4, june(9)),
+      floor.block(3, june(9)),
+      floor.maintain(june(9)),
+    ] {
+      expect refusal(reply) == "409 mold_busy"
+    }
+
+    expect floor.run(100, 4, june(7)).status() == 201
+    expect floor.block(3, "2026-06-01T07:30:00Z").status() == 201
+    expect refusal(floor.finish_job(1, 400, 1600)) == "422 parts_mismatch"
+    expect floor.finish_job(1, 400, 1200).status() == 201 and floor.shots() == (500, 500)
+  })
+}
+
+test "a late job has to fit beside its period's runs, whether they start before it or after" {
+  with_plant_in_june(floor => {
+    expect floor.run(900, 4, june(each(6, 10))).status() == 201
+    refused = floor.start_job_at(june(8), 400)
+    expect refusal(refused) == "409 over_limit" and refused.text_at("error").ends_with("by 300")
+    expect floor.start_job_at(june(8), 100).status() == 201 and floor.held_and_free() == (100, 0)
+  })
+}
+
+test "a run with a later start stands, and is corrected once the job has ended" {
+  with_plant_in_june(floor => {
+    expect floor.run(300, 4, june(10)).status() == 201
+    expect floor.start_job_at(june(8), 400).status() == 201 and floor.held_and_free() == (400, 300)
+    expect refusal(floor.correct_run(1, 200, 800)) == "409 mold_busy"
+    expect floor.finish_job(1, 400).status() == 201 and floor.shots() == (700, 700)
+    expect floor.correct_run(1, 200, 800).status() == 201
+  })
+}
+
+test "a later blocking doesn't stop a job, whose run has the cavities that were open at its start" {
+  with_plant_in_june(floor => {
+    expect floor.block(3, june(9)).status() == 201
+    expect floor.start_job_at(june(8), 400).status() == 201
+    expect refusal(floor.correct_blockage(1, correction_body(2))) == "409 mold_busy"
+    expect refusal(floor.finish_job(1, 400, 1200)) == "422 parts_mismatch"
+    expect floor.finish_job(1, 400, 1600).status() == 201
+  })
+}
+
+test "running jobs are listed by their starts, and a mold's jobs by when they were entered" {
+  with_plant_in_june(floor => {
+    expect floor.sue.post("/presses", `{"name":"P3"}`).status() == 201
+    first = floor.ann.post("/molds/1/jobs", `{"press_id":1,"planned_shots":400,"started_at":null}`)
+    expect first.text_at("recorded_at") == first.text_at("started_at")
+    for i, name in ["Lid", "Tub"] {
+      expect floor.add_june_mold(name).start_job_at(june(8), 400, press_id: 2 + i).status() == 201
+    }
+
+    expect ids(floor.ann.get("/jobs")) == [2, 3, 1]
+    var page = floor.ann.get("/jobs?limit=1")
+    expect ids(page) == [2]
+    for id in [3, 1] {
+      page = floor.ann.get("/jobs?limit=1&after={page.text_at("next")}")
+      expect ids(page) == [id]
+    }
+
+    expect cancel_as(floor.ann, 1).status() == 200
+    expect floor.start_job_at(june(7), 400).status() == 201
+    expect ids(floor.ann.get("/molds/1/jobs")) == [4, 1]
+  })
+}
+
+test "another mold's run is logged on a job's press, and a job of nothing but scrap is wear" {
+  with_plant_in_june(floor => {
+    expect floor.start_job_at(june(8), 400).status() == 201
+    expect floor.add_june_mold("Lid").run(100).status() == 201
+    scrapped = `{"shots":50,"good_parts":0,"scrap_parts":200}`
+    expect floor.ann.post("/molds/1/jobs/1/finish", scrapped).status() == 201
+    expect floor.shots() == (50, 50)
+  })
+}
+
+test "nobody starts a job before the last maintenance, where its shots would miss the limit" {
+  with_plant_in_june(floor => {
+    history = [floor.maintain(june(8)), floor.maintain(june(10))]
+    expect history.all(reply => reply.status() == 201)
+    before = floor.everything()
+    for shift in [floor, Plant { ..floor, ann: floor.sue }] {
+      for start in [june(6), june(8), "2026-06-01T09:59:59.999999Z"] {
+        expect refusal(shift.start_job_at(start, 400)) == "403 before_maintenance"
+      }
+    }
+
+    expect floor.everything() == before
+    expect floor.start_job_at(june(10), 400).status() == 201 and floor.held_and_free() == (400, 600)
+    expect cancel_as(floor.ann, 1).status() == 200
+
+    expect void_as(floor.tom, "maintenance/2").status() == 200
+    expect floor.start_job_at(june(9), 400).status() == 201
+    expect floor.finish_job(2, 400).status() == 201 and floor.shots() == (400, 400)
+  })
+}
+
+test "of a late job and a maintenance after its start that race, one is saved" {
+  with_plant_in_june(floor => {
+    replies = race(i => if i == 0 { floor.start_job_at(june(8), 400) } else { floor.maintain() })
+    expect replies.map(outcome)
+      == if replies[0].status() == 201 {
+        ["201", "409 mold_busy"]
+      } else {
+        ["403 before_maintenance", "201"]
+      }
+  })
+}
+
 // The migrations of the last program that had no jobs, and a mold that it left.
 const steps_before_jobs = 34
 

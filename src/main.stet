@@ -19,6 +19,8 @@
 // - Lifetime shots are lost. They're the sum of the runs, which the database won't let be deleted
 //   or rewritten, and maintenance.stet claims that it reaches no run.
 // - A record is rewritten, or a voiding is undone. The database refuses both.
+// - A job is dated before the last maintenance, so that its shots miss today's limit.
+//   `jobs.start_job` refuses it under the mold's lock, and the database checks again.
 // - A job hides that it was entered late. Its `recorded_at` is the server's own time, which the
 //   database won't let change.
 // - A correction moves a blockage's beginning or end without being asked to. blockages.stet claims

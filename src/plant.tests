@@ -131,6 +131,15 @@ pub fn Plant.start_job(self, planned_shots: Int, press_id: Int = 1) -> Reply {
   @ann.post("/molds/{@mold_id}/jobs", body.finish())
 }
 
+// Ann enters one that's already under way.
+pub fn Plant.start_job_at(self, started_at: Str, planned_shots: Int, press_id: Int = 1) -> Reply {
+  body = json.object()
+    .put("press_id", press_id)
+    .put("planned_shots", planned_shots)
+    .put("started_at", started_at)
+  @ann.post("/molds/{@mold_id}/jobs", body.finish())
+}
+
 // Ann finishes it, with no scrap.
 pub fn Plant.finish_job(self, id: Int, shots: Int, good_parts: Int? = none) -> Reply {
   body = json.object()

@@ -92,6 +92,11 @@ fn start_job(logger: RunLogger, edit tx: Tx, mold_id: Int, new: NewJob) -> Creat
         or last maintenance.was_done_after(_, mold, started_at) returned false)
   }
 
+  // Nor is its run already on record.
+  claim before insert(_, _, mold, _, started_at) {
+    new.started_at is none or runs.require_not_entered(_, mold, new.press_id, started_at) returned _
+  }
+
   claim before find_on_press { access.lock_press(_, new.press_id) returned true }
   claim succeeds == (insert returned _)
 
@@ -111,7 +116,12 @@ fn start_job(logger: RunLogger, edit tx: Tx, mold_id: Int, new: NewJob) -> Creat
     )
   }
 
-  if new.started_at is not none { require_current_period(edit tx, mold, started_at) }
+  // Nothing on record is as late as `mold.now`, so a job that starts now is past both of these.
+  if new.started_at is not none {
+    require_current_period(edit tx, mold, started_at)
+    runs.require_not_entered(edit tx, mold, new.press_id, started_at)  // Or it could never finish.
+  }
+
   Created(insert(edit tx, logger, mold, new, started_at))
 }
 

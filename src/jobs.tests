@@ -519,6 +519,41 @@ test "of a late job and a maintenance after its start that race, one is saved" {
   })
 }
 
+test "a job whose run is already on record is refused, since it could never be finished" {
+  with_plant_in_june(floor => {
+    expect floor.run_on(1, 300, june(8)).status() == 201
+    refused = floor.start_job_at("2026-06-01T10:00:00+02:00", 400)
+    expect refusal(refused) == "409 duplicate_run" and refused.text_at("error").ends_with("run 1")
+    expect floor.held_and_free() == (0, 700)
+
+    // On another press it's another run, and the first can't be moved into its way.
+    expect floor.start_job_at(june(8), 400, press_id: 2).status() == 201
+    expect refusal(floor.correct_run(1, 300, 1200, press_id: 2)) == "409 mold_busy"
+    expect floor.finish_job(1, 400).status() == 201
+    expect refusal(floor.start_job_at(june(8), 100, press_id: 2)) == "409 duplicate_run"
+
+    expect void_as(floor.sue, "runs/1").status() == 200
+    expect floor.start_job_at(june(8), 400).status() == 201
+    expect floor.finish_job(2, 400).status() == 201 and floor.shots() == (800, 800)
+  })
+}
+
+test "of a late job and its own run that are entered at once, one counts" {
+  with_plant_in_june(floor => {
+    replies = race(i => {
+      if i == 0 { floor.start_job_at(june(8), 400) } else { floor.run(400, 4, june(8)) }
+    })
+
+    if replies[0].status() == 201 {
+      expect refusal(replies[1]) == "409 mold_busy" and floor.finish_job(1, 400).status() == 201
+    } else {
+      expect replies.map(outcome) == ["409 duplicate_run", "201"]
+    }
+
+    expect floor.shots() == (400, 400)
+  })
+}
+
 // The migrations of the last program that had no jobs, and a mold that it left.
 const steps_before_jobs = 34
 

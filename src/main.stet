@@ -21,6 +21,8 @@
 // - A record is rewritten, or a voiding is undone. The database refuses both.
 // - A job is dated before the last maintenance, so that its shots miss today's limit.
 //   `jobs.start_job` refuses it under the mold's lock, and the database checks again.
+// - A job can't be finished, because its run is already on record. `jobs.start_job` refuses it,
+//   and while it runs no other run can be given its start.
 // - A job hides that it was entered late. Its `recorded_at` is the server's own time, which the
 //   database won't let change.
 // - A correction moves a blockage's beginning or end without being asked to. blockages.stet claims

@@ -252,7 +252,14 @@ fn refuse_duplicate(edit tx: Tx, mold: LockedMold, entry: Entry) {
   // An older database may hold a run twice, and either can still be corrected on its own press.
   if entry.replaces?.press_id == some(entry.press_id) { return }
 
-  if find_entered(edit tx, mold, entry.press_id, entry.started_at) is some(id) {
+  require_not_entered(edit tx, mold, entry.press_id, entry.started_at)
+}
+
+// Fails if the mold has a run that isn't voided with this press and start.
+pub fn require_not_entered(edit tx: Tx, mold: LockedMold, press_id: Int, started_at: Moment) {
+  claim succeeds == (find_entered(_, mold, press_id, started_at) returned none)
+
+  if find_entered(edit tx, mold, press_id, started_at) is some(id) {
     fail error.conflict(
       "the mold already has a run on that press with that start, which is run {id}",
       code: "duplicate_run",

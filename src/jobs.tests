@@ -448,6 +448,8 @@ test "a later blocking doesn't stop a job, whose run has the cavities that were 
     expect floor.block(3, june(9)).status() == 201
     expect floor.start_job_at(june(8), 400).status() == 201
     expect refusal(floor.correct_blockage(1, correction_body(2))) == "409 mold_busy"
+    expect refusal(floor.unblock(1, june(10))) == "409 mold_busy"
+    expect refusal(floor.unblock(1, june(7))) == "422 ends_before_start"
     expect refusal(floor.finish_job(1, 400, 1200)) == "422 parts_mismatch"
     expect floor.finish_job(1, 400, 1600).status() == 201
   })

@@ -185,7 +185,10 @@ fn settle_blockage(
   )
 
   next.blockages.push(blockage)
-  if model.is_busy_on(blockage.from) or model.is_busy_on(blockage.until) {
+
+  // An unblocking dates only the end. The beginning may be on record from after a late job's start.
+  is_unblocking = replaces_id == some(blockage.id)
+  if (not is_unblocking and model.is_busy_on(blockage.from)) or model.is_busy_on(blockage.until) {
     expect refusal(reply) == "409 mold_busy"
   } else if blockage.until <= blockage.from {
     expect refusal(reply) == "422 ends_before_start"
@@ -194,7 +197,7 @@ fn settle_blockage(
   } else if not next.reconciles() {
     expect reply.status() == 409 and reply.contains("an accepted run")
   } else {
-    expect reply.status() == if replaces_id == some(blockage.id) { 200 } else { 201 }
+    expect reply.status() == if is_unblocking { 200 } else { 201 }
     next.blockages[next.blockages.size - 1].id = reply.int_at("id")
     model = next
   }
@@ -273,9 +276,13 @@ fn void_event(edit model: Model, floor: Plant, kind: Str) {
   settle_room(edit model, next, void_as(floor.tom, "{kind}/{id}", floor.mold_id), 200)
 }
 
-fn start_job(edit model: Model, floor: Plant, today: Int, busy_presses: [Int]) {
+fn start_job(edit model: Model, floor: Plant, day: Int, busy_presses: [Int]) {
   (press, planned) = (1 + Sim.below(2), 100 * (1 + Sim.below(8)))
-  reply = floor.start_job(planned, press)
+  reply = match as_sent(day) {
+    some(start) => floor.start_job_at(start, planned, press)
+    none => floor.start_job(planned, press)
+  }
+
   if model.job is not none {
     expect refusal(reply) == "409 mold_busy"
   } else if busy_presses.has(press) {
@@ -283,8 +290,12 @@ fn start_job(edit model: Model, floor: Plant, today: Int, busy_presses: [Int]) {
   } else if planned > model.free() {
     expect refusal(reply) == "409 over_limit"
     expect reply.text_at("error").ends_with("by {planned - model.free()}")
+  } else if model.period(day) != model.period(end_of_time) {
+    expect refusal(reply) == "403 before_maintenance"
+  } else if model.runs.any(run => run.press == press and run.day == day) {
+    expect refusal(reply) == "409 duplicate_run"
   } else {
-    model.job = ModelJob { id: reply.int_at("id"), day: today, press, planned }
+    model.job = ModelJob { id: reply.int_at("id"), day, press, planned }
   }
 }
 
@@ -301,6 +312,11 @@ fn end_job(edit model: Model, floor: Plant) {
   run = ModelRun { ..made, press: job.press, good: made.good + made.scrap, scrap: 0 }
   reply = floor.finish_job(job.id, run.shots, run.good)
   if run.shots <= job.planned { expect not reply.contains("over_limit") }
+  expect not reply.contains("duplicate_run")
+  if reply.status() == 201 and as_sent(job.day) is some(start) {
+    expect reply.text_at("started_at") == start
+  }
+
   settle_run(edit ended, run, reply)
   if reply.status() == 201 { model = ended }
 }
@@ -332,7 +348,7 @@ fn take_a_step(edit model: Model, floor: Plant, today: Int, busy_presses: [Int])
     }
     14 => void_run(edit model, floor)
     15 | 16 => correct_run(edit model, floor)
-    17..=19 => start_job(edit model, floor, today, busy_presses)
+    17..=19 => start_job(edit model, floor, day, busy_presses)
     20..=22 => end_job(edit model, floor)
     else => log_run(edit model, floor, day)
   }
@@ -372,6 +388,10 @@ data Made is Json { press_id: Int, shots: Int, good_parts: Int, scrap_parts: Int
 fn expect_the_same(models: [Model], floor: Plant) {
   molds = json.parse(floor.ann.get("/molds").body)
   for i, model in models { expect_the_same_mold(model, molds.at("items").item(i)) }
+
+  running = models.filter_map(model => model.job).sorted_by(job => (job.day, job.id))
+  listed = json.decode<List<Listed>>(floor.ann.get("/jobs").json_at("items"))
+  expect listed.map(job => job.id) == running.map(job => job.id)
 
   report = json.parse(floor.sue.get("/reports/nearest-limits").body)
   for i, model in models.sorted_by(each => each.shots_to_limit()) {

@@ -97,6 +97,12 @@ fn start_job(logger: RunLogger, edit tx: Tx, mold_id: Int, new: NewJob) -> Creat
     new.started_at is none or runs.require_not_entered(_, mold, new.press_id, started_at) returned _
   }
 
+  // Once its shots are found to fit, only those two things stop it, and only if it gives a start.
+  claim insert called
+    or not (rules.hold returned _
+      and (new.started_at is none
+        or require_current_period returned _ and runs.require_not_entered returned _))
+
   claim before find_on_press { access.lock_press(_, new.press_id) returned true }
   claim succeeds == (insert returned _)
 

@@ -45,7 +45,7 @@ Bodies are JSON, and a field marked `?` may be left out. Times are RFC 3339, and
 | `POST /molds` | toolroom | `name`, `cavities`, `shot_limit`, `tracked_from?`, and for a used mold `opening?`, which has `lifetime_shots` and `shots_since_maintenance` |
 | `PATCH /molds/:id` | toolroom | Any of those but `shot_limit` |
 | `POST …/limit-changes` | toolroom | `shot_limit`, `reason` |
-| `POST …/jobs` | operator, supervisor | `press_id`, `planned_shots` |
+| `POST …/jobs` | operator, supervisor | `press_id`, `planned_shots`, `started_at?` |
 | `POST …/jobs/:id/finish` | operator, supervisor | `shots`, `good_parts`, `scrap_parts`. The reply is the run |
 | `POST …/jobs/:id/cancel` | its starter, supervisor, toolroom | `reason` |
 | `POST …/runs` | operator, supervisor | `press_id`, `shots`, `good_parts`, `scrap_parts`, `started_at?` |
@@ -60,8 +60,8 @@ Bodies are JSON, and a field marked `?` may be left out. Times are RFC 3339, and
 | `GET /reports/nearest-limits` | supervisor | |
 | `GET /me`, `/accounts`, `/presses`, `/molds`, `/molds/:id` | anyone signed in | |
 | `GET …/runs`, `…/blockages`, `…/maintenance`, `…/releases`, `…/limit-changes` | anyone signed in | None. The last to be recorded comes first, and voided records are included |
-| `GET …/jobs` | anyone signed in | None. The latest comes first, and ended jobs are included |
-| `GET /jobs` | anyone signed in | None. The plant's running jobs, oldest first |
+| `GET …/jobs` | anyone signed in | None. The last to be entered comes first, and ended jobs are included |
+| `GET /jobs` | anyone signed in | None. The plant's running jobs, in order of `started_at`. Those that tie are in the order that they were entered |
 | `GET /healthz` | anyone | |
 
 A list has up to 100 `items`, or fewer with `?limit=`. Pass its `next` as `?after=` for more. Send an `Idempotency-Key` header with a write, and a retry within a day gets the first reply and isn't counted again.
@@ -74,9 +74,14 @@ Before either of those, a run gets 409 with `duplicate_run` if its mold already 
 
 A job is a run that's under way. It holds its mold, its press and its planned shots until it's finished or cancelled. A mold, and its line in the report, show those as `held_shots`. Their `free_shots` is the limit plus `released_shots`, less `shots_since_maintenance` and `held_shots`.
 
+If the press started before the job was entered, give that time as `started_at`. The job's run has it too, and the job's `recorded_at` shows when it was entered.
+
+**A job that made any shots is to be finished, even if all of its parts are scrap.** A cancelled job counts no wear.
+
 | Refusal | When |
 |-|-|
-| 422 `unknown_press`, then 409 `mold_busy`, `press_busy` or `over_limit` | A start, for the first of those that applies |
+| 422 `in_the_future` or `before_tracking`, then 422 `unknown_press`, then 409 `mold_busy`, `press_busy` or `over_limit` | A start, for the first of those that applies |
+| 403 `before_maintenance`, then 409 `duplicate_run` | After those, a start that's dated before the mold's last maintenance, whoever sends it, or that has the mold, press and start of a run that isn't voided |
 | 409 `mold_busy` | A run, maintenance, blocking or unblocking is dated from a running job's start on |
 | 409 `over_limit` | An earlier run, or its correction, would take held shots |
 | 409 `shots_held` | A lower limit, a voided release, or voided or backdated maintenance would. The toolroom can cancel the job first |
@@ -92,12 +97,13 @@ The `error` of `mold_busy`, `press_busy` and `shots_held` ends with the job's id
 - While a job that was found under the mold's lock is running, a run, maintenance, blocking or unblocking is saved only with an earlier time. The one exception is the job's own run, which has its press and start. Finding the job is only tested.
 - Any other run that adds up and fits is saved, once its cavities, count and releases have been read. It has the counts, press and time that were sent, and a correction keeps its mistake's time.
 - A job is saved only if its planned shots fit, no running job was found on its press under the press's lock, and none was found to have started on its mold. Only a job that was found running makes a run.
+- A job is saved with the start that it gives, or else now. One that gives a start is saved only if no later maintenance was found, and no run with its mold, press and start. Neither check stops a job that gives none. Finding those, and that `recorded_at` is when the job was entered, are only tested.
 - A job's run fits the limit if it's within the shots that are held, and the mold's free shots aren't negative. That the held shots are the job's plan is only tested. That free shots never become negative under a job is checked at every commit.
 - A blockage's correction is saved with the beginning and the end that it gives, or with no end for a null. Where it leaves one out, it has that of the blockage that it has just voided, and a kept end keeps who ended it.
 - Recording or voiding maintenance reaches no other table, apart from taking the mold's lock and reading what a running job needs, so it can't erase a run. It's saved for the mold and the time that were asked for. That the count then starts again, and that lifetime shots are added up rightly, are only tested.
 - Only a caller with the toolroom's role registers or corrects a mold, changes a limit, blocks or unblocks a cavity, records maintenance or grants a release. Only a supervisor voids a run, and only the admin adds an account or hands out a token. A record is voided in its caller's name. An operator's run is saved only if no later maintenance was found. Finding that, and a token's account and role, is only tested.
 - Given a press's good parts and scrap, its scrap rate is right to the nearest millionth. That it's given the right totals is only tested.
-- A run that's logged, or a maintenance, is dated from when its mold was first tracked until now. That the other routes make the same check is only tested.
+- A run that's logged, a job or a maintenance is dated from when its mold was first tracked until now. That the other routes make the same check is only tested.
 
 The compiler lets only the functions listed in src/main.stet write to the database. That each one's SQL does just its own job is only tested.
 
@@ -106,17 +112,17 @@ The compiler lets only the functions listed in src/main.stet write to the databa
 - No other run that counts has a new run's mold, press and start. A correction that keeps its press is let off.
 - A blockage is of a cavity that the mold has, and can't be added, ended, moved or voided so as to contradict an accepted run.
 - New maintenance doesn't part a release from the shots that it covers under today's limit, which would let it be used again.
-- A mold, and a press, have at most one running job. Its planned shots fit its mold's current period.
-- No job is deleted or rewritten. It ends once, and if it's finished, its one run has its mold, press and start.
+- A mold, and a press, have at most one running job. It started in its mold's current period, and its planned shots fit there.
+- No job is deleted or rewritten, and that includes its `recorded_at`. It ends once, and if it's finished, its one run has its mold, press and start.
 - No run, blockage, maintenance, release or limit change is deleted or rewritten. A blockage can be ended once, and all but a limit change can be voided once, after which who, when and why can't change.
 - A mold's cavities, opening counts and `tracked_from` stay as they are while it has a run, blockage, maintenance or release that isn't voided, or a running job.
 
 The database doesn't check roles, or that a new limit has its limit change, and it takes a record's times as given. So a statement that's typed by hand can clear a count with maintenance in the future, or pass the limit as the correction of a run that was voided earlier, by copying the time of that voiding. A rule covers the writes made since its migration ran.
 
-**Only tested:** all of the SQL, retries, that a voided record no longer counts, that one mold's records leave another's alone, who may cancel a job, and the report's order.
+**Only tested:** all of the SQL, retries, that a voided record no longer counts, that one mold's records leave another's alone, who may cancel a job, and the order of the lists and the report.
 - Generated histories of several molds are compared with a plain model.
 - A run is raced against other runs, a copy of itself, a blockage, a correction, maintenance, a lowered limit, and the voiding of a release or of maintenance. Most of those races are also run across two real servers. A blockage's correction is raced against its unblocking.
-- A job's start is raced against another's, an earlier run, a lowered limit and a voided release, and its finish against another finish and a cancel. Starts and finishes are also raced across two real servers.
-- The server is started on an older database that holds a run twice, and on one from before jobs.
+- A job's start is raced against another's, an earlier run, a lowered limit and a voided release, and its finish against another finish and a cancel. A late job is raced against maintenance and against its own run. Starts and finishes are also raced across two real servers.
+- The server is started on an older database that holds a run twice, on one from before jobs, and on one whose jobs have no `recorded_at`.
 - A correction is tried under crashes and lost replies.
 - The counts, the report and each write to a mold are timed in a plant with a million runs.

@@ -112,6 +112,11 @@ call "$supervisor" 201 "/molds/1/runs/$(last_id)/correction" \
   '{"press_id": 2, "shots": 1000, "good_parts": 4000, "scrap_parts": 0, "reason": "wrong press"}'
 call "$supervisor" 200 "/molds/1/runs/$(last_id)/void" "$void"
 
+call "$supervisor" 201 /molds/1/jobs \
+  "{\"press_id\": 3, \"planned_shots\": 1, \"started_at\": $long_ago}"
+call "$supervisor" 201 "/molds/1/jobs/$(last_id)/finish" \
+  '{"shots": 1, "good_parts": 4, "scrap_parts": 0}'
+
 job='{"press_id": 1, "planned_shots": 1000}'
 call "$supervisor" 201 /molds/1/jobs "$job"
 call "$toolmaker" 200 "/molds/1/jobs/$(last_id)/cancel" "$void"

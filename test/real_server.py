@@ -175,6 +175,22 @@ def race_jobs(operators, toolmaker, supervisor, name):
     assert call(toolmaker, mold)[1]["free_shots"] == 0
 
 
+def race_a_late_job_with_maintenance(operator, toolmaker, supervisor, name):
+    press = add(supervisor, "/presses", {"name": name})["id"]
+    mold = add_mold(toolmaker, name, 4, 1000)
+    began = call(toolmaker, mold)[1]["tracked_from"]
+    rivals = [
+        (operator, f"{mold}/jobs", {"press_id": press, "planned_shots": 600, "started_at": began}),
+        (toolmaker, f"{mold}/maintenance", {"work": "raced"}),
+    ]
+    outcomes = [(status, reply.get("code")) for status, reply in at_once(2, lambda i: call(*rivals[i], i))]
+    if outcomes[0] == (201, None):
+        assert outcomes[1] == (409, "mold_busy"), outcomes
+        assert call(toolmaker, mold)[1]["held_shots"] == 600
+    else:
+        assert outcomes == [(403, "before_maintenance"), (201, None)], outcomes
+
+
 def send_the_largest_inputs(operator, toolmaker, supervisor):
     shots, cavities = 10**9, 10**4
     mold = add_mold(toolmaker, "\U0001f527" * 100, cavities, shots)
@@ -204,6 +220,7 @@ try:
         race_for_the_last_shots(operators, toolmaker, f"Raced {turn}")
         race_to_enter_one_run(operators, toolmaker, f"Entered {turn}")
         race_jobs(operators, toolmaker, supervisor, f"Jobs {turn}")
+        race_a_late_job_with_maintenance(operators[0], toolmaker, supervisor, f"Late {turn}")
         for kind in ["correction", "maintenance", "lowered limit", "voided release"]:
             race_runs_with_a_change(operators, toolmaker, supervisor, kind, turn)
     race_one_run_with_its_retries(operators[0], toolmaker)

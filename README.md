@@ -91,19 +91,32 @@ The `error` of `mold_busy`, `press_busy` and `shots_held` ends with the job's id
 
 ## What's proved, checked and tested
 
-**Proved,** for every input. A proof follows the server's code up to each SQL statement, and can't see what the statement does. So it takes the database's answers as given, and "saved" here means handed to the function that has the `insert`.
-- Every run that's saved has parts that add up, and fits its releases and the limit that its mold has when it's saved, beside any shots that a job holds for another run. The one exception is a correction that adds no shots to the run that it has just voided, whose parts still have to add up. The cavities, the count and the releases are asked for as of the run's own time, after the mold's lock is taken in the same transaction. The SQL that finds them, and that the lock holds others off, are only tested.
-- A run is saved only if no other was found with its mold, press and start, after that lock was taken. The one exception is a correction that keeps its press. If one is found, the run is refused before its counts are judged. The SQL that finds it, and the refusal's code and words, are only tested.
-- While a job that was found under the mold's lock is running, a run, maintenance, blocking or unblocking is saved only with an earlier time. The one exception is the job's own run, which has its press and start. Finding the job is only tested.
-- Any other run that adds up and fits is saved, once its cavities, count and releases have been read. It has the counts, press and time that were sent, and a correction keeps its mistake's time.
-- A job is saved only if its planned shots fit, no running job was found on its press under the press's lock, and none was found to have started on its mold. Only a job that was found running makes a run.
-- A job is saved with the start that it gives, or else now. One that gives a start is saved only if no later maintenance was found, and no run with its mold, press and start. Neither check stops a job that gives none. Finding those, and that `recorded_at` is when the job was entered, are only tested.
-- A job's run fits the limit if it's within the shots that are held, and the mold's free shots aren't negative. That the held shots are the job's plan is only tested. That free shots never become negative under a job is checked at every commit.
-- A blockage's correction is saved with the beginning and the end that it gives, or with no end for a null. Where it leaves one out, it has that of the blockage that it has just voided, and a kept end keeps who ended it.
-- Recording or voiding maintenance reaches no other table, apart from taking the mold's lock and reading what a running job needs, so it can't erase a run. It's saved for the mold and the time that were asked for. That the count then starts again, and that lifetime shots are added up rightly, are only tested.
-- Only a caller with the toolroom's role registers or corrects a mold, changes a limit, blocks or unblocks a cavity, records maintenance or grants a release. Only a supervisor voids a run, and only the admin adds an account or hands out a token. A record is voided in its caller's name. An operator's run is saved only if no later maintenance was found. Finding that, and a token's account and role, is only tested.
+**Proved,** for every input. The proofs stop at the SQL, so "saved" means handed to the function that has the `insert`. They take the database's answers as given. That it finds the right cavities, counts, releases, runs, jobs, maintenance and accounts is only tested, and so is that a lock holds others off.
+
+*Runs*
+- A run is saved only if its parts add up, and it fits its mold's present limit and its releases, beside any shots held for another run. A correction that adds no shots is let off the limit. The cavities, count and releases are asked for as of the run's start, under the mold's lock.
+- A run is refused, before its counts are judged, if another has its mold, press and start. A correction that keeps its press is let off.
+- Once a run gets as far as having its counts judged, it's saved if it adds up and fits.
+- A run that's logged directly has the counts, press and time that were sent. An operator can't date it before the last maintenance.
+- A run's correction has the counts and press that were sent, and keeps the run's time.
+
+*Jobs*
+- A job is saved only if its planned shots fit, and neither its mold nor its press has a job under way.
+- A job has the start that it gives, or else now. A start that's given can't be before the last maintenance, or match a run of that mold on that press. Neither check stops a job that gives none.
+- While a job is running, any other run, maintenance, blocking or unblocking of its mold is saved only with a time before the job's start.
+- Only a running job can be finished.
+- **That a job which should start does start, and that one can always be finished within its plan, are only tested.** Just the arithmetic is proved: a run within the held shots fits the limit, as long as the mold's free shots aren't negative. The database checks at every commit that they aren't while a job runs.
+- That a job's run has the job's press and start and the counts that were sent, and that `recorded_at` is when the job was entered, are also only tested.
+
+*Other records*
+- A blockage's correction has the beginning and the end that it gives, or no end for a null. A time that it leaves out stays as it was, and a kept end keeps who ended it.
+- Recording or voiding maintenance can't erase a run. Maintenance is saved for the mold and the time that were asked for. That the count then starts again, and that lifetime shots are added up rightly, are only tested.
+- No job, maintenance or directly logged run is dated in the future, or before its mold was first tracked. For other records, that's only tested.
 - Given a press's good parts and scrap, its scrap rate is right to the nearest millionth. That it's given the right totals is only tested.
-- A run that's logged, a job or a maintenance is dated from when its mold was first tracked until now. That the other routes make the same check is only tested.
+
+*Roles*
+- Only the toolroom registers or corrects a mold, changes a limit, blocks or unblocks a cavity, records maintenance or grants a release. Only a supervisor voids a run, and only the admin adds an account or hands out a token. Who may use the other routes is only tested.
+- A record is voided in its caller's name.
 
 The compiler lets only the functions listed in src/main.stet write to the database. That each one's SQL does just its own job is only tested.
 
@@ -117,9 +130,9 @@ The compiler lets only the functions listed in src/main.stet write to the databa
 - No run, blockage, maintenance, release or limit change is deleted or rewritten. A blockage can be ended once, and all but a limit change can be voided once, after which who, when and why can't change.
 - A mold's cavities, opening counts and `tracked_from` stay as they are while it has a run, blockage, maintenance or release that isn't voided, or a running job.
 
-The database doesn't check roles, or that a new limit has its limit change, and it takes a record's times as given. So a statement that's typed by hand can clear a count with maintenance in the future, or pass the limit as the correction of a run that was voided earlier, by copying the time of that voiding. A rule covers the writes made since its migration ran.
+The database doesn't check roles, or that a new limit has its limit change, and it takes a record's times as given. So a statement that's typed by hand can clear a count with maintenance in the future, or pass the limit as the correction of a run that was voided earlier, by copying the time of that voiding. A job that's inserted as already finished isn't checked against its run, which is a bug (REVIEWS.md). A rule covers the writes made since its migration ran.
 
-**Only tested:** all of the SQL, retries, that a voided record no longer counts, that one mold's records leave another's alone, who may cancel a job, and the order of the lists and the report.
+**Only tested:** all of the SQL, retries, that a voided record no longer counts, that one mold's records leave another's alone, the codes and words of refusals, and the order of the lists and the report.
 - Generated histories of several molds are compared with a plain model.
 - A run is raced against other runs, a copy of itself, a blockage, a correction, maintenance, a lowered limit, and the voiding of a release or of maintenance. Most of those races are also run across two real servers. A blockage's correction is raced against its unblocking.
 - A job's start is raced against another's, an earlier run, a lowered limit and a voided release, and its finish against another finish and a cancel. A late job is raced against maintenance and against its own run. Starts and finishes are also raced across two real servers.

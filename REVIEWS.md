@@ -41,3 +41,38 @@ Each of these slips, made in a scratch copy, left all 72 claims proved. The comm
 - `jobs.start_job` refuses every plan of more than one shot.
 
 Also, the claim that an operator's run has no later maintenance covers a run that's logged directly, and not a job's.
+
+## 2027-01-07, at c3e6a9e
+
+Two more minor bugs, which both take SQL that's sent by hand. No route of this build broke a rule. The code is the same as at the last review, so its two bugs still stand.
+
+### Tried
+On the built program, with Postgres 15, where the last review didn't look:
+- Upgrades of databases that three older builds wrote (a14ab64, e4977dd and 8a4622a), with retries across the upgrade, both builds serving at once, and going back. Two new copies together upgraded a million runs from a14ab64 in 33 s, while it accepted 14,000 more and lost none.
+- A dump and restore with a job running, and a database whose default isolation, date style or time zone differs.
+- 4,000 connections to the database cut at random, some at the commit, under 8,000 writes that were retried by key. Lifetime and released shots were exact. A cut gave 503, or 24 times 500.
+- README.md's promises about the database, against `truncate`, upserts and statements that write several rows.
+- One mold's records through another's routes, one list's cursor on another, odd `PATCH` bodies, repeated and misspelt fields, NULs, and times before year 1. README.md's example, as it's printed.
+- The same call 30 times over on a million runs, in case a cached plan is slow, and paging through 100,000 runs. None slowed down.
+
+### Bugs
+1. **Two maintenances in one statement let a release be used twice.** An import of a mold's maintenance history could do it.
+   - Input: mold M has four cavities, a limit of 1,000, a release of 300 that applies at 10:00, and a run of 1,300 at 06:00. Send `insert into maintenance (mold_id, work, done_at, recorded_by, recorded_at) values (M, 'cleaned', '2026-06-01 08:00Z', 1, now()), (M, 'cleaned', '2026-06-01 09:00Z', 1, now())`. Then log another run of 1,300.
+   - Right: the statement is refused, as its first row is when it's sent alone. README.md says that, whoever sends it, "new maintenance doesn't part a release from the shots that it covers". NOTES.md's rule 2 says that a released shot can only be made once.
+   - Seen: it commits, M shows 1,300 free, and the run gets 201. That's 600 shots past the limit on a release of 300. The statement also commits with both rows at 08:00.
+2. **Deleting a mold and inserting it again, in one statement, erases lifetime shots.** Nobody is likely to do this by accident.
+   - Input: mold M has four cavities, opening counts of 50,000 and 800, and a run of 100. Send `with d as (delete from mold where id = M returning *) insert into mold select id, name, 8, shot_limit, tracked_from, last_change_at, 0, 0 from d`.
+   - Right: it's refused, as an `update` of its opening count is. README.md says that, whoever sends the statement, a mold's cavities and opening counts "stay as they are while it has a run".
+   - Seen: it commits. M has eight cavities, 100 lifetime shots and 100 since maintenance.
+
+### For the owner to decide
+These add to the last review's list. All were tried, on molds with four cavities and, unless it says otherwise, a limit of 1,000.
+1. **Voiding a run to change its time can lose its wear.** NOTES.md says to void it and log it again, but the second step can be refused, and the first can't be undone. With a run of 900 and a limit since lowered to 500, it gets `over_limit`. The mold then shows 0 lifetime shots and 500 free.
+2. **Voided maintenance can't always be put back.** A mold made 1,900 shots under a limit of 2,000, was maintained at 08:00, and now has a limit of 1,000, 900 shots and an unused release of 200. Void the maintenance to mend a typo, and recording it again at 08:00 gets 409, which says that the release covers earlier shots. It never did. The mold is left at -1,600 free, and the maintenance is only accepted once the release is voided.
+3. **Any operator can end another's job with almost no wear.** One who gets 403 for cancelling a job of 900 gets 201 for finishing it with 1 shot, which leaves 999 free.
+4. **A run that's typed in with no time, after maintenance, hides an overrun.** A mold at 900 makes 400 more and is maintained. The run then gets 201 with no release, and counts against the clean mold.
+5. **Paging through the report can miss the nearest mold.** With four molds, read two, take the last to its limit, and read the next page. That mold is on neither.
+6. **One locked mold can stall the rest.** With a transaction left open in psql on one mold, and 20 writes waiting for it, another mold's run took 29 s. Reads still worked.
+7. **A build from before jobs still starts on today's database, and ignores them.** It accepted runs and a blocking under a running job, and gave 500 where held shots were at stake. One run had the job's press and start, so the job's finish got `duplicate_run`. README.md doesn't say to stop older copies.
+8. **If the database's clock is ever ahead, a mold that's written to stays in the future,** and no route brings it back. I stood in for that by moving its `last_change_at` on a year. Maintenance with no time was then dated 2028. A run with its true start got 403 from an operator, and from a supervisor it got 201 and missed the count.
+9. **The admin can act in anyone's name,** by replacing their token. A release granted that way shows the toolmaker as its author. Only the server's log shows that a token was replaced.

@@ -352,14 +352,6 @@ test "a running job fixes its mold's details, as a run does" {
   })
 }
 
-// Another mold that has been tracked since the start of the day in June.
-fn Plant.add_june_mold(self, name: Str) -> Plant {
-  id = @add_mold(name, 1000)
-  body = json.object().put("tracked_from", june(0)).finish()
-  expect @tom.patch("/molds/{id}", body).status() == 200
-  @at_mold(id)
-}
-
 test "a job that's entered late has the start that it was given, and so does its run" {
   with_plant_in_june(floor => {
     job = floor.start_job_at("2026-06-01T10:00:00+02:00", 400)

@@ -1,6 +1,9 @@
 import keys { FakeKeys }
-import server/scenarios { move_clock }
-import ./plant { february, refusal, run_body, void_as, with_plant }
+import server/scenarios { Reply, move_clock }
+import ./plant {
+  Plant, cancel_as, february, june, outcome, refusal, run_body, void_as, with_plant,
+  with_plant_in_june,
+}
 
 with scenarios, Keys, KeyChecks = plant.fake_keys()
 
@@ -78,5 +81,95 @@ test "records keep their order if the clock goes back" {
     expect floor.maintain().status() == 201 and floor.shots() == (0, 900)
     move_clock(-1h)
     expect floor.run(1000).status() == 201 and floor.shots() == (1000, 1900)
+  })
+}
+
+// Enters a job late and finishes it. Returns its `ended_at`.
+fn Plant.work_from(self, started_at: Str, shots: Int, press_id: Int = 1) -> Text {
+  id = @start_job_at(started_at, shots, press_id).int_at("id")
+  expect @finish_job(id, shots).status() == 201
+  @ann.get("/molds/{@mold_id}/jobs").text_at("items.0.ended_at")
+}
+
+fn expect_during_job(reply: Reply, id: Int, from: Str, until: Str) {
+  expect outcome(reply) == "409 during_job"
+  expect reply.text_at("error").contains("job {id}, which ran from {from} until {until}")
+}
+
+test "maintenance is dated at a finished job's start or at its end, and not in between" {
+  with_plant_in_june(floor => {
+    ended_at = floor.work_from(june(8), 1000)
+    expect_during_job(floor.maintain(june(8, 1)), 1, june(8), ended_at)
+    expect floor.held_and_free() == (0, 0)
+
+    expect floor.maintain(june(8)).status() == 201 and floor.shots() == (1000, 1000)
+    expect floor.maintain(ended_at).status() == 201 and floor.shots() == (0, 1000)
+  })
+}
+
+test "a finished job keeps maintenance out for as long as its run or a correction of it counts" {
+  with_plant_in_june(floor => {
+    ended_at = floor.work_from(june(8), 400)
+    corrections = each(0, 1, 2)
+    for id in 1..=corrections {
+      expect floor.correct_run(id, 350, 1400, press_id: id).status() == 201
+    }
+
+    expect_during_job(floor.maintain(june(9)), 1, june(8), ended_at)
+    expect void_as(floor.sue, "runs/{1 + corrections}").status() == 200
+
+    // This one isn't the job's, though it has the same press and start.
+    expect floor.run(400, 4, june(8)).status() == 201
+    expect floor.maintain(june(9)).status() == 201
+  })
+}
+
+test "a finished job is over when its mold's next one starts, whichever was entered first" {
+  with_plant_in_june(floor => {
+    is_in_order = each(true, false)
+    if is_in_order { _ = floor.work_from(june(8), 400) }
+    _ = floor.work_from(june(14), 300)
+    if not is_in_order { _ = floor.work_from(june(8), 400) }
+
+    expect_during_job(floor.maintain(june(13)), if is_in_order { 1 } else { 2 }, june(8), june(14))
+    expect floor.maintain(june(14)).status() == 201 and floor.shots() == (300, 700)
+  })
+}
+
+test "a job isn't cut short by one that's voided, cancelled, running or on another mold" {
+  with_plant_in_june(floor => {
+    ended_at = floor.work_from(june(8), 400)
+    _ = (floor.work_from(june(9), 100), floor.add_june_mold("Lid").work_from(june(10), 100))
+    history = [
+      void_as(floor.sue, "runs/2"),
+      floor.start_job_at(june(11), 100),
+      cancel_as(floor.ann, 4),
+      floor.start_job_at(june(14), 100),
+    ]
+
+    expect history.all(reply => reply.status() is 200 | 201)
+    for hour in 9..=13 {
+      expect_during_job(floor.maintain(june(hour)), 1, june(8), ended_at)
+    }
+
+    expect refusal(floor.maintain(june(14))) == "409 mold_busy"
+  })
+}
+
+test "two jobs with the same start don't end each other, and the longer one is named" {
+  with_plant_in_june(floor => {
+    first_end = floor.work_from(june(8), 400)
+    last_end = floor.work_from(june(8), 400, press_id: 2)
+    for time in [june(9), first_end] {
+      expect_during_job(floor.maintain(time), 2, june(8), last_end)
+    }
+  })
+}
+
+test "neither a cancelled job nor a run that's logged directly keeps maintenance out" {
+  with_plant_in_june(floor => {
+    expect floor.start_job_at(june(7), 400).status() == 201
+    expect cancel_as(floor.ann, 1).status() == 200 and floor.run(400, 4, june(8)).status() == 201
+    expect floor.maintain(june(8, 1)).status() == 201 and floor.shots() == (0, 400)
   })
 }

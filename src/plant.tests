@@ -60,8 +60,10 @@ pub fn set_up() -> Plant {
 // The tests' clock starts on the first of March.
 pub fn february(day: Int) -> Text { "2027-02-{day.zero_pad(2)}T00:00:00.000Z" }
 
-// An hour of 2026-06-01, for tests that follow one day on the floor.
-pub fn june(hour: Int) -> Text { "2026-06-01T{hour.zero_pad(2)}:00:00.000Z" }
+// A time on 2026-06-01, for tests that follow one day on the floor.
+pub fn june(hour: Int, minute: Int = 0) -> Text {
+  "2026-06-01T{hour.zero_pad(2)}:{minute.zero_pad(2)}:00.000Z"
+}
 
 // Like `with_plant`, but mold 1 has been tracked since the start of that day.
 pub fn with_plant_in_june(scene: fn(Plant)) {
@@ -79,6 +81,14 @@ pub fn Plant.add_mold(self, name: Str, shot_limit: Int) -> Int {
     .put("shot_limit", shot_limit)
     .put("tracked_from", february(1))
   @tom.post("/molds", body.finish()).int_at("id")
+}
+
+// Another mold that has been tracked since the start of the day in June.
+pub fn Plant.add_june_mold(self, name: Str) -> Plant {
+  id = @add_mold(name, 1000)
+  body = json.object().put("tracked_from", june(0)).finish()
+  expect @tom.patch("/molds/{id}", body).status() == 200
+  @at_mold(id)
 }
 
 pub fn Plant.mold(self) -> Reply { @ann.get("/molds/{@mold_id}") }

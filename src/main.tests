@@ -6,7 +6,7 @@ import keys { FakeKeys }
 import sim
 import server/scenarios { Reply }
 import ./plant {
-  Plant, RunBody, cancel_as, correction_body, february, refusal, void_as, with_plant,
+  Plant, RunBody, cancel_as, correction_body, february, outcome, refusal, void_as, with_plant,
 }
 
 with scenarios, Keys, KeyChecks = plant.fake_keys()
@@ -16,7 +16,17 @@ with scenarios, Keys, KeyChecks = plant.fake_keys()
 const first_step = 100
 const end_of_time = 1000
 
-data ModelRun { id: Int, day: Int, press: Int, shots: Int, good: Int, scrap: Int }
+data ModelRun {
+  id: Int,
+  day: Int,
+  press: Int,
+  shots: Int,
+  good: Int,
+  scrap: Int,
+  made_by: FinishedJob? = none,
+}
+
+data FinishedJob { id: Int, ended: Int }
 data ModelBlockage { id: Int, cavity: Int, from: Int, until: Int }
 data ModelJob { id: Int, day: Int, press: Int, planned: Int }
 data Event { id: Int, day: Int, extra_shots: Int = 0 }
@@ -75,6 +85,16 @@ fn Model.held(self) -> Int { @job?.planned else 0 }
 fn Model.free(self) -> Int { @shots_to_limit() + @released_around(end_of_time) - @held() }
 fn Model.starves_its_job(self) -> Bool { @job is not none and @free() < 0 }
 fn Model.is_busy_on(self, day: Int) -> Bool { @job is some(job) and job.day <= day < end_of_time }
+
+// The finished jobs that had begun making shots by that day, and weren't over yet.
+fn Model.jobs_under_way_on(self, day: Int) -> List<Int> {
+  job_runs = @runs.filter(run => run.made_by is not none)
+  job_runs.filter_map(run => {
+    job = try run.made_by
+    is_over = job.ended <= day or job_runs.any(next => run.day < next.day <= day)
+    if run.day < day and not is_over { job.id } else { none }
+  })
+}
 
 fn add_mold(floor: Plant, name: Str) -> Model {
   (cavities, opening_count) = (2 + Sim.below(3), 300 * Sim.below(5))
@@ -154,7 +174,7 @@ fn log_run(edit model: Model, floor: Plant, day: Int) {
 fn correct_run(edit model: Model, floor: Plant) {
   if model.runs.is_empty() { return }
   mistake = model.runs[Sim.below(model.runs.size)]
-  run = some_run(model, mistake.day)
+  run = ModelRun { ..some_run(model, mistake.day), made_by: mistake.made_by }
   settle_run(
     edit model,
     run,
@@ -249,6 +269,8 @@ fn maintain(edit model: Model, floor: Plant, day: Int) {
   reply = floor.maintain(as_sent(day))
   if model.is_busy_on(day) {
     expect refusal(reply) == "409 mold_busy"
+  } else if model.jobs_under_way_on(day).max() is some(id) {
+    expect outcome(reply) == "409 during_job" and reply.contains("job {id},")
   } else if next.starves_its_job() {
     expect refusal(reply) == "409 shots_held"
   } else if frees_a_release {
@@ -299,7 +321,7 @@ fn start_job(edit model: Model, floor: Plant, day: Int, busy_presses: [Int]) {
   }
 }
 
-fn end_job(edit model: Model, floor: Plant) {
+fn end_job(edit model: Model, floor: Plant, today: Int) {
   job = copy model.job else return
   var ended = Model { ..copy model, job: none }
   if Sim.below(4) == 0 {
@@ -309,7 +331,8 @@ fn end_job(edit model: Model, floor: Plant) {
   }
 
   made = some_run(model, job.day)
-  run = ModelRun { ..made, press: job.press, good: made.good + made.scrap, scrap: 0 }
+  made_by = FinishedJob { id: job.id, ended: today }
+  run = ModelRun { ..made, press: job.press, good: made.good + made.scrap, scrap: 0, made_by }
   reply = floor.finish_job(job.id, run.shots, run.good)
   if run.shots <= job.planned { expect not reply.contains("over_limit") }
   expect not reply.contains("duplicate_run")
@@ -349,7 +372,7 @@ fn take_a_step(edit model: Model, floor: Plant, today: Int, busy_presses: [Int])
     14 => void_run(edit model, floor)
     15 | 16 => correct_run(edit model, floor)
     17..=19 => start_job(edit model, floor, day, busy_presses)
-    20..=22 => end_job(edit model, floor)
+    20..=22 => end_job(edit model, floor, today)
     else => log_run(edit model, floor, day)
   }
 }
@@ -428,5 +451,31 @@ test "the server agrees with a plain model" (_seed: sim.Seed) {
     }
 
     for model in models { expect_the_same_records(model, floor) }
+  })
+}
+
+// The histories above seldom finish several late jobs on one mold. These have little else, and try
+// maintenance on every day after each step.
+test "maintenance clears a job's shots only if the job was over by then" (_seed: sim.Seed) {
+  set_time_limit(5m)
+  with_plant(floor => {
+    var model = Model { id: 1, cavities: 4, opening_lifetime: 0, opening_count: 0, limit: 100_000 }
+    expect floor.set_limit(model.limit).status() == 201
+    for today in first_step..first_step + 10 {
+      match Sim.below(6) {
+        0 => void_run(edit model, floor)
+        1 => correct_run(edit model, floor)
+        2 => log_run(edit model, floor, some_day(today))
+        else => {
+          start_job(edit model, floor, 1 + Sim.below(6), [])
+          end_job(edit model, floor, today)
+        }
+      }
+
+      for day in 1..=7 {
+        maintain(edit model, floor, day)
+        void_event(edit model, floor, "maintenance")
+      }
+    }
   })
 }

@@ -17,6 +17,7 @@
 10. A mold, and a press, each have at most one running job, and a job makes at most one run, even when people submit at once.
 11. A job's run has the start that the job was given.
 12. A job's `recorded_at` is when it was entered, and never changes.
+13. New maintenance never clears a job's shots unless that job was over by then.
 
 ## Other rules
 A *period* is the time from one maintenance until the next. A *job* is a run that's under way.
@@ -50,6 +51,8 @@ A *period* is the time from one maintenance until the next. A *job* is a run tha
 - A running job doesn't stop a release, a higher limit, or the voiding of a run or a blockage. Nor does it stop a blockage's correction that neither gives nor keeps a time from its start on, even one whose null reopens the blockage.
 - A job's run is judged by the cavities that are on record, when it's finished, as open at its start.
 - A job that has ended gets 409 `job_ended` even from an operator who couldn't have cancelled it.
+- Two finished jobs of a mold that have the same start don't end each other, and `during_job` names the one that lasts longer.
+- A run that's voided and logged again is no longer its job's, so that job stops keeping maintenance out.
 - A job keeps the id of the run that finished it, even once that's corrected or voided.
 - A scrap rate is scrap over all parts made, from 0 to 1, and is null if none were made.
 - The mold that's nearest its limit is the one with the fewest shots left. Releases and held shots don't move a mold in the report, and molds that tie are in the order they were registered.

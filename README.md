@@ -83,11 +83,14 @@ If the press started before the job was entered, give that time as `started_at`.
 | 422 `in_the_future` or `before_tracking`, then 422 `unknown_press`, then 409 `mold_busy`, `press_busy` or `over_limit` | A start, for the first of those that applies |
 | 403 `before_maintenance`, then 409 `duplicate_run` | After those, a start that's dated before the mold's last maintenance, whoever sends it, or that has the mold, press and start of a run that isn't voided |
 | 409 `mold_busy` | A run, maintenance, blocking or unblocking is dated from a running job's start on |
+| 409 `during_job` | Straight after that, maintenance is dated strictly inside a finished job |
 | 409 `over_limit` | An earlier run, or its correction, would take held shots |
 | 409 `shots_held` | A lower limit, a voided release, or voided or backdated maintenance would. The toolroom can cancel the job first |
 | 409 `job_ended` | The job has already been finished or cancelled |
 
 The `error` of `mold_busy`, `press_busy` and `shots_held` ends with the job's id. A finish is held to every rule of a run, and may have more shots than planned if they're free. If it's refused, the job keeps running. To plug a cavity, finish the job and start another.
+
+A finished job lasts from its `started_at` until its `ended_at`, or until another finished job of its mold starts, if that's sooner. Only jobs whose run, or its correction, still counts are reckoned. The `error` of `during_job` gives the job's id and those two times, and maintenance may be dated at either. Maintenance that's already on record stands. **A run that's logged directly has no end, so it isn't caught:** maintenance dated a minute after its start clears all of its shots.
 
 ## What's proved, checked and tested
 
@@ -104,6 +107,7 @@ The `error` of `mold_busy`, `press_busy` and `shots_held` ends with the job's id
 - A job is saved only if its planned shots fit, and neither its mold nor its press has a job under way.
 - A job has the start that it gives, or else now. A start that's given can't be before the last maintenance, or match a run of that mold on that press. Neither check stops a job that gives none.
 - While a job is running, any other run, maintenance, blocking or unblocking of its mold is saved only with a time before the job's start.
+- Maintenance isn't saved with a time before the end of the last finished job that started before it. Finding that job and its end is only tested.
 - Only a running job can be finished.
 - **That a job which should start does start, and that one can always be finished within its plan, are only tested.** Just the arithmetic is proved: a run within the held shots fits the limit, as long as the mold's free shots aren't negative. The database checks at every commit that they aren't while a job runs.
 - That a job's run has the job's press and start and the counts that were sent, and that `recorded_at` is when the job was entered, are also only tested.

@@ -465,5 +465,9 @@ pub Migrations is db.Schema {
       "job",
       "new.recorded_at is not distinct from old.recorded_at",
     ),
+    db.step(
+      "index_job_by_time",
+      "create index concurrently if not exists job_by_time on job (mold_id, started_at)",
+    ),
   ]
 }

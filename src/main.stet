@@ -18,6 +18,8 @@
 //   locks, and the database has a unique index for each, and lets a job end once.
 // - Lifetime shots are lost. They're the sum of the runs, which the database won't let be deleted
 //   or rewritten, and maintenance.stet claims that it reaches no run.
+// - Maintenance clears the shots of a job that wasn't over by then.
+//   `maintenance.record_maintenance` refuses it under the mold's lock.
 // - A record is rewritten, or a voiding is undone. The database refuses both.
 // - A job is dated before the last maintenance, so that its shots miss today's limit.
 //   `jobs.start_job` refuses it under the mold's lock, and the database checks again.
@@ -110,6 +112,12 @@ claim before runs.insert(_, _, mold, entry) {
 
 claim before maintenance.insert(_, _, mold, _, done_at) {
   if mold.job is some(job) { done_at < job.started_at }
+}
+
+// Nor is maintenance saved with a time by which the last finished job before it wasn't over.
+claim before maintenance.insert(_, _, mold, _, done_at) {
+  last jobs.last_finished_before(_, mold, done_at) returned found
+    and (if found is some(job) { job.ends_at <= done_at })
 }
 
 // Lifetime shots are a mold's opening count and its runs. These are all that can change either.

@@ -1,5 +1,6 @@
 // Maintenance. Recording it changes no count and no run: it begins a new period (wear.stet). The
 // database refuses a time that would part a release from the shots that it covers.
+import error
 import json { Json }
 import sql { Row }
 import server/db { Page, Tx }
@@ -10,6 +11,7 @@ import server/tables
 import server/verbs { Verbs }
 import ./access { LockedMold, Maintenances, Toolroom }
 import ./fields { Paging, Reason }
+import ./jobs
 import ./voiding { Voiding }
 import ./wear
 
@@ -62,6 +64,7 @@ fn record_maintenance(
   claim never uses tables.Shared.rows except [
     access.lock_mold,
     Toolroom.maintenances,
+    jobs.last_finished_before,
     wear.protect_held_shots,
   ]
 
@@ -77,6 +80,15 @@ fn record_maintenance(
   mold = access.lock_mold(edit tx, mold_id)
   done_at = mold.time_of(new.done_at)
   mold.require_no_job_at(done_at)
+
+  // All of a job's shots count at its start, so this would clear those that were still to be made.
+  if jobs.last_finished_before(edit tx, mold, done_at) is some(job) and done_at < job.ends_at {
+    fail error.conflict(
+      "that time is inside job {job.id}, which ran from {job.started_at} until {job.ends_at}",
+      code: "during_job",
+    )
+  }
+
   saved = insert(edit tx, toolroom, mold, new.work, done_at)
   wear.protect_held_shots(edit tx, mold)  // A release that the job needs may now have ended.
   Created(saved)

@@ -133,6 +133,9 @@ call "$supervisor" 201 "/molds/1/jobs/$running_job/finish" \
 call "$toolmaker" 201 /molds/1/maintenance '{"work": "cleaned"}'
 call "$toolmaker" 200 "/molds/1/maintenance/$(last_id)/void" "$void"
 call "$toolmaker" 201 /molds/1/maintenance "{\"work\": \"cleaned\", \"done_at\": $long_ago}"
+last_year=$(psql -At "$DATABASE_URL" -c "select to_json(now() - interval '1 year')")
+call "$toolmaker" 409 /molds/1/maintenance "{\"work\": \"cleaned\", \"done_at\": $last_year}"
+grep -q during_job reply.json
 
 call "$toolmaker" 201 /molds/1/blockages '{"cavity": 1, "reason": "flash"}'
 call "$toolmaker" 200 "/molds/1/blockages/$(last_id)/unblock" '{}'

@@ -435,15 +435,57 @@ test "a run with a later start stands, and is corrected once the job has ended" 
   })
 }
 
-test "a later blocking doesn't stop a job, whose run has the cavities that were open at its start" {
+fn expect_cavities_changed(reply: Reply, at: Str) {
+  expect outcome(reply) == "409 cavities_changed"
+  expect reply.text_at("error")
+    == "the mold's open cavities last changed at {at}; log the earlier shots as runs, and start the job from then"
+}
+
+test "a job can't start before a blocking, so the shots before that are logged as a run" {
   with_plant_in_june(floor => {
     expect floor.block(3, june(9)).status() == 201
+    expect_cavities_changed(floor.start_job_at(june(8), 400), june(9))
+    expect floor.held_and_free() == (0, 1000) and ids(floor.ann.get("/molds/1/jobs")).is_empty()
+
+    expect floor.run(100, 4, june(8)).status() == 201
+    expect floor.start_job_at(june(9), 300).status() == 201
+    expect floor.finish_job(1, 300, 900).status() == 201 and floor.shots() == (400, 400)
+  })
+}
+
+test "nor before an unblocking, unless its blockage is voided or another mold's" {
+  with_plant_in_june(floor => {
+    expect floor.block(3, june(2), until: june(9)).status() == 201
+    expect floor.add_june_mold("Lid").block(3, june(10)).status() == 201
+    for hour in [1, 8] {
+      expect_cavities_changed(floor.start_job_at(june(hour), 400), june(9))
+    }
+
+    expect refusal(floor.start_job_at(june(8), 1001)) == "409 over_limit"
+    expect void_as(floor.tom, "blockages/1").status() == 200
     expect floor.start_job_at(june(8), 400).status() == 201
-    expect refusal(floor.correct_blockage(1, correction_body(2))) == "409 mold_busy"
-    expect refusal(floor.unblock(1, june(10))) == "409 mold_busy"
-    expect refusal(floor.unblock(1, june(7))) == "422 ends_before_start"
-    expect refusal(floor.finish_job(1, 400, 1200)) == "422 parts_mismatch"
-    expect floor.finish_job(1, 400, 1600).status() == 201
+  })
+}
+
+test "a change of cavities is the last reason to refuse a start" {
+  with_plant_in_june(floor => {
+    history = [floor.maintain(june(7)), floor.run(1, 4, june(8)), floor.block(3, june(9))]
+    expect history.all(reply => reply.status() == 201)
+    expect refusal(floor.start_job_at(june(6), 400)) == "403 before_maintenance"
+    expect refusal(floor.start_job_at(june(8), 400)) == "409 duplicate_run"
+    expect_cavities_changed(floor.start_job_at(june(7), 400), june(9))
+  })
+}
+
+test "of a late job and a blocking after its start that race, one is saved" {
+  with_plant_in_june(floor => {
+    replies = race(i => if i == 0 { floor.start_job_at(june(8), 400) } else { floor.block(3) })
+    expect replies.map(outcome)
+      == if replies[0].status() == 201 {
+        ["201", "409 mold_busy"]
+      } else {
+        ["409 cavities_changed", "201"]
+      }
   })
 }
 
@@ -606,5 +648,46 @@ test "the jobs in an older database were recorded as they started, and a running
 
     expect floor.ann.get("/molds/1/jobs").text_at("items.0.recorded_at") == june(10)
     expect refusal(floor.finish_job(3, 400)) == "409 job_ended"
+  })
+}
+
+// The migrations of the last program that let a job run through a blocking, or maintenance be dated
+// inside one, and a mold of each kind that it left.
+const steps_that_let_jobs_span = 42
+
+const two_spanning_jobs: Sql = """
+  insert into press (name) values ('P1');
+  insert into mold (
+    name, cavities, shot_limit, tracked_from, last_change_at,
+    opening_lifetime_shots, opening_shots_since_maintenance)
+  values ('Gießform', 4, 1000, '2026-06-01Z', now(), 0, 0),
+    ('GIESSFORM', 4, 1000, '2026-06-01Z', now(), 0, 0);
+  insert into run (
+    mold_id, press_id, started_at, shots, open_cavities, good_parts, scrap_parts,
+    recorded_by, recorded_at)
+  values (1, 1, '2026-06-01 08:00Z', 1000, 4, 4000, 0, 1, now());
+  insert into job (
+    mold_id, press_id, planned_shots, started_at, started_by, status, ended_at, ended_by, run_id)
+  values (1, 1, 1000, '2026-06-01 08:00Z', 1, 'finished', now(), 1, 1),
+    (2, 1, 400, '2026-06-01 08:00Z', 1, 'running', null, null, null);
+  insert into maintenance (mold_id, work, done_at, recorded_by, recorded_at)
+  values (1, 'cleaned', '2026-06-01 08:01Z', 1, now());
+  insert into blockage (mold_id, cavity, reason, blocked_at, recorded_by, recorded_at)
+  values (2, 3, 'flash', '2026-06-01 09:00Z', 1, now())
+  """
+
+test "in an older database, maintenance inside a job stands, and a job across a blocking finishes" {
+  older = database.Migrations.steps[..steps_that_let_jobs_span]
+  test_db.run(main.main, older, inserts: [two_spanning_jobs], () => {
+    wiped = plant.hire_staff()
+    expect wiped.shots() == (0, 1000) and wiped.run(100).status() == 201
+
+    // Its run has the cavities that were open at its start.
+    blocked = wiped.at_mold(2)
+    expect refusal(blocked.correct_blockage(1, correction_body(2))) == "409 mold_busy"
+    expect refusal(blocked.unblock(1, june(10))) == "409 mold_busy"
+    expect refusal(blocked.unblock(1, june(7))) == "422 ends_before_start"
+    expect refusal(blocked.finish_job(2, 400, 1200)) == "422 parts_mismatch"
+    expect blocked.finish_job(2, 400, 1600).status() == 201
   })
 }

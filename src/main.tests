@@ -55,6 +55,11 @@ fn Model.blocked_on(self, day: Int) -> List<Int> {
 
 fn Model.open_on(self, day: Int) -> Int { @cavities - @blocked_on(day).size }
 
+// The days on which a cavity was blocked or unblocked.
+fn Model.cavity_changes(self) -> List<Int> {
+  @blockages.flat_map(each => [each.from, each.until]).filter(day => day != end_of_time)
+}
+
 fn Model.reconciles(self) -> Bool {
   @runs.all(run => run.good + run.scrap == run.shots * @open_on(run.day))
 }
@@ -305,6 +310,11 @@ fn start_job(edit model: Model, floor: Plant, day: Int, busy_presses: [Int]) {
     none => floor.start_job(planned, press)
   }
 
+  // Its parts could never add up unless the same cavities were open throughout.
+  if reply.status() == 201 {
+    for later in day..end_of_time { expect model.blocked_on(later) == model.blocked_on(day) }
+  }
+
   if model.job is not none {
     expect refusal(reply) == "409 mold_busy"
   } else if busy_presses.has(press) {
@@ -316,6 +326,9 @@ fn start_job(edit model: Model, floor: Plant, day: Int, busy_presses: [Int]) {
     expect refusal(reply) == "403 before_maintenance"
   } else if model.runs.any(run => run.press == press and run.day == day) {
     expect refusal(reply) == "409 duplicate_run"
+  } else if model.cavity_changes().max() is some(latest) and latest > day {
+    expect refusal(reply) == "409 cavities_changed"
+    if as_sent(latest) is some(time) { expect reply.contains(time) }
   } else {
     model.job = ModelJob { id: reply.int_at("id"), day, press, planned }
   }
@@ -475,6 +488,28 @@ test "maintenance clears a job's shots only if the job was over by then" (_seed:
       for day in 1..=7 {
         maintain(edit model, floor, day)
         void_event(edit model, floor, "maintenance")
+      }
+    }
+  })
+}
+
+// These have only blockages, and try a job from every day after each step.
+test "a job starts only if its mold's cavities haven't changed since" (_seed: sim.Seed) {
+  set_time_limit(5m)
+  with_plant(floor => {
+    var model = Model { id: 1, cavities: 4, opening_lifetime: 0, opening_count: 0 }
+    for _ in 0..8 {
+      day = 1 + Sim.below(6)
+      match Sim.below(5) {
+        0 => void_blockage(edit model, floor)
+        1 => correct_blockage(edit model, floor, day)
+        2 => unblock(edit model, floor, day)
+        else => block(edit model, floor, day)
+      }
+
+      for start in 1..=9 {
+        start_job(edit model, floor, start, [])
+        if model.job.take() is some(job) { expect cancel_as(floor.tom, job.id).status() == 200 }
       }
     }
   })

@@ -1,8 +1,7 @@
 # Notes
 
 ## Open questions
-1. Should a job be able to start before its mold's last maintenance? The ticket for late jobs lists no such refusal, but today it gets 403 `before_maintenance`, even from a supervisor. Its shots would count in a period that's over, and leave the current limit untouched, against rules 2 and 4. A supervisor can log the earlier shots as a run, and the job can start at the maintenance.
-2. Should a blocking or an unblocking that's already on record stop a job with an earlier start? Today it doesn't, and the job's run is judged by the cavities at its start. So if the press ran through that change, the job's true parts won't add up. It then has to be finished with the shots from before the change, and the rest logged as a run.
+None.
 
 ## Rules that must always hold
 1. A run is accepted only if its good parts plus its scrap equal its shots times the cavities that were open when it ran, and nothing recorded later makes that untrue.
@@ -18,6 +17,7 @@
 11. A job's run has the start that the job was given.
 12. A job's `recorded_at` is when it was entered, and never changes.
 13. New maintenance never clears a job's shots unless that job was over by then.
+14. No job is accepted with a start before a blocking or an unblocking that's already on record.
 
 ## Other rules
 A *period* is the time from one maintenance until the next. A *job* is a run that's under way.
@@ -43,13 +43,14 @@ A *period* is the time from one maintenance until the next. A *job* is a run tha
 - Maintenance doesn't unblock cavities.
 - Shots with every cavity blocked are accepted with no parts, since they still wear the mold.
 - A job that's entered late may give its start. A run of its mold that's already on record with a later start stands, and doesn't stop it. That run can be voided while the job is running, but its correction gets `mold_busy` until the job ends.
+- Nobody may start a job before its mold's last maintenance, since its shots would miss the current limit. A supervisor can log the earlier shots as a run, and the job can start at the maintenance.
 - A job is refused as a duplicate if a run that isn't voided has its mold, press and start, since it could never be finished.
 - A job holds its press against other jobs only. Another mold's run may be logged on that press.
 - A cancelled job counts no wear.
 - A job holds its planned shots in the current period, from when it's entered until it's finished or cancelled. It never expires. A supervisor's run in an earlier period doesn't have to leave room for it.
 - While a job is running, no run, maintenance, blocking or unblocking of its mold may be dated from its start on. That includes the end of a blockage that's recorded whole. A time in the future, and a run's unknown press, still get their 422 first.
 - A running job doesn't stop a release, a higher limit, or the voiding of a run or a blockage. Nor does it stop a blockage's correction that neither gives nor keeps a time from its start on, even one whose null reopens the blockage.
-- A job's run is judged by the cavities that are on record, when it's finished, as open at its start.
+- A job's run is judged by the cavities that are on record, when it's finished, as open at its start. That holds even for one that an older build let start before a blocking or an unblocking.
 - A job that has ended gets 409 `job_ended` even from an operator who couldn't have cancelled it.
 - Two finished jobs of a mold that have the same start don't end each other, and `during_job` names the one that lasts longer.
 - A run that's voided and logged again is no longer its job's, so that job stops keeping maintenance out.

@@ -82,6 +82,7 @@ If the press started before the job was entered, give that time as `started_at`.
 |-|-|
 | 422 `in_the_future` or `before_tracking`, then 422 `unknown_press`, then 409 `mold_busy`, `press_busy` or `over_limit` | A start, for the first of those that applies |
 | 403 `before_maintenance`, then 409 `duplicate_run` | After those, a start that's dated before the mold's last maintenance, whoever sends it, or that has the mold, press and start of a run that isn't voided |
+| 409 `cavities_changed` | Last, a start that's before a blocking or an unblocking of its mold, of a blockage that isn't voided. The `error` gives the latest such time. Log the earlier shots as runs, and start the job from then |
 | 409 `mold_busy` | A run, maintenance, blocking or unblocking is dated from a running job's start on |
 | 409 `during_job` | Straight after that, maintenance is dated strictly inside a finished job |
 | 409 `over_limit` | An earlier run, or its correction, would take held shots |
@@ -106,6 +107,7 @@ A finished job lasts from its `started_at` until its `ended_at`, or until anothe
 *Jobs*
 - A job is saved only if its planned shots fit, and neither its mold nor its press has a job under way.
 - A job has the start that it gives, or else now. A start that's given can't be before the last maintenance, or match a run of that mold on that press. Neither check stops a job that gives none.
+- A job is saved only if it starts at or after its mold's last blocking or unblocking. Finding that time is only tested.
 - While a job is running, any other run, maintenance, blocking or unblocking of its mold is saved only with a time before the job's start.
 - Maintenance isn't saved with a time before the end of the last finished job that started before it. Finding that job and its end is only tested.
 - Only a running job can be finished.
@@ -139,7 +141,7 @@ The database doesn't check roles, or that a new limit has its limit change, and 
 **Only tested:** all of the SQL, retries, that a voided record no longer counts, that one mold's records leave another's alone, the codes and words of refusals, and the order of the lists and the report.
 - Generated histories of several molds are compared with a plain model.
 - A run is raced against other runs, a copy of itself, a blockage, a correction, maintenance, a lowered limit, and the voiding of a release or of maintenance. Most of those races are also run across two real servers. A blockage's correction is raced against its unblocking.
-- A job's start is raced against another's, an earlier run, a lowered limit and a voided release, and its finish against another finish and a cancel. A late job is raced against maintenance and against its own run. Starts and finishes are also raced across two real servers.
+- A job's start is raced against another's, an earlier run, a lowered limit and a voided release, and its finish against another finish and a cancel. A late job is raced against maintenance, a blocking and its own run. Starts and finishes are also raced across two real servers.
 - The server is started on an older database that holds a run twice, on one from before jobs, and on one whose jobs have no `recorded_at`.
 - A correction is tried under crashes and lost replies.
 - The counts, the report and each write to a mold are timed in a plant with a million runs.

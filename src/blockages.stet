@@ -44,6 +44,14 @@ pub fn open_cavities(edit tx: Tx, mold: LockedMold, time: Moment) -> CavityCount
     """))
 }
 
+// When a cavity of the mold was last blocked or unblocked.
+pub fn last_change(edit tx: Tx, mold: LockedMold) -> Moment? {
+  tx.one<Moment>("""
+    select coalesce(unblocked_at, blocked_at) as changed_at from {access.blockages()}
+    where mold_id = {mold.id} order by changed_at desc limit 1
+    """)
+}
+
 fn list_blockages(_: SignedIn<Text>, mold_id: Int, paging: Paging) -> Page<Blockage> {
   access.require_mold(mold_id)
   db.page<Blockage>(

@@ -9,6 +9,7 @@ import server/row
 import server/row_ids { Id }
 import server/verbs { Verbs }
 import ./access { JobCanceller, Jobs, LockedMold, RunLogger, RunningJob }
+import ./blockages
 import ./fields { Paging, Parts, Reason, Shots }
 import ./maintenance
 import ./presses
@@ -97,11 +98,19 @@ fn start_job(logger: RunLogger, edit tx: Tx, mold_id: Int, new: NewJob) -> Creat
     new.started_at is none or runs.require_not_entered(_, mold, new.press_id, started_at) returned _
   }
 
-  // Once its shots are found to fit, only those two things stop it, and only if it gives a start.
+  // Nor has a cavity been blocked or unblocked since.
+  claim before insert(_, _, mold, _, started_at) {
+    last blockages.last_change(_, mold) returned found
+      and (if found is some(changed_at) { changed_at <= started_at })
+  }
+
+  // Once its shots are found to fit, only those three things stop it, and the first two only if it
+  // gives a start.
   claim insert called
     or not (rules.hold returned _
       and (new.started_at is none
-        or require_current_period returned _ and runs.require_not_entered returned _))
+        or require_current_period returned _ and runs.require_not_entered returned _)
+      and require_same_cavities returned _)
 
   claim before find_on_press { access.lock_press(_, new.press_id) returned true }
   claim succeeds == (insert returned _)
@@ -128,6 +137,7 @@ fn start_job(logger: RunLogger, edit tx: Tx, mold_id: Int, new: NewJob) -> Creat
     runs.require_not_entered(edit tx, mold, new.press_id, started_at)  // Or it could never finish.
   }
 
+  require_same_cavities(edit tx, mold, started_at)
   Created(insert(edit tx, logger, mold, new, started_at))
 }
 
@@ -138,6 +148,20 @@ fn require_current_period(edit tx: Tx, mold: LockedMold, started_at: Moment) {
     fail error.forbidden(
       "a job can't start before the mold's last maintenance",
       code: "before_maintenance",
+    )
+  }
+}
+
+// A job makes one run, which is judged by the cavities that were open at its start.
+fn require_same_cavities(edit tx: Tx, mold: LockedMold, started_at: Moment) {
+  claim succeeds
+    == (last blockages.last_change(_, mold) returned found
+      and (if found is some(changed_at) { changed_at <= started_at }))
+
+  if blockages.last_change(edit tx, mold) is some(changed_at) and changed_at > started_at {
+    fail error.conflict(
+      "the mold's open cavities last changed at {changed_at}; log the earlier shots as runs, and start the job from then",
+      code: "cavities_changed",
     )
   }
 }

@@ -23,6 +23,8 @@
 // - A record is rewritten, or a voiding is undone. The database refuses both.
 // - A job is dated before the last maintenance, so that its shots miss today's limit.
 //   `jobs.start_job` refuses it under the mold's lock, and the database checks again.
+// - A job runs through a blocking or an unblocking, so that its true parts don't add up.
+//   `jobs.start_job` refuses a start before one, and while it runs none can be dated from then on.
 // - A job can't be finished, because its run is already on record. `jobs.start_job` refuses it,
 //   and while it runs no other run can be given its start.
 // - A job hides that it was entered late. Its `recorded_at` is the server's own time, which the

@@ -112,8 +112,11 @@ call "$supervisor" 201 "/molds/1/runs/$(last_id)/correction" \
   '{"press_id": 2, "shots": 1000, "good_parts": 4000, "scrap_parts": 0, "reason": "wrong press"}'
 call "$supervisor" 200 "/molds/1/runs/$(last_id)/void" "$void"
 
-call "$supervisor" 201 /molds/1/jobs \
+call "$supervisor" 409 /molds/1/jobs \
   "{\"press_id\": 3, \"planned_shots\": 1, \"started_at\": $long_ago}"
+last_change=$(sed 's/.*last changed at \([^;]*\);.*cavities_changed.*/"\1"/' reply.json)
+call "$supervisor" 201 /molds/1/jobs \
+  "{\"press_id\": 3, \"planned_shots\": 1, \"started_at\": $last_change}"
 call "$supervisor" 201 "/molds/1/jobs/$(last_id)/finish" \
   '{"shots": 1, "good_parts": 4, "scrap_parts": 0}'
 

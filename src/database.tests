@@ -2,7 +2,7 @@ import keys { FakeKeys }
 import sql
 import server/scenarios
 import server/test_db
-import ./plant { Plant, february, void_as, with_plant }
+import ./plant { Plant, february, june, refusal, void_as, with_plant, with_plant_in_june }
 
 with scenarios, Keys, KeyChecks = plant.fake_keys()
 
@@ -351,5 +351,127 @@ test "the database lets no job's recorded_at change, even as the job ends" {
     }
 
     expect is_refused_by("job_keeps_its_recorded_at", "update job set recorded_at = null")
+  })
+}
+
+// Like `refuser`, for several statements in one transaction.
+fn refuser_of_all(statements: [Sql]) -> Text? {
+  with db.Pool = db.new_pool(), db.Db = test_db.of_scene() {
+    db.transaction(tx => {
+      for statement in statements { _ = tx.execute(db.unchecked(statement)) }
+    }) catch e {
+      return "{e.detail()} {e}"
+    }
+  }
+
+  none
+}
+
+fn is_refused_as_parting(statements: [Sql]) -> Bool {
+  refuser_of_all(statements) is some(why) and why.contains("void the release")
+}
+
+fn insert_maintenance(times: [Text]) -> Sql {
+  """
+    insert into maintenance (mold_id, work, done_at, recorded_by, recorded_at)
+    select 1, 'cleaned', unnest({times}::text[])::timestamptz, 3, now()
+    """
+}
+
+fn insert_release(extra_shots: Int, applies_at: Text) -> Sql {
+  """
+    insert into shot_release (mold_id, extra_shots, reason, applies_at, recorded_by, recorded_at)
+    values (1, {extra_shots}, 'rush order', {applies_at}::text::timestamptz, 3, now())
+    """
+}
+
+// A release of 300 at 10:00 covers a run of 1300 at 06:00.
+fn with_a_used_release(scene: fn(Plant)) {
+  with_plant_in_june(floor => {
+    expect floor.release(300, june(10)).status() == 201
+    expect floor.run(1300, 4, june(6)).status() == 201
+    scene(floor)
+  })
+}
+
+test "an import of maintenance can't part a release from its shots, however many rows it has" {
+  with_a_used_release(floor => {
+    for hours in [[8, 9][..], [9, 8][..], [8, 8][..], [8][..], [4, 7, 8, 9, 11][..]] {
+      times = hours.map(hour => june(hour))
+      expect is_refused_as_parting([insert_maintenance(times)])
+      expect is_refused_as_parting(times.map(time => insert_maintenance([time])))
+    }
+
+    expect floor.held_and_free() == (0, 0) and refusal(floor.run(1300)) == "409 over_limit"
+    expect refuser(insert_maintenance([june(4), june(11)])) is none
+    expect floor.held_and_free() == (0, 1000)
+  })
+}
+
+test "nor can it by using savepoints, by giving its own ids, or by using the release itself" {
+  with_a_used_release(floor => {
+    in_savepoints: Sql = """
+      do $$ begin
+        for hour in 8..9 loop
+          begin
+            insert into maintenance (mold_id, work, done_at, recorded_by, recorded_at)
+            values (1, 'cleaned', make_timestamptz(2026, 6, 1, hour, 0, 0, 'UTC'), 3, now());
+          exception when unique_violation then null;
+          end;
+        end loop;
+      end $$
+      """
+
+    with_ids: Sql = """
+      insert into maintenance (id, mold_id, work, done_at, recorded_by, recorded_at)
+      values (-1, 1, 'cleaned', '2026-06-01 08:00Z', 3, '2026-06-01 08:00Z'),
+        (-2, 1, 'cleaned', '2026-06-01 09:00Z', 3, '2026-06-01 09:00Z')
+      """
+
+    (at_eight, second_run) = (insert_maintenance([june(8)]), insert_run(1300, 4, 5200, june(11)))
+    expect is_refused_as_parting([in_savepoints])
+    expect is_refused_as_parting([with_ids])
+    expect is_refused_as_parting([at_eight, second_run])
+    expect is_refused_as_parting([second_run, at_eight])
+    expect is_refused_as_parting(["update shot_release set reason = reason", at_eight, second_run])
+    expect floor.held_and_free() == (0, 0)
+  })
+}
+
+test "an import is judged as a whole, and its voided maintenance parts nothing" {
+  with_a_used_release(floor => {
+    voided: Sql = """
+      insert into maintenance (
+        mold_id, work, done_at, recorded_by, recorded_at, voided_at, voided_by, void_reason)
+      values (1, 'cleaned', '2026-06-01 08:00Z', 3, now(), now(), 3, 'typo')
+      """
+
+    expect refuser(voided) is none
+    expect refuser_of_all([
+      insert_maintenance([june(8), june(9)]),
+      "update shot_release set voided_at = now(), voided_by = 3, void_reason = 'too late'",
+      insert_release(300, june(6)),
+    ]) is none
+    expect floor.held_and_free() == (0, 1000)
+  })
+}
+
+test "a mold that's past its limit takes an import that leaves its releases as they were" {
+  with_plant_in_june(floor => {
+    history = [
+      floor.release(50, june(1)),
+      floor.maintain(june(2)),
+      floor.run(1000, 4, june(6)),
+      floor.maintain(june(20)),
+      floor.release(50, june(21)),
+      floor.set_limit(900),
+    ]
+
+    expect history.all(reply => reply.status() == 201)
+    expect refuser_of_all([
+      insert_maintenance([june(2), june(8), june(9), june(20)]),
+      insert_release(300, june(10)),
+      insert_run(1200, 4, 4800, june(11)),
+    ]) is none
   })
 }

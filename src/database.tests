@@ -1,4 +1,5 @@
 import keys { FakeKeys }
+import sim
 import sql
 import server/scenarios
 import server/test_db
@@ -473,5 +474,61 @@ test "a mold that's past its limit takes an import that leaves its releases as t
       insert_release(300, june(10)),
       insert_run(1200, 4, 4800, june(11)),
     ]) is none
+  })
+}
+
+// Mold 1's records, as hours of the day in June. Each run has 600 shots, and each release 200.
+data Hours { runs: List<Int> = [], releases: List<Int> = [], maintenance: List<Int> = [] }
+
+fn Hours.period(self, hour: Int) -> Int { @maintenance.count(done => done <= hour) }
+
+fn Hours.has_room_for_every_run(self) -> Bool {
+  @runs.all(run => {
+    600 * @runs.count(other => @period(other) == @period(run))
+      <= 1000 + 200 * @releases.count(release => @period(release) == @period(run))
+  })
+}
+
+// Adds a few records to `hours`, and returns the statement that inserts them.
+fn some_insert(edit hours: Hours) -> Sql {
+  hour = Sim.below(12)
+  match Sim.below(5) {
+    0 if not hours.runs.has(hour) => {
+      hours.runs.push(hour)
+      insert_run(600, 4, 2400, june(hour))
+    }
+    1 => {
+      hours.releases.push(hour)
+      insert_release(200, june(hour))
+    }
+    else => {
+      done = List.filled_by(1 + Sim.below(3), _ => Sim.below(12))
+      hours.maintenance.extend(done)
+      insert_maintenance(done.map(at => june(at)))
+    }
+  }
+}
+
+// This asks nothing of which rows are new or next to each other.
+test "an import commits just if every run is still within its limit and releases" (
+  _seed: sim.Seed,
+) {
+  set_time_limit(5m)
+  with_plant_in_june(floor => {
+    var saved = Hours {}
+    for _ in 0..8 {
+      hour = 6 + Sim.below(6)
+      expect floor.release(200, june(hour)).status() == 201
+      saved.releases.push(hour)
+      start = Sim.below(8)
+      if floor.run(600, 4, june(start)).status() == 201 { saved.runs.push(start) }
+    }
+
+    for _ in 0..20 {
+      var next = copy saved, statements = List<Sql>()
+      for _ in 0..=Sim.below(4) { statements.push(some_insert(edit next)) }
+      expect (refuser_of_all(statements) is none) == next.has_room_for_every_run()
+      if next.has_room_for_every_run() { saved = next }
+    }
   })
 }

@@ -18,6 +18,7 @@ None.
 12. A job's `recorded_at` is when it was entered, and never changes.
 13. New maintenance never clears a job's shots unless that job was over by then.
 14. No job is accepted with a start before a blocking or an unblocking that's already on record.
+15. No statement lets new maintenance part a release from its shots.
 
 ## Other rules
 A *period* is the time from one maintenance until the next. A *job* is a run that's under way.
@@ -34,6 +35,7 @@ A *period* is the time from one maintenance until the next. A *job* is a run tha
 - No time may be in the future, or before the mold's `tracked_from`.
 - Lowering a limit, voiding a release, or voiding or backdating maintenance is allowed even if it leaves a mold past its limit. Its runs stand, and the next one needs a release for all of the excess. While it has a running job, they're refused if they'd make `free_shots` negative.
 - But backdated maintenance is refused where it could let a release be used twice, which is if it would leave shots uncovered on one side of it and released shots unused on the other. Void the release first, and grant it again with those shots' time as `applies_at`.
+- An import of maintenance is judged as a whole, by the same rule, against the periods that there were before it. A release that was already on record counts as unused if only the import's own runs use it.
 - A run's correction keeps its mold and its time. To change either, void it and log it again. A correction that adds no shots isn't held to the limit.
 - A correction that moves a run to another press can be refused as a duplicate. One that keeps its press can't.
 - An operator's run from before the last maintenance gets its 403 even if it's also a duplicate.

@@ -130,7 +130,7 @@ The compiler lets only the functions listed in src/main.stet write to the databa
 - A new run's parts, open cavities and limit. A correction that adds no shots is let off the limit.
 - No other run that counts has a new run's mold, press and start. A correction that keeps its press is let off.
 - A blockage is of a cavity that the mold has, and can't be added, ended, moved or voided so as to contradict an accepted run.
-- New maintenance doesn't part a release from the shots that it covers under today's limit, which would let it be used again.
+- New maintenance doesn't part a release from the shots that it covers under today's limit, which would let it be used again. That holds however many rows the statement or the transaction has. To tell which are new, the database puts its transaction's id in the `saved_in` column of each run, maintenance and release.
 - A mold, and a press, have at most one running job. It started in its mold's current period, and its planned shots fit there.
 - No job is deleted or rewritten, and that includes its `recorded_at`. It ends once, and if it's finished, its one run has its mold, press and start.
 - No run, blockage, maintenance, release or limit change is deleted or rewritten. A blockage can be ended once, and all but a limit change can be voided once, after which who, when and why can't change.
@@ -140,6 +140,7 @@ The database doesn't check roles, or that a new limit has its limit change, and 
 
 **Only tested:** all of the SQL, retries, that a voided record no longer counts, that one mold's records leave another's alone, the codes and words of refusals, and the order of the lists and the report.
 - Generated histories of several molds are compared with a plain model.
+- So are generated imports of maintenance, runs and releases.
 - A run is raced against other runs, a copy of itself, a blockage, a correction, maintenance, a lowered limit, and the voiding of a release or of maintenance. Most of those races are also run across two real servers. A blockage's correction is raced against its unblocking.
 - A job's start is raced against another's, an earlier run, a lowered limit and a voided release, and its finish against another finish and a cancel. A late job is raced against maintenance, a blocking and its own run. Starts and finishes are also raced across two real servers.
 - The server is started on an older database that holds a run twice, on one from before jobs, and on one whose jobs have no `recorded_at`.

@@ -63,8 +63,65 @@ const is_within_limit: Literal = """
           and applies_at < coalesce(period.ends, 'infinity')))
   """
 
-// New maintenance splits a period in two. If one side were left short of releases while the other
-// had some to spare, shots that were released once could be made twice.
+// A transaction's maintenance splits a period into pieces. If one were left short of releases while
+// another had some to spare, shots that were released once could be made twice. A release that only
+// this transaction's runs use is still to spare, unless it's new too.
+//
+// A short piece is always beside one of the new rows, so most rows need only the first test. The
+// second goes through the period's records in order of time, as `keeps_open_cavities` does.
+const parts_no_release: Literal = """
+  not exists (
+    select 1 from mold, (
+      select coalesce(max(done_at), '-infinity') as begins, new.done_at as ends from maintenance
+      where mold_id = new.mold_id and voided_at is null and done_at < new.done_at
+      union all
+      select new.done_at, coalesce(min(done_at), 'infinity') from maintenance
+      where mold_id = new.mold_id and voided_at is null and done_at > new.done_at) side
+    where mold.id = new.mold_id
+      and case when side.begins = '-infinity' then mold.opening_shots_since_maintenance else 0 end + (
+        select coalesce(sum(shots), 0) from run
+        where mold_id = new.mold_id and voided_at is null
+          and started_at >= side.begins and started_at < side.ends
+      ) > mold.shot_limit + (
+        select coalesce(sum(extra_shots), 0) from shot_release
+        where mold_id = new.mold_id and voided_at is null
+          and applies_at >= side.begins and applies_at < side.ends))
+  or (
+    select not (bool_or(piece.is_short) and bool_or(piece.has_spare and not piece.is_short)) from (
+      select sum(swept.shots) - mold.shot_limit > sum(swept.released) as is_short,
+        sum(swept.released) > greatest(0, sum(swept.shots) - mold.shot_limit)
+          or coalesce(sum(swept.released) filter (where swept.is_old), 0)
+            > greatest(0, sum(swept.shots) filter (where swept.is_old) - mold.shot_limit) as has_spare
+      from mold, (
+        select events.shots, events.released, events.saved_in is distinct from new.saved_in as is_old,
+          sum(events.splits) over (order by events.at) as piece
+        from (
+          select done_at as at, 1 as splits, 0 as shots, 0 as released, saved_in from maintenance
+          where mold_id = new.mold_id and voided_at is null
+          union all
+          select started_at, 0, shots, 0, saved_in from run
+          where mold_id = new.mold_id and voided_at is null
+          union all
+          select applies_at, 0, 0, extra_shots, saved_in from shot_release
+          where mold_id = new.mold_id and voided_at is null
+          union all
+          select '-infinity', 0, opening_shots_since_maintenance, 0, null from mold
+          where id = new.mold_id) events, (
+          select coalesce(max(done_at) filter (where done_at <= new.done_at), '-infinity') as begins,
+            coalesce(min(done_at) filter (where done_at > new.done_at), 'infinity') as ends
+          from maintenance
+          where mold_id = new.mold_id and voided_at is null and saved_in is distinct from new.saved_in
+          ) period
+        where events.at >= period.begins and events.at < period.ends) swept
+      where mold.id = new.mold_id
+      group by swept.piece, mold.shot_limit) piece)
+  """
+
+const parts_a_release: Literal = "that time is between a release and the shots that it covers; void the release, and grant it again with their time as applies_at"
+
+const keeps_saved_in: Literal = "new.saved_in is not distinct from old.saved_in"
+
+// `parts_no_release` has taken this one's place. It's kept for the step that has run.
 const keeps_releases_with_runs: Literal = """
   (select min(sides.to_spare) >= 0 or max(sides.to_spare) <= 0 from (
     select (
@@ -366,7 +423,7 @@ pub Migrations is db.Schema {
       "maintenance_keeps_releases_with_runs",
       "maintenance",
       keeps_releases_with_runs,
-      message: "that time is between a release and the shots that it covers; void the release, and grant it again with their time as applies_at",
+      message: parts_a_release,
     ),
     db_rules.on_insert(
       "new_blockage_keeps_open_cavities",
@@ -469,5 +526,47 @@ pub Migrations is db.Schema {
       "index_job_by_time",
       "create index concurrently if not exists job_by_time on job (mold_id, started_at)",
     ),
+
+    // A rule sees the tables as they are at the commit, so `saved_in` tells it which rows are new.
+    // It's the id of the transaction that added the row, whatever the statement gave, and is null
+    // for a row from before these steps.
+    db.step(
+      "create_set_saved_in",
+      """
+        create function set_saved_in() returns trigger language plpgsql
+        as $$ begin new.saved_in := txid_current(); return new; end $$
+        """,
+    ),
+    db.step(
+      "add_maintenance_saved_in",
+      """
+        alter table maintenance add column saved_in bigint;
+        create trigger set_saved_in before insert on maintenance for each row execute function set_saved_in()
+        """,
+    ),
+    db.step(
+      "add_run_saved_in",
+      """
+        alter table run add column saved_in bigint;
+        create trigger set_saved_in before insert on run for each row execute function set_saved_in()
+        """,
+    ),
+    db.step(
+      "add_shot_release_saved_in",
+      """
+        alter table shot_release add column saved_in bigint;
+        create trigger set_saved_in before insert on shot_release for each row execute function set_saved_in()
+        """,
+    ),
+    db_rules.on_update("maintenance_keeps_its_saved_in", "maintenance", keeps_saved_in),
+    db_rules.on_update("run_keeps_its_saved_in", "run", keeps_saved_in),
+    db_rules.on_update("shot_release_keeps_its_saved_in", "shot_release", keeps_saved_in),
+    db_rules.on_insert(
+      "maintenance_parts_no_release",
+      "maintenance",
+      parts_no_release,
+      message: parts_a_release,
+    ),
+    db_rules.drop("maintenance_keeps_releases_with_runs"),
   ]
 }

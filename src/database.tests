@@ -1,8 +1,10 @@
 import keys { FakeKeys }
 import sim
 import sql
+import server/db { Schema }
 import server/scenarios
 import server/test_db
+import ./main
 import ./plant { Plant, february, june, refusal, void_as, with_plant, with_plant_in_june }
 
 with scenarios, Keys, KeyChecks = plant.fake_keys()
@@ -130,7 +132,9 @@ fn with_records(scene: fn(Plant)) {
 
 // A statement that's merely malformed doesn't count.
 fn is_refused_as_a_rewrite(statement: Sql) -> Bool {
-  rules = ["_is_only_", "_is_final", "run_keeps_its_origin", "parts_reconcile"]
+  rules = [
+    "_is_only_", "_is_final", "run_keeps_its_origin", "_keeps_its_saved_in", "parts_reconcile",
+  ]
   refuser(statement) is some(why) and rules.any(rule => why.contains(rule))
 }
 
@@ -409,7 +413,7 @@ test "an import of maintenance can't part a release from its shots, however many
   })
 }
 
-test "nor can it by using savepoints, by giving its own ids, or by using the release itself" {
+test "nor can it by using savepoints, by giving ids of its own, or by using the release itself" {
   with_a_used_release(floor => {
     in_savepoints: Sql = """
       do $$ begin
@@ -424,9 +428,9 @@ test "nor can it by using savepoints, by giving its own ids, or by using the rel
       """
 
     with_ids: Sql = """
-      insert into maintenance (id, mold_id, work, done_at, recorded_by, recorded_at)
-      values (-1, 1, 'cleaned', '2026-06-01 08:00Z', 3, '2026-06-01 08:00Z'),
-        (-2, 1, 'cleaned', '2026-06-01 09:00Z', 3, '2026-06-01 09:00Z')
+      insert into maintenance (id, mold_id, work, done_at, recorded_by, recorded_at, saved_in)
+      values (-1, 1, 'cleaned', '2026-06-01 08:00Z', 3, '2026-06-01 08:00Z', 1),
+        (-2, 1, 'cleaned', '2026-06-01 09:00Z', 3, '2026-06-01 09:00Z', 2)
       """
 
     (at_eight, second_run) = (insert_maintenance([june(8)]), insert_run(1300, 4, 5200, june(11)))
@@ -474,6 +478,34 @@ test "a mold that's past its limit takes an import that leaves its releases as t
       insert_release(300, june(10)),
       insert_run(1200, 4, 4800, june(11)),
     ]) is none
+  })
+}
+
+// The migrations of the last program whose records had no `saved_in`, and a mold that it left.
+const steps_before_saved_in = 42
+
+const a_used_release: Sql = """
+  insert into press (name) values ('P1');
+  insert into mold (
+    name, cavities, shot_limit, tracked_from, last_change_at,
+    opening_lifetime_shots, opening_shots_since_maintenance)
+  values ('Cap', 4, 1000, '2026-06-01Z', now(), 900, 900);
+  insert into shot_release (mold_id, extra_shots, reason, applies_at, recorded_by, recorded_at)
+  values (1, 300, 'rush order', '2026-06-01 10:00Z', 1, now());
+  insert into run (
+    mold_id, press_id, started_at, shots, open_cavities, good_parts, scrap_parts,
+    recorded_by, recorded_at)
+  values (1, 1, '2026-06-01 06:00Z', 400, 4, 1600, 0, 1, now())
+  """
+
+test "an import can't part a release in an older database from its shots either" {
+  older = Migrations.steps[..steps_before_saved_in]
+  test_db.run(main.main, older, inserts: [a_used_release], () => {
+    floor = plant.hire_staff()
+    parting = insert_maintenance([june(8), june(9)])
+    expect is_refused_as_parting([parting])
+    expect is_refused_as_parting([parting, insert_run(1300, 4, 5200, june(11))])
+    expect void_as(floor.tom, "releases/1").status() == 200 and refuser(parting) is none
   })
 }
 

@@ -10,7 +10,7 @@
 // - A run that's entered twice, with the same mold, press and start, counts twice.
 //   `runs.accept_and_save` refuses it under the mold's lock, and the database checks again.
 // - A release is used twice. The database refuses maintenance that's dated between a release and
-//   the shots that it covers.
+//   the shots that it covers, however many rows the transaction adds.
 // - A job is refused as over the limit within its plan. `rules.accept` keeps other runs off its
 //   shots, `wear.protect_held_shots` undoes any other write that takes them, and the database
 //   checks again, and fixes the mold's details.

@@ -149,3 +149,13 @@ call "$toolmaker" 201 /molds/1/blockages/1/correction '{"cavity": 4, "reason": "
 call "$toolmaker" 200 "/molds/1/blockages/$(last_id)/unblock" '{}'
 call "$toolmaker" 201 "/molds/1/blockages/$(last_id)/correction" '{"cavity": 3, "reason": "typo"}'
 grep -q '"unblocked_by":3' reply.json
+
+# Maintenance on a mold that's far past its limit, and an import of ten years of it for 20 molds.
+call "$toolmaker" 201 /molds/1/limit-changes '{"shot_limit": 1000000, "reason": "worn"}'
+call "$toolmaker" 201 /molds/1/maintenance '{"work": "cleaned"}'
+psql -q -v ON_ERROR_STOP=1 "$DATABASE_URL" >&2 <<'SQL'
+\timing on
+insert into maintenance (mold_id, work, done_at, recorded_by, recorded_at)
+  select mold, 'cleaned', now() - n * interval '1 month', 1, now()
+  from generate_series(1, 20) mold, generate_series(1, 120) n;
+SQL

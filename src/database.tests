@@ -564,3 +564,21 @@ test "an import commits just if every run is still within its limit and releases
     }
   })
 }
+
+test "the database lets no mold be deleted, even to put another in its place" {
+  with_plant(floor => {
+    opening = `{"opening":{"lifetime_shots":50000,"shots_since_maintenance":800}}`
+    expect floor.tom.patch("/molds/1", opening).status() == 200 and floor.run(100).status() == 201
+    expect is_refused_by(
+      "mold_is_kept",
+      """
+        with d as (delete from mold where id = 1 returning *)
+        insert into mold select id, name, 8, shot_limit, tracked_from, last_change_at, 0, 0 from d
+        """,
+    )
+
+    expect floor.mold().int_at("cavities") == 4 and floor.shots() == (900, 50_100)
+    expect floor.add_mold("Lid", 1000) == 2
+    expect is_refused_by("mold_is_kept", "delete from mold where id = 2")
+  })
+}

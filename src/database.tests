@@ -582,3 +582,30 @@ test "the database lets no mold be deleted, even to put another in its place" {
     expect is_refused_by("mold_is_kept", "delete from mold where id = 2")
   })
 }
+
+// Foreign keys are checked when a statement ends, so they let a row go if another has taken its id.
+// Each of these puts a mold with no shots in mold 1's place.
+test "no statement takes a mold's opening shots or its cavities from under its records" {
+  with_plant(floor => {
+    opening = `{"opening":{"lifetime_shots":500,"shots_since_maintenance":0}}`
+    expect floor.tom.patch("/molds/1", opening).status() == 200
+    expect floor.add_mold("Lid", 1000) == 2 and floor.run(100).status() == 201
+    before = floor.everything()
+
+    removals: [Sql] = ["delete from mold where id = 1", "update mold set id = 99 where id = 1"]
+
+    replacements: [Sql] = [
+      "insert into mold select 1, 'Tub', 8, 1000, tracked_from, now(), 0, 0 from gone",
+      "update mold set id = 1 where id = 2 and exists (select 1 from gone)",
+    ]
+
+    for removal in removals {
+      for replacement in replacements {
+        expect refuser("with gone as ({removal} returning *) {replacement}") is not none
+        expect floor.everything() == before
+      }
+    }
+
+    expect refuser("truncate mold cascade") is not none and floor.everything() == before
+  })
+}

@@ -18,7 +18,7 @@ None.
 12. A job's `recorded_at` is when it was entered, and never changes.
 13. New maintenance never clears a job's shots unless that job was over by then.
 14. No job is accepted with a start before a blocking or an unblocking that's already on record.
-15. No statement lets new maintenance part a release from its shots.
+15. No statement lets new maintenance part a release from its shots, or deletes a mold.
 
 ## Other rules
 A *period* is the time from one maintenance until the next. A *job* is a run that's under way.

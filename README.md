@@ -134,6 +134,7 @@ The compiler lets only the functions listed in src/main.stet write to the databa
 - A mold, and a press, have at most one running job. It started in its mold's current period, and its planned shots fit there.
 - No job is deleted or rewritten, and that includes its `recorded_at`. It ends once, and if it's finished, its one run has its mold, press and start.
 - No run, blockage, maintenance, release or limit change is deleted or rewritten. A blockage can be ended once, and all but a limit change can be voided once, after which who, when and why can't change.
+- No mold is deleted, or given another id.
 - A mold's cavities, opening counts and `tracked_from` stay as they are while it has a run, blockage, maintenance or release that isn't voided, or a running job.
 
 The database doesn't check roles, or that a new limit has its limit change, and it takes a record's times as given. So a statement that's typed by hand can clear a count with maintenance in the future, or pass the limit as the correction of a run that was voided earlier, by copying the time of that voiding. A job that's inserted as already finished isn't checked against its run, which is a bug (REVIEWS.md). A rule covers the writes made since its migration ran.

@@ -568,5 +568,9 @@ pub Migrations is db.Schema {
       message: parts_a_release,
     ),
     db_rules.drop("maintenance_keeps_releases_with_runs"),
+
+    // A foreign key would let a mold go if the same statement gave its id to another.
+    db_rules.on_delete("mold_is_kept", "mold", "false"),
+    db_rules.on_update("mold_keeps_its_id", "mold", "new.id = old.id"),
   ]
 }

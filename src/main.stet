@@ -16,8 +16,9 @@
 //   checks again, and fixes the mold's details.
 // - A mold or a press has two running jobs, or a job makes two runs. jobs.stet looks under their
 //   locks, and the database has a unique index for each, and lets a job end once.
-// - Lifetime shots are lost. They're the sum of the runs, which the database won't let be deleted
-//   or rewritten, and maintenance.stet claims that it reaches no run.
+// - Lifetime shots are lost. They're a mold's opening count and its runs. The database won't let a
+//   mold be deleted or replaced, or a run be deleted or rewritten, and maintenance.stet claims that
+//   it writes to no run.
 // - Maintenance clears the shots of a job that wasn't over by then.
 //   `maintenance.record_maintenance` refuses it under the mold's lock.
 // - A record is rewritten, or a voiding is undone. The database refuses both.

@@ -1,6 +1,12 @@
 import keys { FakeKeys }
-import server/scenarios
-import ./plant { hire, void_as, with_plant, with_server }
+import sim
+import tasks
+import server/db { Schema }
+import server/scenarios { Reply }
+import server/test_db
+import ./database
+import ./main
+import ./plant { Plant, hire, void_as, with_plant, with_server }
 
 with scenarios, Keys, KeyChecks = plant.fake_keys()
 
@@ -74,5 +80,72 @@ test "one mold's records show in none of another's counts or lists" {
       busy.add_one_of_each()
       expect idle.everything() == before
     }
+  })
+}
+
+fn Plant.register(self, name: Str) -> Reply {
+  body = json.object().put("name", name).put("cavities", 4).put("shot_limit", 1000)
+  @tom.post("/molds", body.finish())
+}
+
+fn Plant.rename(self, id: Int, name: Str) -> Reply {
+  @tom.patch("/molds/{id}", json.object().put("name", name).finish())
+}
+
+test "no two molds have names that differ only in case, though they may look alike" {
+  with_plant(floor => {
+    expect floor.register("Gießform").status() == 201
+    for refused in [floor.register("GIESSFORM"), floor.rename(1, "GIESSFORM")] {
+      expect refused.status() == 409 and refused.body == floor.register("Gießform").body
+    }
+
+    expect floor.rename(2, "GIESSFORM").status() == 200
+    for name in ["Öl", "Ol", "O\u{308}l", "Kır", "Kir"] {
+      expect floor.register(name).status() == 201
+    }
+  })
+}
+
+test "of two molds that take one name at once, one gets it" {
+  with_plant(floor => {
+    (is_rename, later, delay) = (each(false, true), each(0, 1), each(0ms, 1ms, 4ms))
+    statuses = simulate(only: [], () => tasks.map_index(2, i => {
+      if i == later { sim.sleep(delay) }
+      if i == 0 { return floor.register("ΔΙΣΚΟΣ 1").status() }
+      (if is_rename { floor.rename(1, "Δισκος 1") } else { floor.register("Δισκος 1") }).status()
+    }))
+
+    expect statuses == [201, 409] or statuses == [409, if is_rename { 200 } else { 201 }]
+  })
+}
+
+// The migrations of the last program that allowed such names, and the pairs that it left.
+const steps_that_allowed_twins = 42
+
+const twins: Sql = """
+  insert into press (name) values ('ΟΔΟΣ'), ('οδος');
+  insert into mold (
+    name, cavities, shot_limit, tracked_from, last_change_at,
+    opening_lifetime_shots, opening_shots_since_maintenance)
+  select unnest(array['Gießform', 'GIESSFORM']), 4, 1000, '2026-06-01Z', now(), 0, 0
+  """
+
+test "twins in an older database stay usable, and the name is taken until both are renamed" {
+  older = database.Migrations.steps[..steps_that_allowed_twins]
+  test_db.run(main.main, older, inserts: [twins], () => {
+    floor = plant.hire_staff()
+    for id in [1, 2] {
+      expect floor.tom.patch("/molds/{id}", `{"tracked_from":"2026-01-01T00:00:00Z"}`).status()
+        == 200
+      expect floor.at_mold(id).run_on(id, 100, plant.june(8)).status() == 201
+    }
+
+    first = each(1, 2)
+    for id in [first, 3 - first] {
+      for name in ["gießform", "giessform"] { expect floor.register(name).status() == 409 }
+      expect floor.rename(id, "Gießform {id}").status() == 200
+    }
+
+    expect floor.register("gießform").status() == 201
   })
 }

@@ -18,6 +18,17 @@ test "a supervisor adds and renames presses, and no two share a name" {
   })
 }
 
+test "no two presses have names that differ only in case" {
+  with_server(() => {
+    sue = hire("sue", "supervisor")
+    expect sue.post("/presses", `{"name":"P1"}`).status() == 201
+    expect sue.post("/presses", `{"name":"ΟΔΟΣ"}`).status() == 201
+    expect sue.post("/presses", `{"name":"οδος"}`).status() == 409
+    expect sue.patch("/presses/1", `{"name":"οδος"}`).status() == 409
+    expect sue.patch("/presses/2", `{"name":"οδος"}`).status() == 200
+  })
+}
+
 test "a name that's blank, padded or unstorable is refused" {
   with_server(() => {
     sue = hire("sue", "supervisor")

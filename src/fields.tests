@@ -1,4 +1,7 @@
+import json
 import keys { FakeKeys }
+import sim
+import unicode
 import server/scenarios
 import ./plant { february, refusal, with_plant }
 
@@ -21,6 +24,48 @@ test "no record is dated in the future, or before its mold was tracked" {
       ]
 
       expect replies.all(reply => refusal(reply) == "422 {code}")
+    }
+  })
+}
+
+// Each line is one letter's spellings. Names are short, so that many of them clash.
+const spellings: List<List<Text>> = [
+  ["ß", "ẞ", "ss", "SS"],
+  ["s", "S"],
+  ["σ", "ς", "Σ"],
+  ["ö", "Ö"],
+  ["o", "O"],
+  ["ж", "Ж"],
+]
+
+fn some_name() -> Text {
+  List.filled_by(1 + Sim.below(2), _ => sim.one_of(sim.one_of(spellings))).join("")
+}
+
+test "a name is refused just if another is the same by Unicode's case folding" (_seed: sim.Seed) {
+  set_time_limit(5m)
+  with_plant(floor => {
+    for (path, client) in [("/molds", floor.tom), ("/presses", floor.sue)] {
+      var folded_by_id = Map<Int, Text>()
+      for _ in 0..40 {
+        name = some_name()
+        folded = unicode.fold_full(name)
+        body = json.object().put("name", name)
+        is_rename = not folded_by_id.is_empty() and Sim.below(3) == 0
+        renamed = if is_rename { some(sim.one_of(folded_by_id.keys())) } else { none }
+        reply = match renamed {
+          some(id) => client.patch("{path}/{id}", body.finish())
+          none if path == "/presses" => client.post(path, body.finish())
+          none => client.post(path, body.put("cavities", 4).put("shot_limit", 1).finish())
+        }
+
+        if folded_by_id.any((id, other) => other == folded and some(id) != renamed) {
+          expect reply.status() == 409
+        } else {
+          expect reply.status() == if is_rename { 200 } else { 201 }
+          folded_by_id[reply.int_at("id")] = folded
+        }
+      }
     }
   })
 }

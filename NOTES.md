@@ -61,6 +61,7 @@ A *period* is the time from one maintenance until the next. A *job* is a run tha
 - The mold that's nearest its limit is the one with the fewest shots left. Releases and held shots don't move a mold in the report, and molds that tie are in the order they were registered.
 - Once a mold has a run, blockage, maintenance or release that isn't voided, or a running job, only its name and its limit can change. Until then the toolroom can put its opening counts right, lifetime shots included, and no record is kept of the old ones.
 - No two molds, and no two presses, share a name, ignoring case, though names that only look alike are allowed. Molds, presses, jobs and accounts are never deleted, and an account keeps its role.
+- If a database already held two names that differ only in case, either can be kept or changed to a free one. The name stays taken until both have changed.
 - A request that's already under way when its token is revoked may still be saved.
 - `/healthz` says that the server is up, even if its database isn't.
 - A name has up to 100 characters and a reason up to 2,000. A mold has up to 10,000 cavities, and a run, a job, a limit, a release or an opening count up to a billion shots.

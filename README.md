@@ -70,6 +70,8 @@ A refusal has an `error` in words. A run whose parts don't add up gets 422 with 
 
 Before either of those, a run gets 409 with `duplicate_run` if its mold already has one that isn't voided, on the same press and with the same `started_at`. The `error` ends with that run's id. The counts, the sender and the time's offset make no difference. **Only an exact match is caught.** Runs whose starts differ, even by a microsecond, are different runs, and so are runs that give no start. If one run is entered twice in that way, both count until a supervisor voids one.
 
+A mold or a press gets 409, when it's added or renamed, if another has the same name but for case. Names are compared in lower case, by the database's locale, with `ß` read as `ss` and `ς` as `σ`. **Nothing else is caught.** Accents count, so `Öl` and `Ol` differ, as do `Δίσκος` and `ΔΙΣΚΟΣ`. Other irregular pairs, such as `ﬁ` and `FI` or the Turkish `ı` and `I`, also differ. In the `C` locale, only A to Z have a lower case, so create the database with a UTF-8 one. If it already holds such a pair, both stay usable.
+
 ## Jobs
 
 A job is a run that's under way. It holds its mold, its press and its planned shots until it's finished or cancelled. A mold, and its line in the report, show those as `held_shots`. Their `free_shots` is the limit plus `released_shots`, less `shots_since_maintenance` and `held_shots`.
@@ -134,6 +136,7 @@ The compiler lets only the functions listed in src/main.stet write to the databa
 - A mold, and a press, have at most one running job. It started in its mold's current period, and its planned shots fit there.
 - No job is deleted or rewritten, and that includes its `recorded_at`. It ends once, and if it's finished, its one run has its mold, press and start.
 - No run, blockage, maintenance, release or limit change is deleted or rewritten. A blockage can be ended once, and all but a limit change can be voided once, after which who, when and why can't change.
+- A mold's or a press's new name isn't another's, but for case. That's checked as the statement ends, and a transaction above read committed can miss a name that was added since it began.
 - No mold is deleted, or given another id.
 - A mold's cavities, opening counts and `tracked_from` stay as they are while it has a run, blockage, maintenance or release that isn't voided, or a running job.
 
@@ -144,6 +147,7 @@ The database doesn't check roles, or that a new limit has its limit change, and 
 - So are generated imports of maintenance, runs and releases.
 - A run is raced against other runs, a copy of itself, a blockage, a correction, maintenance, a lowered limit, and the voiding of a release or of maintenance. Most of those races are also run across two real servers. A blockage's correction is raced against its unblocking.
 - A job's start is raced against another's, an earlier run, a lowered limit and a voided release, and its finish against another finish and a cancel. A late job is raced against maintenance, a blocking and its own run. Starts and finishes are also raced across two real servers.
-- The server is started on an older database that holds a run twice, on one from before jobs, and on one whose jobs have no `recorded_at`.
+- The server is started on an older database that holds a run twice, on one from before jobs, and on one whose jobs have no `recorded_at`. It's also started on ones with twin names, maintenance inside a job, a job across a blocking, and records with no `saved_in`.
+- Generated names are compared with Unicode's case folding, and twin names are raced across two real servers.
 - A correction is tried under crashes and lost replies.
 - The counts, the report and each write to a mold are timed in a plant with a million runs.

@@ -32,6 +32,8 @@
 //   database won't let change.
 // - A correction moves a blockage's beginning or end without being asked to. blockages.stet claims
 //   that it keeps whichever it isn't given.
+// - One mold's wear is split over two records whose names differ only in case. The database refuses
+//   the second name.
 // - Someone does another role's job. Rows can only be written through a caller's type in
 //   access.stet, and access.tests tries each route.
 //

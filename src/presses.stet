@@ -24,7 +24,7 @@ fn list_presses(_: SignedIn<Text>, paging: Paging) -> Page<Press> {
 
 data Named is Json { name: Name }
 
-// If the unique index refuses a name, here or in a rename, the reply is a 409.
+// If the database refuses a name, here or in a rename, the reply is a 409.
 fn add_press(supervisor: Supervisor, edit tx: Tx, new: Named) -> Created<Press> {
   Created(
     row.required(

@@ -191,6 +191,13 @@ def race_a_late_job_with_maintenance(operator, toolmaker, supervisor, name):
         assert outcomes == [(403, "before_maintenance"), (201, None)], outcomes
 
 
+def race_for_one_name(toolmaker, supervisor, turn):
+    names = [f"{first} {second} {turn}" for first in ["Gießform", "GIESSFORM"] for second in ["ΟΔΟΣ", "οδος"]]
+    for token, path, rest in [(toolmaker, "/molds", {"cavities": 4, "shot_limit": 1000}), (supervisor, "/presses", {})]:
+        replies = at_once(4, lambda i: call(token, path, {"name": names[i], **rest}, i % 2))
+        assert sorted(status for status, _ in replies) == [201, 409, 409, 409], replies
+
+
 def send_the_largest_inputs(operator, toolmaker, supervisor):
     shots, cavities = 10**9, 10**4
     mold = add_mold(toolmaker, "\U0001f527" * 100, cavities, shots)
@@ -221,6 +228,7 @@ try:
         race_to_enter_one_run(operators, toolmaker, f"Entered {turn}")
         race_jobs(operators, toolmaker, supervisor, f"Jobs {turn}")
         race_a_late_job_with_maintenance(operators[0], toolmaker, supervisor, f"Late {turn}")
+        race_for_one_name(toolmaker, supervisor, turn)
         for kind in ["correction", "maintenance", "lowered limit", "voided release"]:
             race_runs_with_a_change(operators, toolmaker, supervisor, kind, turn)
     race_one_run_with_its_retries(operators[0], toolmaker)

@@ -134,13 +134,13 @@ The compiler lets only the functions listed in src/main.stet write to the databa
 - A blockage is of a cavity that the mold has, and can't be added, ended, moved or voided so as to contradict an accepted run.
 - New maintenance doesn't part a release from the shots that it covers under today's limit, which would let it be used again. That holds however many rows the statement or the transaction has. To tell which are new, the database puts its transaction's id in the `saved_in` column of each run, maintenance and release.
 - A mold, and a press, have at most one running job. It started in its mold's current period, and its planned shots fit there.
-- No job is deleted or rewritten, and that includes its `recorded_at`. It ends once, and if it's finished, its one run has its mold, press and start.
+- No job is deleted or rewritten, and that includes its `recorded_at`. It ends once, and a running job can only be finished by a run that has its mold, press and start.
 - No run, blockage, maintenance, release or limit change is deleted or rewritten. A blockage can be ended once, and all but a limit change can be voided once, after which who, when and why can't change.
 - A mold's or a press's new name isn't another's, but for case. That's checked as the statement ends, and a transaction above read committed can miss a name that was added since it began.
 - No mold is deleted, or given another id.
 - A mold's cavities, opening counts and `tracked_from` stay as they are while it has a run, blockage, maintenance or release that isn't voided, or a running job.
 
-The database doesn't check roles, or that a new limit has its limit change, and it takes a record's times as given. So a statement that's typed by hand can clear a count with maintenance in the future, or pass the limit as the correction of a run that was voided earlier, by copying the time of that voiding. A job that's inserted as already finished isn't checked against its run, which is a bug (REVIEWS.md). A rule covers the writes made since its migration ran.
+The database doesn't check roles, or that a new limit has its limit change, and it takes a record's times as given. So a statement that's typed by hand can clear a count with maintenance in the future, or pass the limit as the correction of a run that was voided earlier, by copying the time of that voiding. A job that's inserted by hand as already finished isn't checked at all, even against its run. Only the routes refuse maintenance inside a finished job, and a start before a blocking or an unblocking. A rule covers the writes made since its migration ran.
 
 **Only tested:** all of the SQL, retries, that a voided record no longer counts, that one mold's records leave another's alone, the codes and words of refusals, and the order of the lists and the report.
 - Generated histories of several molds are compared with a plain model.

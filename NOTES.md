@@ -1,9 +1,5 @@
 # Notes
 
-## Open questions
-1. Should the database hold hand-typed SQL to rules 13 and 14? Today only the routes keep them. The ticket says that an import which parts no release from its shots still commits, so imported maintenance can be dated inside a finished job.
-2. Should a blocking or an unblocking be refused if it's dated inside a job that has already finished? Today it's accepted, and the job's run keeps the cavities that were open at its start.
-
 ## Rules that must always hold
 1. A run is accepted only if its good parts plus its scrap equal its shots times the cavities that were open when it ran, and nothing recorded later makes that untrue.
 2. No run takes a mold past its limit unless releases cover all of the excess, even when two operators submit at once. A released shot can only be made once, unless the limit is then raised to cover it.

@@ -95,6 +95,13 @@ The `error` of `mold_busy`, `press_busy` and `shots_held` ends with the job's id
 
 A finished job lasts from its `started_at` until its `ended_at`, or until another finished job of its mold starts, if that's sooner. Only jobs whose run, or its correction, still counts are reckoned. The `error` of `during_job` gives the job's id and those two times, and maintenance may be dated at either. Maintenance that's already on record stands. **A run that's logged directly has no end, so it isn't caught:** maintenance dated a minute after its start clears all of its shots.
 
+## Limits
+
+- Only the routes refuse maintenance inside a finished job, and a job that starts before a blocking or an unblocking. An import, or a statement that's typed by hand, can do either.
+- A blocking or an unblocking may be dated inside a finished job. The job's run keeps the cavities that were open at its start.
+- Stop older copies before using jobs. A build from before jobs starts on today's database, and ignores them.
+- A voiding can't be undone, and entering the run or the maintenance again can be refused. To mend a typo in a maintenance's `work`, record the right one at the same time, and then void the wrong one.
+
 ## What's proved, checked and tested
 
 **Proved,** for every input. The proofs stop at the SQL, so "saved" means handed to the function that has the `insert`. They take the database's answers as given. That it finds the right cavities, counts, releases, runs, jobs, maintenance and accounts is only tested, and so is that a lock holds others off.
@@ -140,7 +147,7 @@ The compiler lets only the functions listed in src/main.stet write to the databa
 - No mold is deleted, or given another id.
 - A mold's cavities, opening counts and `tracked_from` stay as they are while it has a run, blockage, maintenance or release that isn't voided, or a running job.
 
-The database doesn't check roles, or that a new limit has its limit change, and it takes a record's times as given. So a statement that's typed by hand can clear a count with maintenance in the future, or pass the limit as the correction of a run that was voided earlier, by copying the time of that voiding. A job that's inserted by hand as already finished isn't checked at all, even against its run. Only the routes refuse maintenance inside a finished job, and a start before a blocking or an unblocking. A rule covers the writes made since its migration ran.
+The database doesn't check roles, or that a new limit has its limit change, and it takes a record's times as given. So a statement that's typed by hand can clear a count with maintenance in the future, or pass the limit as the correction of a run that was voided earlier, by copying the time of that voiding. A job that's inserted by hand as already finished isn't checked at all, even against its run. A rule covers the writes made since its migration ran.
 
 **Only tested:** all of the SQL, retries, that a voided record no longer counts, that one mold's records leave another's alone, the codes and words of refusals, and the order of the lists and the report.
 - Generated histories of several molds are compared with a plain model.

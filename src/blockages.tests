@@ -1,10 +1,10 @@
 import keys { FakeKeys }
-import sim
 import tasks
 import time
 import server/scenarios
 import ./plant {
-  Plant, correction_body, february, hire, june, refusal, run_body, with_plant, with_plant_in_june,
+  Plant, correction_body, february, hire, june, race, refusal, run_body, with_plant,
+  with_plant_in_june,
 }
 
 with scenarios, Keys, KeyChecks = plant.fake_keys()
@@ -169,11 +169,8 @@ test "a correction changes when a blockage began or ended only if it says so" {
 test "a correction that races an unblocking doesn't undo it" {
   with_plant_in_june(floor => {
     expect floor.block(3, june(2)).status() == 201
-    (later, delay) = (each(0, 1), each(0ms, 1ms, 4ms))
-    replies = simulate(only: [], () => tasks.map_index(2, i => {
-      if i == later { sim.sleep(delay) }
-      if i == 0 { floor.unblock(1, june(5)) } else { floor.correct_blockage(1, correction_body(2)) }
-    }))
+    replies =
+      race(() => floor.unblock(1, june(5)), () => floor.correct_blockage(1, correction_body(2)))
 
     expect replies[1].status() == 201
     if replies[0].status() == 200 {

@@ -1,6 +1,4 @@
 import keys { FakeKeys }
-import sim
-import tasks
 import time
 import server/db { Schema }
 import server/scenarios { Reply }
@@ -8,24 +6,14 @@ import server/test_db
 import ./database
 import ./main
 import ./plant {
-  Plant, cancel_as, correction_body, hire, june, outcome, refusal, run_body, void_as, with_plant,
-  with_plant_in_june,
+  Plant, cancel_as, correction_body, hire, june, outcome, race, refusal, run_body, void_as,
+  with_plant, with_plant_in_june,
 }
 
 with scenarios, Keys, KeyChecks = plant.fake_keys()
 
 fn ids(page: Reply) -> List<Int> {
   List.filled_by(page.int_at("items.size"), i => page.int_at("items.{i}.id"))
-}
-
-// Sends two requests together, and returns their replies in order. One may have a head start, so
-// that the other arrives in the middle of its transaction.
-fn race(send: fn(Int) -> Reply) -> List<Reply> {
-  (later, delay) = (each(0, 1), each(0ms, 1ms, 4ms))
-  simulate(only: [], () => tasks.map_index(2, i => {
-    if i == later { sim.sleep(delay) }
-    send(i)
-  }))
 }
 
 test "a job starts now, in its sender's name, and is listed" {
@@ -92,7 +80,7 @@ test "held shots aren't wear, and don't move a mold in the report" {
 test "of two jobs that start at once on one press, one runs" {
   with_plant(floor => {
     expect floor.add_mold("Lid", 1000) == 2
-    replies = race(i => floor.at_mold(1 + i).start_job(400))
+    replies = race(() => floor.start_job(400), () => floor.at_mold(2).start_job(400))
     expect replies.map(outcome).sorted() == ["201", "409 press_busy"]
     expect ids(floor.ann.get("/jobs")) == [1]
   })
@@ -100,7 +88,7 @@ test "of two jobs that start at once on one press, one runs" {
 
 test "of two jobs that start at once on one mold, one runs" {
   with_plant(floor => {
-    replies = race(i => floor.start_job(400, press_id: 1 + i))
+    replies = race(() => floor.start_job(400), () => floor.start_job(400, press_id: 2))
     expect replies.map(outcome).sorted() == ["201", "409 mold_busy"]
     expect floor.held_and_free() == (400, 600)
   })
@@ -159,7 +147,7 @@ test "a job holds nothing in an earlier period, or on another mold" {
 
 test "of a job and an earlier run that race for the same shots, one gets them" {
   with_plant_in_june(floor => {
-    replies = race(i => if i == 0 { floor.start_job(600) } else { floor.run(600, 4, june(6)) })
+    replies = race(() => floor.start_job(600), () => floor.run(600, 4, june(6)))
     expect replies.map(outcome).sorted() == ["201", "409 over_limit"]
     expect floor.held_and_free() == (if replies[0].status() == 201 { 600 } else { 0 }, 400)
   })
@@ -267,9 +255,10 @@ test "of two people who end a job at once, one does, and it makes at most one ru
   with_plant(floor => {
     expect floor.start_job(400).status() == 201
     is_cancel = each(false, true)
-    replies = race(i => {
-      if i == 1 and is_cancel { cancel_as(floor.tom, 1) } else { floor.finish_job(1, 400) }
-    })
+    replies = race(
+      () => floor.finish_job(1, 400),
+      () => if is_cancel { cancel_as(floor.tom, 1) } else { floor.finish_job(1, 400) },
+    )
 
     runs = if is_cancel and replies[1].status() == 200 { 0 } else { 1 }
     expect replies.map(outcome).sorted() == [if runs == 0 { "200" } else { "201" }, "409 job_ended"]
@@ -323,10 +312,10 @@ test "a job that races a loss of room either doesn't start, or can be finished" 
   with_plant_in_june(floor => {
     expect floor.release(300).status() == 201
     is_limit = each(false, true)
-    replies = race(i => {
-      if i == 0 { return floor.start_job(1300) }
-      if is_limit { floor.set_limit(999) } else { void_as(floor.tom, "releases/1") }
-    })
+    replies = race(
+      () => floor.start_job(1300),
+      () => if is_limit { floor.set_limit(999) } else { void_as(floor.tom, "releases/1") },
+    )
 
     if replies[0].status() == 201 {
       expect refusal(replies[1]) == "409 shots_held" and floor.finish_job(1, 1300).status() == 201
@@ -479,7 +468,7 @@ test "a change of cavities is the last reason to refuse a start" {
 
 test "of a late job and a blocking after its start that race, one is saved" {
   with_plant_in_june(floor => {
-    replies = race(i => if i == 0 { floor.start_job_at(june(8), 400) } else { floor.block(3) })
+    replies = race(() => floor.start_job_at(june(8), 400), () => floor.block(3))
     expect replies.map(outcome)
       == if replies[0].status() == 201 {
         ["201", "409 mold_busy"]
@@ -545,7 +534,7 @@ test "nobody starts a job before the last maintenance, where its shots would mis
 
 test "of a late job and a maintenance after its start that race, one is saved" {
   with_plant_in_june(floor => {
-    replies = race(i => if i == 0 { floor.start_job_at(june(8), 400) } else { floor.maintain() })
+    replies = race(() => floor.start_job_at(june(8), 400), () => floor.maintain())
     expect replies.map(outcome)
       == if replies[0].status() == 201 {
         ["201", "409 mold_busy"]
@@ -576,10 +565,7 @@ test "a job whose run is already on record is refused, since it could never be f
 
 test "of a late job and its own run that are entered at once, one counts" {
   with_plant_in_june(floor => {
-    replies = race(i => {
-      if i == 0 { floor.start_job_at(june(8), 400) } else { floor.run(400, 4, june(8)) }
-    })
-
+    replies = race(() => floor.start_job_at(june(8), 400), () => floor.run(400, 4, june(8)))
     if replies[0].status() == 201 {
       expect refusal(replies[1]) == "409 mold_busy" and floor.finish_job(1, 400).status() == 201
     } else {

@@ -1,12 +1,10 @@
 import keys { FakeKeys }
-import sim
-import tasks
 import server/db { Schema }
 import server/scenarios { Reply }
 import server/test_db
 import ./database
 import ./main
-import ./plant { Plant, hire, void_as, with_plant, with_server }
+import ./plant { Plant, hire, race, void_as, with_plant, with_server }
 
 with scenarios, Keys, KeyChecks = plant.fake_keys()
 
@@ -108,13 +106,13 @@ test "no two molds have names that differ only in case, though they may look ali
 
 test "of two molds that take one name at once, one gets it" {
   with_plant(floor => {
-    (is_rename, later, delay) = (each(false, true), each(0, 1), each(0ms, 1ms, 4ms))
-    statuses = simulate(only: [], () => tasks.map_index(2, i => {
-      if i == later { sim.sleep(delay) }
-      if i == 0 { return floor.register("ΔΙΣΚΟΣ 1").status() }
-      (if is_rename { floor.rename(1, "Δισκος 1") } else { floor.register("Δισκος 1") }).status()
-    }))
+    is_rename = each(false, true)
+    replies = race(
+      () => floor.register("ΔΙΣΚΟΣ 1"),
+      () => if is_rename { floor.rename(1, "Δισκος 1") } else { floor.register("Δισκος 1") },
+    )
 
+    statuses = replies.map(reply => reply.status())
     expect statuses == [201, 409] or statuses == [409, if is_rename { 200 } else { 201 }]
   })
 }

@@ -1,6 +1,8 @@
 // Helpers for the tests that run the real server.
 import json { Json }
 import keys { FakeKeys }
+import sim
+import tasks
 import server/db { Schema }
 import server/scenarios { Reply, TestClient, as_user }
 import server/test_db
@@ -133,6 +135,16 @@ pub fn refusal(reply: Reply) -> Text { "{reply.status()} {reply.text_at("code")}
 // Like `refusal`, for a request that may have worked.
 pub fn outcome(reply: Reply) -> Text {
   if reply.status() < 300 { "{reply.status()}" } else { refusal(reply) }
+}
+
+// Sends two requests together, and returns their replies in order. The test runs once for each head
+// start that either may have, so that the other arrives in the middle of its transaction.
+pub fn race(first: concurrent fn() -> Reply, second: concurrent fn() -> Reply) -> List<Reply> {
+  (later, delay) = (each(0, 1), each(0ms, 1ms, 4ms))
+  simulate(only: [], () => tasks.map_index(2, i => {
+    if i == later { sim.sleep(delay) }
+    if i == 0 { first() } else { second() }
+  }))
 }
 
 // Ann starts a job.

@@ -1,6 +1,5 @@
 import json
 import keys { FakeKeys }
-import sim
 import tasks
 import time
 import server/db { Schema }
@@ -9,7 +8,7 @@ import server/test_db
 import ./database
 import ./main
 import ./plant {
-  Plant, february, hire, june, refusal, run_body, void_as, with_plant, with_plant_in_june,
+  Plant, february, hire, june, race, refusal, run_body, void_as, with_plant, with_plant_in_june,
 }
 
 with scenarios, Keys, KeyChecks = plant.fake_keys()
@@ -111,18 +110,6 @@ fn Rival.send(self, floor: Plant) -> Reply {
   }
 }
 
-// Sends a run and its rival together, and returns their replies in that order. One may have a head
-// start, so that the other arrives in the middle of its transaction.
-fn race(floor: Plant, shots: Int, rival: Rival) -> (Reply, Reply) {
-  (later, delay) = (each(0, 1), each(0ms, 1ms, 4ms))
-  replies = simulate(only: [], () => tasks.map_index(2, i => {
-    if i == later { sim.sleep(delay) }
-    if i == 0 { floor.run(shots) } else { rival.send(floor) }
-  }))
-
-  (replies[0], replies[1])
-}
-
 fn time_at(reply: Reply, field: Str) -> Moment {
   time.parse(reply.text_at(field)) else panic("that field isn't a time")
 }
@@ -134,7 +121,8 @@ test "a run that races a change is accepted only if it came first" {
     history = [floor.run(300), floor.maintain(), floor.release(700), floor.run(600)]
     expect history.all(reply => reply.status() == 201)
 
-    (run, change) = race(floor, 1100, rival)
+    replies = race(() => floor.run(1100), () => rival.send(floor))
+    (run, change) = (replies[0], replies[1])
     if run.status() != 201 {
       expect refusal(run) == "409 over_limit" and change.status() is 200 | 201
       expect floor.shots() == rival.shots_if_first
@@ -153,8 +141,8 @@ test "a run that races a change is accepted only if it came first" {
 test "a run that races maintenance is counted in the period that its time says" {
   with_plant(floor => {
     expect floor.run(300).status() == 201
-    (run, done) = race(floor, 100, :maintenance)
-    was_first = time_at(run, "started_at") < time_at(done, "done_at")
+    replies = race(() => floor.run(100), () => floor.maintain())
+    was_first = time_at(replies[0], "started_at") < time_at(replies[1], "done_at")
     expect floor.shots() == (if was_first { 0 } else { 100 }, 400)
   })
 }
@@ -218,19 +206,11 @@ test "a correction can't move a run onto another, and a voided run leaves its st
 
 test "a run that two operators enter at once is counted once, if they give its start" {
   with_plant_in_june(floor => {
-    operators = [floor.ann, hire("bo", "operator")]
-    (later, delay) = (each(0, 1), each(0ms, 1ms, 4ms))
-    replies = simulate(only: [], () => tasks.map_index(2, i => {
-      if i == later { sim.sleep(delay) }
-      operators[i].post("/molds/1/runs", run_body(450, started_at: june(6)))
-    }))
-
+    next_shift = Plant { ..floor, ann: hire("bo", "operator") }
+    replies = race(() => floor.run(450, 4, june(6)), () => next_shift.run(450, 4, june(6)))
     outcomes = replies.map(reply => if reply.status() == 201 { "201" } else { refusal(reply) })
     expect outcomes.sorted() == ["201", "409 duplicate_run"] and floor.shots() == (450, 450)
-    for operator in operators {
-      expect operator.post("/molds/1/runs", run_body(100)).status() == 201
-    }
-
+    for shift in [floor, next_shift] { expect shift.run(100).status() == 201 }
     expect floor.shots() == (650, 650)
   })
 }
@@ -264,15 +244,8 @@ test "a pair of runs in an older database counts until one is voided, and can be
 test "of a run and a correction that race for one press and start, one is saved" {
   with_plant_in_june(floor => {
     expect floor.run_on(2, 50, june(6)).status() == 201
-    (later, delay) = (each(0, 1), each(0ms, 1ms, 4ms))
-    replies = simulate(only: [], () => tasks.map_index(2, i => {
-      if i == later { sim.sleep(delay) }
-      if i == 0 {
-        floor.run_on(1, 450, june(6))
-      } else {
-        floor.correct_run(1, 50, 200, press_id: 1)
-      }
-    }))
+    replies =
+      race(() => floor.run_on(1, 450, june(6)), () => floor.correct_run(1, 50, 200, press_id: 1))
 
     if replies[0].status() == 201 {
       expect refusal(replies[1]) == "409 duplicate_run" and floor.shots() == (500, 500)

@@ -3,7 +3,9 @@ import server/access_test { Customer }
 import server/request_search
 import server/scenarios { anonymous }
 import server/test_db
-import ./plant { admin, blockage_body, cancel_as, february, void_as, with_plant, with_server }
+import ./plant {
+  admin, blockage_body, cancel_as, february, void_as, with_plant, with_records, with_server,
+}
 
 with scenarios, Keys, KeyChecks = plant.fake_keys()
 
@@ -53,8 +55,7 @@ test "each job is open to its roles and no others" {
 }
 
 test "a record can't be changed through another mold" {
-  with_plant(floor => {
-    floor.add_one_of_each()
+  with_records(floor => {
     lid = floor.at_mold(floor.add_mold("Lid", 1000))
     expect floor.start_job(10).status() == 201 and lid.start_job(10, press_id: 2).status() == 201
     before = (floor.everything(), lid.everything())
@@ -72,13 +73,6 @@ test "a record can't be changed through another mold" {
 
     for reply in replies { expect reply.status() == 404 }
     expect (floor.everything(), lid.everything()) == before
-  })
-}
-
-fn with_records(scene: fn()) {
-  with_plant(floor => {
-    floor.add_one_of_each()
-    scene()
   })
 }
 
@@ -128,7 +122,12 @@ fn set_up_shift(name: Str) -> Customer {
 // This finds each route by itself, so it also covers any that's added later.
 test "no route lets a role change what isn't its job" {
   set_time_limit(5m)
-  access_test.run(with_records, set_up_shift, [:shared("/*")], read_rows: test_db.rows)
+  access_test.run(
+    scene => with_records(_ => scene()),
+    set_up_shift,
+    [:shared("/*")],
+    read_rows: test_db.rows,
+  )
 }
 
 // Each search takes seconds, and a thorough run makes one for every seed.
@@ -136,5 +135,5 @@ type Seed = request_search.Seed where it < 8
 
 test "no request gets a 500, or breaks one of the database's own checks" (seed: Seed) {
   set_time_limit(5m)
-  request_search.run(with_records, seed, set_up_shift, requests: 300)
+  request_search.run(scene => with_records(_ => scene()), seed, set_up_shift, requests: 300)
 }

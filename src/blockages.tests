@@ -3,7 +3,7 @@ import tasks
 import time
 import server/scenarios
 import ./plant {
-  Plant, correction_body, february, hire, june, race, refusal, run_body, with_plant,
+  Plant, correction_body, february, hire, june, outcome, race, run_body, with_plant,
   with_plant_in_june,
 }
 
@@ -14,12 +14,12 @@ test "a blocked cavity makes no parts until it's unblocked" {
     expect floor.run(10).status() == 201
     expect floor.block(3).status() == 201
     expect floor.mold().json_at("blocked_cavities") == "[3]"
-    expect refusal(floor.run(10, 4)) == "422 parts_mismatch"
+    expect outcome(floor.run(10, 4)) == "422 parts_mismatch"
     expect floor.run(10, 3).int_at("open_cavities") == 3
 
     expect floor.unblock(1).int_at("unblocked_by") == 3
     expect floor.mold().json_at("blocked_cavities") == "[]"
-    expect refusal(floor.run(10, 3)) == "422 parts_mismatch"
+    expect outcome(floor.run(10, 3)) == "422 parts_mismatch"
     expect floor.run(10, 4).status() == 201
     expect floor.ann.get("/molds/1/blockages").int_at("items.size") == 1
   })
@@ -30,7 +30,7 @@ test "a run that's logged late is judged by the cavities that were open when it 
     expect floor.block(1, february(10), february(20)).status() == 201
     expect floor.block(2, february(15)).status() == 201
     for (day, open) in [(9, 4), (10, 3), (15, 2), (19, 2), (20, 3)] {
-      expect refusal(floor.run(10, open + 1, february(day))) == "422 parts_mismatch"
+      expect outcome(floor.run(10, open + 1, february(day))) == "422 parts_mismatch"
       expect floor.run(10, open, february(day)).status() == 201
     }
   })
@@ -52,18 +52,18 @@ test "a blockage can't be backdated over an accepted run" {
 test "a blockage that can't have happened is refused" {
   with_plant(floor => {
     expect floor.block(0).status() == 400
-    expect refusal(floor.block(5)) == "422 unknown_cavity"
-    expect refusal(floor.block(1, february(9), february(9))) == "422 ends_before_start"
+    expect outcome(floor.block(5)) == "422 unknown_cavity"
+    expect outcome(floor.block(1, february(9), february(9))) == "422 ends_before_start"
     expect floor.block(1, february(9)).status() == 201
-    expect refusal(floor.block(1)) == "409 already_blocked"
-    expect refusal(floor.unblock(1, february(8))) == "422 ends_before_start"
+    expect outcome(floor.block(1)) == "409 already_blocked"
+    expect outcome(floor.unblock(1, february(8))) == "422 ends_before_start"
 
     expect floor.add_mold("Lid", 1000) == 2
     expect floor.tom.post("/molds/2/blockages/1/unblock", `{}`).status() == 404
     expect floor.ann.post("/molds/2/runs", run_body(10, 4)).status() == 201
 
     expect floor.unblock(1).status() == 200
-    expect refusal(floor.unblock(1)) == "409 already_unblocked"
+    expect outcome(floor.unblock(1)) == "409 already_unblocked"
   })
 }
 
@@ -89,7 +89,7 @@ test "a run and a blockage that arrive at once agree on which came first" {
         and time.parse(replies[1].text_at("blocked_at")) is some(blocked)
         and ran < blocked
     } else {
-      expect refusal(replies[0]) == "422 parts_mismatch"
+      expect outcome(replies[0]) == "422 parts_mismatch"
     }
   })
 }
@@ -105,7 +105,7 @@ test "correcting the cavity of a blockage that has ended keeps its end, and who 
     expect corrected.text_at("unblocked_at") == june(5)
     expect corrected.int_at("unblocked_by") == 3 and corrected.int_at("recorded_by") == 5
 
-    expect refusal(floor.run(100, 3)) == "422 parts_mismatch"
+    expect outcome(floor.run(100, 3)) == "422 parts_mismatch"
     expect floor.run(100, 4).status() == 201
   })
 }
@@ -129,7 +129,7 @@ test "a kept end has to follow the corrected beginning, and a null end undoes th
   with_plant_in_june(floor => {
     expect floor.block(3, june(2), june(5)).status() == 201
     before = floor.everything()
-    expect refusal(floor.correct_blockage(1, correction_body(3, june(6))))
+    expect outcome(floor.correct_blockage(1, correction_body(3, june(6))))
       == "422 ends_before_start"
     expect floor.everything() == before
 
@@ -176,7 +176,7 @@ test "a correction that races an unblocking doesn't undo it" {
     if replies[0].status() == 200 {
       expect floor.mold().json_at("blocked_cavities") == "[]"
     } else {
-      expect refusal(replies[0]) == "409 already_voided"
+      expect outcome(replies[0]) == "409 already_voided"
       expect floor.mold().json_at("blocked_cavities") == "[2]"
     }
   })

@@ -5,21 +5,28 @@ import server/db { Schema }
 import server/scenarios
 import server/test_db
 import ./main
-import ./plant { Plant, february, june, refusal, void_as, with_plant, with_plant_in_june }
+import ./plant {
+  Plant, february, june, outcome, void_as, with_plant, with_plant_in_june, with_records,
+}
 
 with scenarios, Keys, KeyChecks = plant.fake_keys()
 
-// Sends a statement straight to the scene's database. Returns what refused it, if anything did.
-fn refuser(statement: Sql) -> Text? {
+// Sends statements straight to the scene's database, in one transaction. Returns what refused them,
+// if anything did.
+fn refuser(statements: [Sql]) -> Text? {
   with db.Pool = db.new_pool(), db.Db = test_db.of_scene() {
-    _ = db.execute(db.unchecked(statement)) catch e { return "{e.detail()}" }
+    db.transaction(tx => {
+      for statement in statements { _ = tx.execute(db.unchecked(statement)) }
+    }) catch e {
+      return "{e.detail()}"
+    }
   }
 
   none
 }
 
 fn is_refused_by(rule: Str, statement: Sql) -> Bool {
-  refuser(statement) is some(why) and why.contains(rule)
+  refuser([statement]) is some(why) and why.contains(rule)
 }
 
 fn insert_run(
@@ -45,7 +52,7 @@ test "the database refuses a run that breaks a rule, whoever sends it" {
     expect is_refused_by("parts_reconcile", insert_run(10, 3, 29))
     expect is_refused_by("run_has_its_open_cavities", insert_run(10, 4, 40))
     expect is_refused_by("run_is_within_limit", insert_run(1011, 3, 3033))
-    expect refuser(insert_run(1010, 3, 3030)) is none
+    expect refuser([insert_run(1010, 3, 3030)]) is none
     expect is_refused_by("run_is_within_limit", insert_run(1, 3, 3))
   })
 }
@@ -85,7 +92,7 @@ test "the database lets no blockage be moved from under a run" {
     )
     expect floor.everything() == before
 
-    expect refuser("update blockage set unblocked_at = '2027-02-11Z', unblocked_by = 3") is none
+    expect refuser(["update blockage set unblocked_at = '2027-02-11Z', unblocked_by = 3"]) is none
     expect is_refused_by(rule, "update blockage set unblocked_at = null, unblocked_by = null")
     expect is_refused_by(rule, "update blockage set unblocked_at = '2027-02-12Z'")
     expect is_refused_by(rule, "update blockage set unblocked_by = 4")
@@ -121,13 +128,9 @@ fn small_edits(table: Literal) -> List<Sql> {
   })
 }
 
-// Leaves a record of each kind, and a mold and an account for a foreign key to be moved to.
-fn with_records(scene: fn(Plant)) {
-  with_plant(floor => {
-    floor.add_one_of_each()
-    _ = (floor.add_mold("Lid", 1000), plant.hire("bo", "operator"))
-    scene(floor)
-  })
+// `small_edits` adds one to each foreign key, and that has to name a row.
+fn add_spare_mold_and_account(floor: Plant) {
+  _ = (floor.add_mold("Lid", 1000), plant.hire("bo", "operator"))
 }
 
 // A statement that's merely malformed doesn't count.
@@ -135,15 +138,16 @@ fn is_refused_as_a_rewrite(statement: Sql) -> Bool {
   rules = [
     "_is_only_", "_is_final", "run_keeps_its_origin", "_keeps_its_saved_in", "parts_reconcile",
   ]
-  refuser(statement) is some(why) and rules.any(rule => why.contains(rule))
+  refuser([statement]) is some(why) and rules.any(rule => why.contains(rule))
 }
 
 test "the database lets no column of a record be rewritten" {
   with_records(floor => {
+    add_spare_mold_and_account(floor)
     before = floor.everything()
     for table in voidable_tables + ["limit_change"] {
       for update in small_edits(table) { expect is_refused_as_a_rewrite(update) }
-      expect refuser("truncate {Sql.name(table)}") is not none
+      expect refuser(["truncate {Sql.name(table)}"]) is not none
     }
 
     expect is_refused_as_a_rewrite("update run set replaces_id = id")
@@ -154,6 +158,7 @@ test "the database lets no column of a record be rewritten" {
 
 test "the database keeps a record voided, with who voided it, when and why" {
   with_records(floor => {
+    add_spare_mold_and_account(floor)
     expect void_as(floor.sue, "runs/1").status() == 200
     for record in ["blockages/1", "maintenance/1", "releases/1"] {
       expect void_as(floor.tom, record).status() == 200
@@ -197,7 +202,7 @@ test "the database counts just the run's own mold and period, and nothing that's
     for (day, room) in [(9, 900), (15, 800), (20, 1030)] {
       too_many = insert_run(room + 1, 4, 4 * (room + 1), february(day))
       expect is_refused_by("run_is_within_limit", too_many)
-      expect refuser(insert_run(room, 4, 4 * room, february(day))) is none
+      expect refuser([insert_run(room, 4, 4 * room, february(day))]) is none
     }
   })
 }
@@ -237,7 +242,7 @@ test "the database refuses a second run with the same mold, press and start" {
     ]
 
     expect others.all(reply => reply.status() is 200 | 201)
-    expect refuser(insert_run(10, 4, 40, february(5))) is none
+    expect refuser([insert_run(10, 4, 40, february(5))]) is none
     expect is_refused_by("run_is_entered_once", insert_run(20, 4, 80, february(5)))
 
     // Nor can the run on press 2 be moved there.
@@ -265,7 +270,7 @@ test "the database lets a mold, and a press, have one running job" {
     expect floor.add_mold("Lid", 1000) == 2 and floor.start_job(10).status() == 201
     expect is_refused_by("one_job_on_a_mold", insert_job(1, 2, 10))
     expect is_refused_by("one_job_on_a_press", insert_job(2, 1, 10))
-    expect refuser(insert_job(2, 2, 10)) is none
+    expect refuser([insert_job(2, 2, 10)]) is none
   })
 }
 
@@ -281,7 +286,7 @@ test "the database lets nothing take a running job's shots, whoever sends it" {
 
     rule = "running_job_keeps_its_shots"
     expect is_refused_by(rule, insert_job(1, 1, 401))
-    expect refuser(insert_job(1, 1, 400)) is none
+    expect refuser([insert_job(1, 1, 400)]) is none
     expect is_refused_by(rule, insert_run(1, 4, 4, february(7)))
     expect is_refused_by(rule, "update mold set shot_limit = 999")
     for table in voidable_tables[2..] {
@@ -306,12 +311,13 @@ test "the database refuses a running job from before the last maintenance" {
   with_plant(floor => {
     expect floor.maintain(february(5)).status() == 201
     expect is_refused_by("running_job_keeps_its_shots", insert_job(1, 1, 10, february(4)))
-    expect refuser(insert_job(1, 1, 10, february(5))) is none
+    expect refuser([insert_job(1, 1, 10, february(5))]) is none
   })
 }
 
 test "the database keeps a job, and only lets it end once, with its own run or with none" {
   with_records(floor => {
+    add_spare_mold_and_account(floor)
     expect floor.start_job(10).status() == 201
     expect is_refused_by(
       "job_is_finished_by_its_run",
@@ -326,7 +332,7 @@ test "the database keeps a job, and only lets it end once, with its own run or w
 
       before = floor.everything()
       for update in small_edits("job") {
-        expect refuser(update) is some(why) and rules.any(rule => why.contains(rule))
+        expect refuser([update]) is some(why) and rules.any(rule => why.contains(rule))
       }
 
       expect is_refused_by("job_is_kept", "delete from job")
@@ -343,7 +349,7 @@ test "the database keeps a job, and only lets it end once, with its own run or w
 test "the database lets no job's recorded_at change, even as the job ends" {
   with_plant(floor => {
     expect floor.add_mold("Lid", 1000) == 2 and floor.start_job(10).status() == 201
-    expect refuser(insert_job(2, 2, 10)) is none  // An older build saves no recorded_at.
+    expect refuser([insert_job(2, 2, 10)]) is none  // An older build saves no recorded_at.
     for id in [1, 2] {
       expect is_refused_by(
         "job_keeps_its_recorded_at",
@@ -359,21 +365,8 @@ test "the database lets no job's recorded_at change, even as the job ends" {
   })
 }
 
-// Like `refuser`, for several statements in one transaction.
-fn refuser_of_all(statements: [Sql]) -> Text? {
-  with db.Pool = db.new_pool(), db.Db = test_db.of_scene() {
-    db.transaction(tx => {
-      for statement in statements { _ = tx.execute(db.unchecked(statement)) }
-    }) catch e {
-      return "{e.detail()} {e}"
-    }
-  }
-
-  none
-}
-
 fn is_refused_as_parting(statements: [Sql]) -> Bool {
-  refuser_of_all(statements) is some(why) and why.contains("void the release")
+  refuser(statements) is some(why) and why.contains("void the release")
 }
 
 fn insert_maintenance(times: [Text]) -> Sql {
@@ -407,8 +400,8 @@ test "an import of maintenance can't part a release from its shots, however many
       expect is_refused_as_parting(times.map(time => insert_maintenance([time])))
     }
 
-    expect floor.held_and_free() == (0, 0) and refusal(floor.run(1300)) == "409 over_limit"
-    expect refuser(insert_maintenance([june(4), june(11)])) is none
+    expect floor.held_and_free() == (0, 0) and outcome(floor.run(1300)) == "409 over_limit"
+    expect refuser([insert_maintenance([june(4), june(11)])]) is none
     expect floor.held_and_free() == (0, 1000)
   })
 }
@@ -451,8 +444,8 @@ test "an import is judged as a whole, and its voided maintenance parts nothing" 
       values (1, 'cleaned', '2026-06-01 08:00Z', 3, now(), now(), 3, 'typo')
       """
 
-    expect refuser(voided) is none
-    expect refuser_of_all([
+    expect refuser([voided]) is none
+    expect refuser([
       insert_maintenance([june(8), june(9)]),
       "update shot_release set voided_at = now(), voided_by = 3, void_reason = 'too late'",
       insert_release(300, june(6)),
@@ -473,7 +466,7 @@ test "a mold that's past its limit takes an import that leaves its releases as t
     ]
 
     expect history.all(reply => reply.status() == 201)
-    expect refuser_of_all([
+    expect refuser([
       insert_maintenance([june(2), june(8), june(9), june(20)]),
       insert_release(300, june(10)),
       insert_run(1200, 4, 4800, june(11)),
@@ -505,7 +498,7 @@ test "an import can't part a release in an older database from its shots either"
     parting = insert_maintenance([june(8), june(9)])
     expect is_refused_as_parting([parting])
     expect is_refused_as_parting([parting, insert_run(1300, 4, 5200, june(11))])
-    expect void_as(floor.tom, "releases/1").status() == 200 and refuser(parting) is none
+    expect void_as(floor.tom, "releases/1").status() == 200 and refuser([parting]) is none
   })
 }
 
@@ -559,7 +552,7 @@ test "an import commits just if every run is still within its limit and releases
     for _ in 0..20 {
       var next = copy saved, statements = List<Sql>()
       for _ in 0..=Sim.below(4) { statements.push(some_insert(edit next)) }
-      expect (refuser_of_all(statements) is none) == next.has_room_for_every_run()
+      expect (refuser(statements) is none) == next.has_room_for_every_run()
       if next.has_room_for_every_run() { saved = next }
     }
   })
@@ -601,11 +594,11 @@ test "no statement takes a mold's opening shots or its cavities from under its r
 
     for removal in removals {
       for replacement in replacements {
-        expect refuser("with gone as ({removal} returning *) {replacement}") is not none
+        expect refuser(["with gone as ({removal} returning *) {replacement}"]) is not none
         expect floor.everything() == before
       }
     }
 
-    expect refuser("truncate mold cascade") is not none and floor.everything() == before
+    expect refuser(["truncate mold cascade"]) is not none and floor.everything() == before
   })
 }

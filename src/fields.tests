@@ -3,7 +3,7 @@ import keys { FakeKeys }
 import sim
 import unicode
 import server/scenarios
-import ./plant { february, refusal, with_plant }
+import ./plant { february, outcome, with_plant }
 
 with scenarios, Keys, KeyChecks = plant.fake_keys()
 
@@ -23,7 +23,7 @@ test "no record is dated in the future, or before its mold was tracked" {
         floor.release(1, time),
       ]
 
-      expect replies.all(reply => refusal(reply) == "422 {code}")
+      expect replies.all(reply => outcome(reply) == "422 {code}")
     }
   })
 }

@@ -6,8 +6,8 @@ import server/test_db
 import ./database
 import ./main
 import ./plant {
-  Plant, cancel_as, correction_body, hire, june, outcome, race, refusal, run_body, void_as,
-  with_plant, with_plant_in_june,
+  Plant, cancel_as, correction_body, hire, june, outcome, race, run_body, void_as, with_plant,
+  with_plant_in_june,
 }
 
 with scenarios, Keys, KeyChecks = plant.fake_keys()
@@ -37,16 +37,16 @@ test "a start is refused for the first reason that applies" {
     expect floor.at_mold(9).start_job(1).status() == 404
     expect floor.start_job(400).status() == 201
 
-    expect refusal(floor.start_job(5000, press_id: 9)) == "422 unknown_press"
+    expect outcome(floor.start_job(5000, press_id: 9)) == "422 unknown_press"
     for press_id in [1, 2] {
       refused = floor.start_job(5000, press_id)
-      expect refusal(refused) == "409 mold_busy" and refused.text_at("error").ends_with("job 1")
+      expect outcome(refused) == "409 mold_busy" and refused.text_at("error").ends_with("job 1")
     }
 
     busy = lid.start_job(5000)
-    expect refusal(busy) == "409 press_busy" and busy.text_at("error").ends_with("job 1")
+    expect outcome(busy) == "409 press_busy" and busy.text_at("error").ends_with("job 1")
     over = lid.start_job(1001, press_id: 2)
-    expect refusal(over) == "409 over_limit" and over.text_at("error").ends_with("by 1")
+    expect outcome(over) == "409 over_limit" and over.text_at("error").ends_with("by 1")
     expect lid.start_job(1000, press_id: 2).status() == 201
 
     first = floor.ann.get("/jobs?limit=1")
@@ -112,11 +112,11 @@ test "nothing is dated from a running job's start on, and a microsecond earlier 
       ]
 
     for reply in busy {
-      expect refusal(reply) == "409 mold_busy" and reply.text_at("error").ends_with("job 1")
+      expect outcome(reply) == "409 mold_busy" and reply.text_at("error").ends_with("job 1")
     }
 
-    expect refusal(floor.run(1, 3, "2099-01-01T00:00:00Z")) == "422 in_the_future"
-    expect refusal(floor.run_on(9, 1, start)) == "422 unknown_press"
+    expect outcome(floor.run(1, 3, "2099-01-01T00:00:00Z")) == "422 in_the_future"
+    expect outcome(floor.run_on(9, 1, start)) == "422 unknown_press"
     expect floor.everything() == before
 
     earlier = time.format((time.parse(start) else panic("a job's start is a time")) - 1us)
@@ -139,7 +139,7 @@ test "a job holds nothing in an earlier period, or on another mold" {
     expect floor.maintain(june(8)).status() == 201 and floor.start_job(1000).status() == 201
     expect floor.sue.post("/molds/1/runs", run_body(1000, 4, june(6))).status() == 201
     refused = floor.run(1, 4, june(8))
-    expect refusal(refused) == "409 over_limit" and refused.contains("a job holds")
+    expect outcome(refused) == "409 over_limit" and refused.contains("a job holds")
     expect floor.held_and_free() == (1000, 0)
     expect lid.run(1000).status() == 201 and lid.maintain().status() == 201
   })
@@ -157,7 +157,7 @@ test "a job holds its shots until anyone finishes it, and that logs its run" {
   with_plant_in_june(floor => {
     expect floor.run(900).status() == 201
     refused = floor.start_job(400, press_id: 2)
-    expect refusal(refused) == "409 over_limit" and refused.contains("by 300")
+    expect outcome(refused) == "409 over_limit" and refused.contains("by 300")
     expect floor.release(300).status() == 201
     job = floor.start_job(400, press_id: 2)
     expect job.status() == 201
@@ -179,13 +179,13 @@ test "a job holds its shots until anyone finishes it, and that logs its run" {
     expect ended.int_at("items.0.run_id") == run.int_at("id")
     expect ended.text_at("items.0.ended_at") == run.text_at("recorded_at")
     for shift in [floor, next_shift] {
-      expect refusal(shift.finish_job(1, 10)) == "409 job_ended"
-      expect refusal(cancel_as(shift.ann, 1)) == "409 job_ended"
+      expect outcome(shift.finish_job(1, 10)) == "409 job_ended"
+      expect outcome(cancel_as(shift.ann, 1)) == "409 job_ended"
     }
 
-    expect refusal(floor.run_on(2, 10, job.text_at("started_at"))) == "409 duplicate_run"
+    expect outcome(floor.run_on(2, 10, job.text_at("started_at"))) == "409 duplicate_run"
     expect floor.start_job(50, press_id: 2).status() == 201
-    expect refusal(floor.finish_job(1, 10)) == "409 job_ended"
+    expect outcome(floor.finish_job(1, 10)) == "409 job_ended"
     expect floor.finish_job(3, 10).status() == 404
   })
 }
@@ -196,7 +196,7 @@ test "a job's starter, a supervisor or the toolroom cancels it, which frees all 
     expect floor.start_job(400).status() == 201 and lid.start_job(400, press_id: 2).status() == 201
     expect ids(floor.ann.get("/jobs")) == [1, 2]
     bo = hire("bo", "operator")
-    expect refusal(cancel_as(bo, 1)) == "403 not_your_job"
+    expect outcome(cancel_as(bo, 1)) == "403 not_your_job"
 
     for i, canceller in [floor.ann, floor.tom, floor.sue] {
       id = ids(floor.ann.get("/molds/1/jobs"))[0]
@@ -204,7 +204,7 @@ test "a job's starter, a supervisor or the toolroom cancels it, which frees all 
       expect job.status() == 200 and job.text_at("status") == "cancelled"
       expect job.int_at("ended_by") == 2 + i and job.is_time_near("ended_at", 0s)
       expect job.text_at("cancel_reason") == "no resin" and job.json_at("run_id") == "null"
-      expect refusal(floor.finish_job(id, 10)) == "409 job_ended"
+      expect outcome(floor.finish_job(id, 10)) == "409 job_ended"
       expect floor.shots() == (0, 0) and floor.held_and_free() == (0, 1000)
       expect floor.start_job(400).status() == 201
     }
@@ -216,8 +216,8 @@ test "a job's starter, a supervisor or the toolroom cancels it, which frees all 
 test "a refused finish leaves the job running, and voiding its run leaves it finished" {
   with_plant_in_june(floor => {
     expect floor.start_job(400).status() == 201
-    expect refusal(floor.finish_job(1, 400, 1599)) == "422 parts_mismatch"
-    expect refusal(floor.finish_job(1, 1001)) == "409 over_limit"
+    expect outcome(floor.finish_job(1, 400, 1599)) == "422 parts_mismatch"
+    expect outcome(floor.finish_job(1, 1001)) == "409 over_limit"
     expect ids(floor.ann.get("/jobs")) == [1] and floor.held_and_free() == (400, 600)
 
     keyed = Plant { ..floor, ann: floor.ann.with_header("idempotency-key", "job 1") }
@@ -237,15 +237,15 @@ test "earlier records have to leave a job its shots, and its finish is judged by
   with_plant_in_june(floor => {
     expect floor.start_job(400).status() == 201
     for reply in [floor.run(10), floor.maintain(), floor.block(3)] {
-      expect refusal(reply) == "409 mold_busy"
+      expect outcome(reply) == "409 mold_busy"
     }
 
-    expect refusal(floor.run(601, 4, june(6))) == "409 over_limit"
+    expect outcome(floor.run(601, 4, june(6))) == "409 over_limit"
     expect floor.run(600, 4, june(6)).status() == 201
-    expect refusal(floor.correct_run(1, 601, 2404)) == "409 over_limit"
+    expect outcome(floor.correct_run(1, 601, 2404)) == "409 over_limit"
     expect floor.correct_run(1, 500, 2000).status() == 201
-    expect floor.block(3, june(8)).status() == 201 and refusal(floor.unblock(1)) == "409 mold_busy"
-    expect refusal(floor.finish_job(1, 400, 1600)) == "422 parts_mismatch"
+    expect floor.block(3, june(8)).status() == 201 and outcome(floor.unblock(1)) == "409 mold_busy"
+    expect outcome(floor.finish_job(1, 400, 1600)) == "422 parts_mismatch"
     expect floor.finish_job(1, 400, 1200).status() == 201 and floor.shots() == (900, 900)
     expect floor.unblock(1).status() == 200
   })
@@ -273,12 +273,12 @@ test "a limit can't be lowered, or a release voided, from under a job until it's
     expect history.all(reply => reply.status() == 201)
     before = floor.everything()
     for refused in [floor.set_limit(899), void_as(floor.tom, "releases/1")] {
-      expect refusal(refused) == "409 shots_held" and refused.text_at("error").ends_with("job 1")
+      expect outcome(refused) == "409 shots_held" and refused.text_at("error").ends_with("job 1")
     }
 
     expect floor.everything() == before
     expect floor.set_limit(900).status() == 201
-    expect refusal(void_as(floor.tom, "releases/1")) == "409 shots_held"
+    expect outcome(void_as(floor.tom, "releases/1")) == "409 shots_held"
 
     expect cancel_as(floor.tom, 1).status() == 200
     expect void_as(floor.tom, "releases/1").status() == 200
@@ -290,7 +290,7 @@ test "maintenance that a job relies on can't be voided" {
   with_plant_in_june(floor => {
     history = [floor.run(900, 4, june(6)), floor.maintain(june(8)), floor.start_job(400)]
     expect history.all(reply => reply.status() == 201)
-    expect refusal(void_as(floor.tom, "maintenance/1")) == "409 shots_held"
+    expect outcome(void_as(floor.tom, "maintenance/1")) == "409 shots_held"
     expect floor.held_and_free() == (400, 600)
 
     expect floor.correct_run(1, 600, 2400).status() == 201
@@ -303,7 +303,7 @@ test "maintenance can't be backdated so as to end a release that a job needs" {
   with_plant_in_june(floor => {
     history = [floor.release(300, june(6)), floor.run(900, 4, june(10)), floor.start_job(400)]
     expect history.all(reply => reply.status() == 201)
-    expect refusal(floor.maintain(june(8))) == "409 shots_held"
+    expect outcome(floor.maintain(june(8))) == "409 shots_held"
     expect floor.maintain(june(12)).status() == 201 and floor.held_and_free() == (400, 600)
   })
 }
@@ -318,9 +318,9 @@ test "a job that races a loss of room either doesn't start, or can be finished" 
     )
 
     if replies[0].status() == 201 {
-      expect refusal(replies[1]) == "409 shots_held" and floor.finish_job(1, 1300).status() == 201
+      expect outcome(replies[1]) == "409 shots_held" and floor.finish_job(1, 1300).status() == 201
     } else {
-      expect refusal(replies[0]) == "409 over_limit" and replies[1].status() is 200 | 201
+      expect outcome(replies[0]) == "409 over_limit" and replies[1].status() is 200 | 201
     }
   })
 }
@@ -362,9 +362,9 @@ test "a job's start is from when its mold was first tracked until now, before an
       if is_busy { expect floor.start_job_at(june(0), 400).status() == 201 }
       for press_id in [1, 9] {
         tomorrow = floor.start_job_at("2027-03-02T09:00:00Z", 400, press_id)
-        expect refusal(tomorrow) == "422 in_the_future"
+        expect outcome(tomorrow) == "422 in_the_future"
         untracked = floor.start_job_at("2026-05-31T23:59:59Z", 400, press_id)
-        expect refusal(untracked) == "422 before_tracking"
+        expect outcome(untracked) == "422 before_tracking"
       }
     }
 
@@ -378,10 +378,10 @@ test "a late job's other refusals keep their order, even if it starts before the
     history = [floor.maintain(june(7)), lid.maintain(june(7)), floor.start_job_at(june(8), 400)]
     expect history.all(reply => reply.status() == 201)
     for start in [june(6), june(7), june(9)] {
-      expect refusal(floor.start_job_at(start, 5000, press_id: 9)) == "422 unknown_press"
-      expect refusal(floor.start_job_at(start, 5000)) == "409 mold_busy"
-      expect refusal(lid.start_job_at(start, 5000)) == "409 press_busy"
-      expect refusal(lid.start_job_at(start, 5000, press_id: 2)) == "409 over_limit"
+      expect outcome(floor.start_job_at(start, 5000, press_id: 9)) == "422 unknown_press"
+      expect outcome(floor.start_job_at(start, 5000)) == "409 mold_busy"
+      expect outcome(lid.start_job_at(start, 5000)) == "409 press_busy"
+      expect outcome(lid.start_job_at(start, 5000, press_id: 2)) == "409 over_limit"
     }
   })
 }
@@ -395,12 +395,12 @@ test "a late job keeps its mold busy from the start that it was given" {
       floor.block(3, june(9)),
       floor.maintain(june(9)),
     ] {
-      expect refusal(reply) == "409 mold_busy"
+      expect outcome(reply) == "409 mold_busy"
     }
 
     expect floor.run(100, 4, june(7)).status() == 201
     expect floor.block(3, "2026-06-01T07:30:00Z").status() == 201
-    expect refusal(floor.finish_job(1, 400, 1600)) == "422 parts_mismatch"
+    expect outcome(floor.finish_job(1, 400, 1600)) == "422 parts_mismatch"
     expect floor.finish_job(1, 400, 1200).status() == 201 and floor.shots() == (500, 500)
   })
 }
@@ -409,7 +409,7 @@ test "a late job has to fit beside its period's runs, whether they start before 
   with_plant_in_june(floor => {
     expect floor.run(900, 4, june(each(6, 10))).status() == 201
     refused = floor.start_job_at(june(8), 400)
-    expect refusal(refused) == "409 over_limit" and refused.text_at("error").ends_with("by 300")
+    expect outcome(refused) == "409 over_limit" and refused.text_at("error").ends_with("by 300")
     expect floor.start_job_at(june(8), 100).status() == 201 and floor.held_and_free() == (100, 0)
   })
 }
@@ -418,7 +418,7 @@ test "a run with a later start stands, and is corrected once the job has ended" 
   with_plant_in_june(floor => {
     expect floor.run(300, 4, june(10)).status() == 201
     expect floor.start_job_at(june(8), 400).status() == 201 and floor.held_and_free() == (400, 300)
-    expect refusal(floor.correct_run(1, 200, 800)) == "409 mold_busy"
+    expect outcome(floor.correct_run(1, 200, 800)) == "409 mold_busy"
     expect floor.finish_job(1, 400).status() == 201 and floor.shots() == (700, 700)
     expect floor.correct_run(1, 200, 800).status() == 201
   })
@@ -450,7 +450,7 @@ test "nor before an unblocking, unless its blockage is voided or another mold's"
       expect_cavities_changed(floor.start_job_at(june(hour), 400), june(9))
     }
 
-    expect refusal(floor.start_job_at(june(8), 1001)) == "409 over_limit"
+    expect outcome(floor.start_job_at(june(8), 1001)) == "409 over_limit"
     expect void_as(floor.tom, "blockages/1").status() == 200
     expect floor.start_job_at(june(8), 400).status() == 201
   })
@@ -460,8 +460,8 @@ test "a change of cavities is the last reason to refuse a start" {
   with_plant_in_june(floor => {
     history = [floor.maintain(june(7)), floor.run(1, 4, june(8)), floor.block(3, june(9))]
     expect history.all(reply => reply.status() == 201)
-    expect refusal(floor.start_job_at(june(6), 400)) == "403 before_maintenance"
-    expect refusal(floor.start_job_at(june(8), 400)) == "409 duplicate_run"
+    expect outcome(floor.start_job_at(june(6), 400)) == "403 before_maintenance"
+    expect outcome(floor.start_job_at(june(8), 400)) == "409 duplicate_run"
     expect_cavities_changed(floor.start_job_at(june(7), 400), june(9))
   })
 }
@@ -518,7 +518,7 @@ test "nobody starts a job before the last maintenance, where its shots would mis
     before = floor.everything()
     for shift in [floor, Plant { ..floor, ann: floor.sue }] {
       for start in [june(6), june(8), "2026-06-01T09:59:59.999999Z"] {
-        expect refusal(shift.start_job_at(start, 400)) == "403 before_maintenance"
+        expect outcome(shift.start_job_at(start, 400)) == "403 before_maintenance"
       }
     }
 
@@ -548,14 +548,14 @@ test "a job whose run is already on record is refused, since it could never be f
   with_plant_in_june(floor => {
     expect floor.run_on(1, 300, june(8)).status() == 201
     refused = floor.start_job_at("2026-06-01T10:00:00+02:00", 400)
-    expect refusal(refused) == "409 duplicate_run" and refused.text_at("error").ends_with("run 1")
+    expect outcome(refused) == "409 duplicate_run" and refused.text_at("error").ends_with("run 1")
     expect floor.held_and_free() == (0, 700)
 
     // On another press it's another run, and the first can't be moved into its way.
     expect floor.start_job_at(june(8), 400, press_id: 2).status() == 201
-    expect refusal(floor.correct_run(1, 300, 1200, press_id: 2)) == "409 mold_busy"
+    expect outcome(floor.correct_run(1, 300, 1200, press_id: 2)) == "409 mold_busy"
     expect floor.finish_job(1, 400).status() == 201
-    expect refusal(floor.start_job_at(june(8), 100, press_id: 2)) == "409 duplicate_run"
+    expect outcome(floor.start_job_at(june(8), 100, press_id: 2)) == "409 duplicate_run"
 
     expect void_as(floor.sue, "runs/1").status() == 200
     expect floor.start_job_at(june(8), 400).status() == 201
@@ -567,7 +567,7 @@ test "of a late job and its own run that are entered at once, one counts" {
   with_plant_in_june(floor => {
     replies = race(() => floor.start_job_at(june(8), 400), () => floor.run(400, 4, june(8)))
     if replies[0].status() == 201 {
-      expect refusal(replies[1]) == "409 mold_busy" and floor.finish_job(1, 400).status() == 201
+      expect outcome(replies[1]) == "409 mold_busy" and floor.finish_job(1, 400).status() == 201
     } else {
       expect replies.map(outcome) == ["409 duplicate_run", "201"]
     }
@@ -633,7 +633,7 @@ test "the jobs in an older database were recorded as they started, and a running
     }
 
     expect floor.ann.get("/molds/1/jobs").text_at("items.0.recorded_at") == june(10)
-    expect refusal(floor.finish_job(3, 400)) == "409 job_ended"
+    expect outcome(floor.finish_job(3, 400)) == "409 job_ended"
   })
 }
 
@@ -670,10 +670,10 @@ test "in an older database, maintenance inside a job stands, and a job across a 
 
     // Its run has the cavities that were open at its start.
     blocked = wiped.at_mold(2)
-    expect refusal(blocked.correct_blockage(1, correction_body(2))) == "409 mold_busy"
-    expect refusal(blocked.unblock(1, june(10))) == "409 mold_busy"
-    expect refusal(blocked.unblock(1, june(7))) == "422 ends_before_start"
-    expect refusal(blocked.finish_job(2, 400, 1200)) == "422 parts_mismatch"
+    expect outcome(blocked.correct_blockage(1, correction_body(2))) == "409 mold_busy"
+    expect outcome(blocked.unblock(1, june(10))) == "409 mold_busy"
+    expect outcome(blocked.unblock(1, june(7))) == "422 ends_before_start"
+    expect outcome(blocked.finish_job(2, 400, 1200)) == "422 parts_mismatch"
     expect blocked.finish_job(2, 400, 1600).status() == 201
   })
 }

@@ -6,7 +6,7 @@ import keys { FakeKeys }
 import sim
 import server/scenarios { Reply }
 import ./plant {
-  Plant, RunBody, cancel_as, correction_body, february, outcome, refusal, void_as, with_plant,
+  Plant, RunBody, cancel_as, correction_body, february, outcome, void_as, with_plant,
 }
 
 with scenarios, Keys, KeyChecks = plant.fake_keys()
@@ -141,14 +141,14 @@ fn settle_run(edit model: Model, run: ModelRun, reply: Reply, replaces: ModelRun
   next.runs.push(run)
   adds_shots = run.shots > (replaces?.shots else 0)
   if model.is_busy_on(run.day) {
-    expect refusal(reply) == "409 mold_busy"
+    expect outcome(reply) == "409 mold_busy"
   } else if earlier is some(other) {
-    expect refusal(reply) == "409 duplicate_run"
+    expect outcome(reply) == "409 duplicate_run"
     expect reply.text_at("error").ends_with("run {other.id}")
   } else if not next.reconciles() {
-    expect refusal(reply) == "422 parts_mismatch"
+    expect outcome(reply) == "422 parts_mismatch"
   } else if next.starves_its_job() or (adds_shots and next.is_over(run.day)) {
-    expect refusal(reply) == "409 over_limit"
+    expect outcome(reply) == "409 over_limit"
   } else {
     expect reply.status() == 201
     next.runs[next.runs.size - 1].id = reply.int_at("id")
@@ -170,7 +170,7 @@ fn log_run(edit model: Model, floor: Plant, day: Int) {
   logger = if is_operator { floor.ann } else { floor.sue }
   reply = logger.post("/molds/{model.id}/runs", json.encode(body))
   if is_operator and model.period(day) != model.period(end_of_time) {
-    expect refusal(reply) == "403 before_maintenance"
+    expect outcome(reply) == "403 before_maintenance"
   } else {
     settle_run(edit model, run, reply)
   }
@@ -214,11 +214,11 @@ fn settle_blockage(
   // An unblocking dates only the end. The beginning may be on record from after a late job's start.
   is_unblocking = replaces_id == some(blockage.id)
   if (not is_unblocking and model.is_busy_on(blockage.from)) or model.is_busy_on(blockage.until) {
-    expect refusal(reply) == "409 mold_busy"
+    expect outcome(reply) == "409 mold_busy"
   } else if blockage.until <= blockage.from {
-    expect refusal(reply) == "422 ends_before_start"
+    expect outcome(reply) == "422 ends_before_start"
   } else if overlaps {
-    expect refusal(reply) == "409 already_blocked"
+    expect outcome(reply) == "409 already_blocked"
   } else if not next.reconciles() {
     expect reply.status() == 409 and reply.contains("an accepted run")
   } else {
@@ -273,11 +273,11 @@ fn maintain(edit model: Model, floor: Plant, day: Int) {
 
   reply = floor.maintain(as_sent(day))
   if model.is_busy_on(day) {
-    expect refusal(reply) == "409 mold_busy"
+    expect outcome(reply) == "409 mold_busy"
   } else if model.jobs_under_way_on(day).max() is some(id) {
     expect outcome(reply) == "409 during_job" and reply.contains("job {id},")
   } else if next.starves_its_job() {
-    expect refusal(reply) == "409 shots_held"
+    expect outcome(reply) == "409 shots_held"
   } else if frees_a_release {
     expect reply.status() == 409 and reply.contains("void the release")
   } else {
@@ -288,7 +288,7 @@ fn maintain(edit model: Model, floor: Plant, day: Int) {
 // For a change that's only refused if it takes a job's shots.
 fn settle_room(edit model: Model, next: Model, reply: Reply, status: Int) {
   if next.starves_its_job() {
-    expect refusal(reply) == "409 shots_held"
+    expect outcome(reply) == "409 shots_held"
   } else {
     expect reply.status() == status
     model = next
@@ -316,18 +316,18 @@ fn start_job(edit model: Model, floor: Plant, day: Int, busy_presses: [Int]) {
   }
 
   if model.job is not none {
-    expect refusal(reply) == "409 mold_busy"
+    expect outcome(reply) == "409 mold_busy"
   } else if busy_presses.has(press) {
-    expect refusal(reply) == "409 press_busy"
+    expect outcome(reply) == "409 press_busy"
   } else if planned > model.free() {
-    expect refusal(reply) == "409 over_limit"
+    expect outcome(reply) == "409 over_limit"
     expect reply.text_at("error").ends_with("by {planned - model.free()}")
   } else if model.period(day) != model.period(end_of_time) {
-    expect refusal(reply) == "403 before_maintenance"
+    expect outcome(reply) == "403 before_maintenance"
   } else if model.runs.any(run => run.press == press and run.day == day) {
-    expect refusal(reply) == "409 duplicate_run"
+    expect outcome(reply) == "409 duplicate_run"
   } else if model.cavity_changes().max() is some(latest) and latest > day {
-    expect refusal(reply) == "409 cavities_changed"
+    expect outcome(reply) == "409 cavities_changed"
     if as_sent(latest) is some(time) { expect reply.contains(time) }
   } else {
     model.job = ModelJob { id: reply.int_at("id"), day, press, planned }

@@ -1,8 +1,7 @@
 import keys { FakeKeys }
 import server/scenarios { Reply, move_clock }
 import ./plant {
-  Plant, cancel_as, february, june, outcome, refusal, run_body, void_as, with_plant,
-  with_plant_in_june,
+  Plant, cancel_as, february, june, outcome, run_body, void_as, with_plant, with_plant_in_june,
 }
 
 with scenarios, Keys, KeyChecks = plant.fake_keys()
@@ -15,7 +14,7 @@ test "maintenance resets the count toward the limit, and keeps lifetime shots" {
     expect floor.mold().text_at("maintained_at") == done.text_at("done_at")
     expect floor.ann.get("/molds/1/maintenance").json_at("items") == "[{done.body}]"
 
-    expect refusal(floor.run(1001)) == "409 over_limit"
+    expect outcome(floor.run(1001)) == "409 over_limit"
     expect floor.run(1000).status() == 201
     expect floor.shots() == (1000, 2000)
   })
@@ -44,7 +43,7 @@ test "maintenance that's recorded late doesn't clear the runs that followed it" 
 
     expect floor.maintain(february(5)).status() == 201
     expect floor.shots() == (21, 30)
-    expect refusal(floor.maintain("2027-03-02T00:00:00Z")) == "422 in_the_future"
+    expect outcome(floor.maintain("2027-03-02T00:00:00Z")) == "422 in_the_future"
   })
 }
 
@@ -53,10 +52,10 @@ test "a run from before the last maintenance takes a supervisor, and has to fit 
     expect floor.run(900, started_at: february(8)).status() == 201
     expect floor.maintain(february(10)).status() == 201
     expect floor.run(500, started_at: february(10)).status() == 201
-    expect refusal(floor.run(100, started_at: february(5))) == "403 before_maintenance"
+    expect outcome(floor.run(100, started_at: february(5))) == "403 before_maintenance"
 
     too_many = floor.sue.post("/molds/1/runs", run_body(101, started_at: february(5)))
-    expect refusal(too_many) == "409 over_limit"
+    expect outcome(too_many) == "409 over_limit"
     expect floor.sue.post("/molds/1/runs", run_body(100, started_at: february(5))).status() == 201
     expect floor.shots() == (500, 1500)
   })
@@ -67,7 +66,7 @@ test "an operator's late run isn't held up by voided maintenance, or by another 
     lid = floor.at_mold(floor.add_mold("Lid", 1000))
     expect floor.maintain(february(10)).status() == 201
     expect lid.run(100, started_at: february(5)).status() == 201
-    expect refusal(floor.run(100, started_at: february(5))) == "403 before_maintenance"
+    expect outcome(floor.run(100, started_at: february(5))) == "403 before_maintenance"
 
     expect void_as(floor.tom, "maintenance/1").status() == 200
     expect floor.run(100, started_at: february(5)).status() == 201
@@ -152,7 +151,7 @@ test "a job isn't cut short by one that's voided, cancelled, running or on anoth
       expect_during_job(floor.maintain(june(hour)), 1, june(8), ended_at)
     }
 
-    expect refusal(floor.maintain(june(14))) == "409 mold_busy"
+    expect outcome(floor.maintain(june(14))) == "409 mold_busy"
   })
 }
 

@@ -130,11 +130,10 @@ pub fn Plant.shots(self) -> (Int, Int) {
   (mold.int_at("shots_since_maintenance"), mold.int_at("lifetime_shots"))
 }
 
-pub fn refusal(reply: Reply) -> Text { "{reply.status()} {reply.text_at("code")}" }
-
-// Like `refusal`, for a request that may have worked.
+// A reply's status, and its code if it's a refusal, as in "201" or "409 over_limit".
 pub fn outcome(reply: Reply) -> Text {
-  if reply.status() < 300 { "{reply.status()}" } else { refusal(reply) }
+  status = reply.status()
+  if status < 300 { "{status}" } else { "{status} {reply.text_at("code")}" }
 }
 
 // Sends two requests together, and returns their replies in order. The test runs once for each head
@@ -255,6 +254,14 @@ pub fn Plant.correct_run(
 pub fn Plant.add_one_of_each(self) {
   replies = [@block(1), @run(10, 3), @release(5), @maintain(), @set_limit(20)]
   expect replies.all(reply => reply.status() == 201)
+}
+
+// Like `with_plant`, but mold 1 has a record of each kind.
+pub fn with_records(scene: fn(Plant)) {
+  with_plant(floor => {
+    floor.add_one_of_each()
+    scene(floor)
+  })
 }
 
 // The mold, and each list of its records.

@@ -2,7 +2,7 @@ import keys { FakeKeys }
 import sim
 import tasks
 import server/scenarios { Reply }
-import ./plant { Plant, RunBody, february, hire, refusal, run_body, void_as, with_plant }
+import ./plant { Plant, RunBody, february, hire, outcome, run_body, void_as, with_plant }
 
 with scenarios, Keys, KeyChecks = plant.fake_keys()
 
@@ -11,7 +11,7 @@ test "releases add up, and have to cover all of the excess" {
     expect floor.run(900).status() == 201
     granted = floor.release(49)
     expect floor.ann.get("/molds/1/releases").json_at("items") == "[{granted.body}]"
-    expect refusal(floor.run(150)) == "409 over_limit"
+    expect outcome(floor.run(150)) == "409 over_limit"
 
     expect floor.release(1).status() == 201
     expect floor.run(150).status() == 201
@@ -19,18 +19,18 @@ test "releases add up, and have to cover all of the excess" {
     expect floor.mold().int_at("shots_to_limit") == -50
 
     // Its shots are used up.
-    expect refusal(floor.run(1)) == "409 over_limit"
+    expect outcome(floor.run(1)) == "409 over_limit"
   })
 }
 
 test "a release is for one mold, and ends at its next maintenance" {
   with_plant(floor => {
     expect floor.release(500).status() == 201 and floor.add_mold("Lid", 1000) == 2
-    expect refusal(floor.ann.post("/molds/2/runs", run_body(1001))) == "409 over_limit"
+    expect outcome(floor.ann.post("/molds/2/runs", run_body(1001))) == "409 over_limit"
 
     expect floor.maintain().status() == 201
     expect floor.mold().int_at("released_shots") == 0
-    expect refusal(floor.run(1001)) == "409 over_limit"
+    expect outcome(floor.run(1001)) == "409 over_limit"
   })
 }
 
@@ -39,7 +39,7 @@ test "a late run takes a release for its own period" {
     late = run_body(1100, started_at: february(5))
     expect floor.maintain(february(10)).status() == 201
     expect floor.release(100, february(10)).status() == 201
-    expect refusal(floor.sue.post("/molds/1/runs", late)) == "409 over_limit"
+    expect outcome(floor.sue.post("/molds/1/runs", late)) == "409 over_limit"
 
     expect floor.release(100, february(9)).status() == 201
     expect floor.sue.post("/molds/1/runs", late).status() == 201
@@ -66,12 +66,12 @@ test "a release that's used up isn't freed by maintenance that's recorded late" 
     expect floor.run(1100, started_at: february(5)).status() == 201
     refused = floor.maintain(february(10))
     expect refused.status() == 409 and refused.contains("void the release")
-    expect refusal(floor.run(1100)) == "409 over_limit"
+    expect outcome(floor.run(1100)) == "409 over_limit"
 
     expect void_as(floor.tom, "releases/1").status() == 200
     expect floor.release(100, february(5)).status() == 201
     expect floor.maintain(february(10)).status() == 201
-    expect refusal(floor.run(1001)) == "409 over_limit" and floor.run(1000).status() == 201
+    expect outcome(floor.run(1001)) == "409 over_limit" and floor.run(1000).status() == 201
   })
 }
 

@@ -8,7 +8,7 @@ import server/test_db
 import ./database
 import ./main
 import ./plant {
-  Plant, february, hire, june, race, refusal, run_body, void_as, with_plant, with_plant_in_june,
+  Plant, february, hire, june, outcome, race, run_body, void_as, with_plant, with_plant_in_june,
 }
 
 with scenarios, Keys, KeyChecks = plant.fake_keys()
@@ -18,7 +18,7 @@ test "a run is accepted only if its parts add up" {
     for scrap_parts in [9, 11] {
       body = json.encode(plant.RunBody { shots: 100, good_parts: 390, scrap_parts })
       refused = floor.ann.post("/molds/1/runs", body)
-      expect refusal(refused) == "422 parts_mismatch" and refused.contains("must be 400")
+      expect outcome(refused) == "422 parts_mismatch" and refused.contains("must be 400")
     }
 
     expect floor.shots() == (0, 0)
@@ -42,12 +42,12 @@ test "a run that makes no sense is refused" {
       "/molds/1/runs",
       `{"press_id":1,"shots":1,"good_parts":5,"scrap_parts":-1}`,
     ).status() == 400
-    expect refusal(
+    expect outcome(
       floor.ann.post("/molds/1/runs", `{"press_id":9,"shots":1,"good_parts":4,"scrap_parts":0}`)
     ) == "422 unknown_press"
     expect floor.ann.post("/molds/9/runs", run_body(1)).status() == 404
-    expect refusal(floor.run(1, started_at: "2027-03-02T00:00:00Z")) == "422 in_the_future"
-    expect refusal(floor.run(1, started_at: "2027-01-31T23:59:59Z")) == "422 before_tracking"
+    expect outcome(floor.run(1, started_at: "2027-03-02T00:00:00Z")) == "422 in_the_future"
+    expect outcome(floor.run(1, started_at: "2027-01-31T23:59:59Z")) == "422 before_tracking"
     expect floor.run(1, started_at: february(1)).status() == 201
   })
 }
@@ -56,14 +56,14 @@ test "a run may reach the limit, and not pass it" {
   with_plant(floor => {
     expect floor.run(900).status() == 201
     refused = floor.run(130)
-    expect refusal(refused) == "409 over_limit" and refused.contains("covers: 30")
+    expect outcome(refused) == "409 over_limit" and refused.contains("covers: 30")
     expect floor.run(100).status() == 201
-    expect refusal(floor.run(1)) == "409 over_limit"
+    expect outcome(floor.run(1)) == "409 over_limit"
     expect floor.mold().int_at("shots_to_limit") == 0
 
     expect floor.set_limit(800).status() == 201
     expect floor.mold().int_at("shots_to_limit") == -200
-    expect refusal(floor.run(1)) == "409 over_limit"
+    expect outcome(floor.run(1)) == "409 over_limit"
   })
 }
 
@@ -71,7 +71,7 @@ test "a mold's opening shots count toward its limit" {
   with_plant(floor => {
     used = `{"name":"Lid","cavities":4,"shot_limit":1000,"opening":{"lifetime_shots":5000,"shots_since_maintenance":990}}`
     expect floor.tom.post("/molds", used).int_at("shots_to_limit") == 10
-    expect refusal(floor.ann.post("/molds/2/runs", run_body(11))) == "409 over_limit"
+    expect outcome(floor.ann.post("/molds/2/runs", run_body(11))) == "409 over_limit"
     expect floor.ann.post("/molds/2/runs", run_body(10)).status() == 201
     expect floor.ann.get("/molds/2").int_at("lifetime_shots") == 5010
     expect floor.shots() == (0, 0)
@@ -124,14 +124,14 @@ test "a run that races a change is accepted only if it came first" {
     replies = race(() => floor.run(1100), () => rival.send(floor))
     (run, change) = (replies[0], replies[1])
     if run.status() != 201 {
-      expect refusal(run) == "409 over_limit" and change.status() is 200 | 201
+      expect outcome(run) == "409 over_limit" and change.status() is 200 | 201
       expect floor.shots() == rival.shots_if_first
       return
     }
 
     expect floor.shots() == rival.shots_if_second
     if rival == :correction {
-      expect refusal(change) == "409 over_limit"
+      expect outcome(change) == "409 over_limit"
     } else {
       expect time_at(run, "started_at") < time_at(change, rival.made_at)
     }
@@ -164,7 +164,7 @@ test "a refused run can be sent again under its key, and a retried release is gr
       tom: floor.tom.with_header("idempotency-key", "shift 1"),
     }
 
-    expect refusal(keyed.run(1100)) == "409 over_limit" and floor.shots() == (0, 0)
+    expect outcome(keyed.run(1100)) == "409 over_limit" and floor.shots() == (0, 0)
     for _ in 0..2 {
       expect keyed.release(100).status() == 201 and keyed.run(1100).status() == 201
     }
@@ -183,9 +183,9 @@ test "a run that's entered again is refused, whoever sends it and however its ti
 
     again = hire("bo", "operator").post("/molds/1/runs", run)
     expect floor.shots() == (450, 450)
-    expect refusal(again) == "409 duplicate_run" and again.text_at("error").ends_with("run 1")
+    expect outcome(again) == "409 duplicate_run" and again.text_at("error").ends_with("run 1")
     in_local_time = run_body(600, started_at: "2026-06-01T08:00:00+02:00")
-    expect refusal(floor.sue.post("/molds/1/runs", in_local_time)) == "409 duplicate_run"
+    expect outcome(floor.sue.post("/molds/1/runs", in_local_time)) == "409 duplicate_run"
     expect floor.run(200, started_at: june(14)).status() == 201 and floor.shots() == (650, 650)
   })
 }
@@ -195,7 +195,7 @@ test "a correction can't move a run onto another, and a voided run leaves its st
     expect floor.run_on(1, 450, june(6)).status() == 201
     expect floor.run_on(2, 50, june(6)).status() == 201
     moved = floor.correct_run(2, 50, 200, press_id: 1)
-    expect refusal(moved) == "409 duplicate_run" and floor.shots() == (500, 500)
+    expect outcome(moved) == "409 duplicate_run" and floor.shots() == (500, 500)
 
     corrected = floor.correct_run(1, 400, 1600, press_id: 1)
     expect corrected.status() == 201 and floor.shots() == (450, 450)
@@ -208,8 +208,8 @@ test "a run that two operators enter at once is counted once, if they give its s
   with_plant_in_june(floor => {
     next_shift = Plant { ..floor, ann: hire("bo", "operator") }
     replies = race(() => floor.run(450, 4, june(6)), () => next_shift.run(450, 4, june(6)))
-    outcomes = replies.map(reply => if reply.status() == 201 { "201" } else { refusal(reply) })
-    expect outcomes.sorted() == ["201", "409 duplicate_run"] and floor.shots() == (450, 450)
+    expect replies.map(outcome).sorted() == ["201", "409 duplicate_run"]
+    expect floor.shots() == (450, 450)
     for shift in [floor, next_shift] { expect shift.run(100).status() == 201 }
     expect floor.shots() == (650, 650)
   })
@@ -235,7 +235,7 @@ test "a pair of runs in an older database counts until one is voided, and can be
   test_db.run(main.main, older, inserts: [a_pair], () => {
     floor = plant.hire_staff()
     expect floor.shots() == (900, 900)
-    expect refusal(floor.run_on(1, 450, june(6))) == "409 duplicate_run"
+    expect outcome(floor.run_on(1, 450, june(6))) == "409 duplicate_run"
     expect floor.correct_run(1, 400, 1600).status() == 201 and floor.shots() == (850, 850)
     expect void_as(floor.sue, "runs/2").status() == 200 and floor.shots() == (400, 400)
   })
@@ -248,9 +248,9 @@ test "of a run and a correction that race for one press and start, one is saved"
       race(() => floor.run_on(1, 450, june(6)), () => floor.correct_run(1, 50, 200, press_id: 1))
 
     if replies[0].status() == 201 {
-      expect refusal(replies[1]) == "409 duplicate_run" and floor.shots() == (500, 500)
+      expect outcome(replies[1]) == "409 duplicate_run" and floor.shots() == (500, 500)
     } else {
-      expect refusal(replies[0]) == "409 duplicate_run" and replies[1].status() == 201
+      expect outcome(replies[0]) == "409 duplicate_run" and replies[1].status() == 201
       expect floor.shots() == (50, 50)
     }
   })

@@ -1,7 +1,7 @@
 import keys { FakeKeys }
 import tasks
 import server/scenarios
-import ./plant { blockage_body, february, refusal, void_as, with_plant }
+import ./plant { blockage_body, february, outcome, void_as, with_plant }
 
 with scenarios, Keys, KeyChecks = plant.fake_keys()
 
@@ -17,7 +17,7 @@ test "a voided run stays on record, and no longer counts" {
     expect voided.int_at("voided_by") == 4 and voided.text_at("void_reason") == "wrong mold"
     expect voided.is_time_near("voided_at", 0s)
     expect floor.ann.get("/molds/1/runs").json_at("items") == "[{voided.body}]"
-    expect refusal(void_as(floor.sue, "runs/1")) == "409 already_voided"
+    expect outcome(void_as(floor.sue, "runs/1")) == "409 already_voided"
 
     expect floor.shots() == (0, 0)
     expect floor.block(1, february(9)).status() == 201 and floor.run(1000, 3).status() == 201
@@ -33,15 +33,15 @@ test "a correction takes the run's place, and is judged as of the run's time" {
     expect corrected.int_at("replaces_id") == 1
     expect corrected.text_at("started_at") == run.text_at("started_at")
     expect floor.shots() == (0, 1000)
-    expect refusal(floor.correct_run(1, 100, 400)) == "409 already_voided"
+    expect outcome(floor.correct_run(1, 100, 400)) == "409 already_voided"
   })
 }
 
 test "a refused correction leaves the run standing" {
   with_plant(floor => {
     run = floor.run(100)
-    expect refusal(floor.correct_run(1, 100, 399)) == "422 parts_mismatch"
-    expect refusal(floor.correct_run(1, 1001, 4004)) == "409 over_limit"
+    expect outcome(floor.correct_run(1, 100, 399)) == "422 parts_mismatch"
+    expect outcome(floor.correct_run(1, 1001, 4004)) == "409 over_limit"
     expect floor.ann.get("/molds/1/runs").json_at("items") == "[{run.body}]"
   })
 }
@@ -49,7 +49,7 @@ test "a refused correction leaves the run standing" {
 test "a run on a mold that's past its limit can be corrected, but not lengthened" {
   with_plant(floor => {
     expect floor.run(900).status() == 201 and floor.set_limit(500).status() == 201
-    expect refusal(floor.correct_run(1, 901, 3604)) == "409 over_limit"
+    expect outcome(floor.correct_run(1, 901, 3604)) == "409 over_limit"
     expect floor.correct_run(1, 900, 3500, 100).status() == 201
     expect floor.shots() == (900, 900)
   })
@@ -71,7 +71,7 @@ test "voiding maintenance brings back the shots that it had cleared" {
     expect void_as(floor.tom, "maintenance/1").int_at("voided_by") == 3
     expect floor.shots() == (1500, 1500)
     expect floor.mold().json_at("maintained_at") == "null"
-    expect refusal(floor.run(1)) == "409 over_limit"
+    expect outcome(floor.run(1)) == "409 over_limit"
     expect floor.ann.get("/molds/1/maintenance").text_at("items.0.void_reason") == "wrong mold"
   })
 }
@@ -80,7 +80,7 @@ test "a voided release covers no more runs, and those that it covered stand" {
   with_plant(floor => {
     expect floor.release(5000).status() == 201 and floor.run(1100).status() == 201
     expect void_as(floor.tom, "releases/1").status() == 200
-    expect refusal(floor.run(1)) == "409 over_limit"
+    expect outcome(floor.run(1)) == "409 over_limit"
     expect floor.shots() == (1100, 1100)
     expect floor.ann.get("/molds/1/releases").int_at("items.0.voided_by") == 3
   })
@@ -93,7 +93,7 @@ test "a blockage can be voided only once no run relies on it" {
     expect void_as(floor.sue, "runs/1").status() == 200
     expect void_as(floor.tom, "blockages/1").status() == 200
 
-    expect refusal(floor.unblock(1)) == "409 already_voided"
+    expect outcome(floor.unblock(1)) == "409 already_voided"
     expect floor.mold().json_at("blocked_cavities") == "[]"
     expect floor.run(10, 4).status() == 201 and floor.block(1).status() == 201
     expect floor.ann.get("/molds/1/blockages").int_at("items.size") == 2

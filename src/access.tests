@@ -56,7 +56,7 @@ test "each job is open to its roles and no others" {
 
 test "a record can't be changed through another mold" {
   with_records(floor => {
-    lid = floor.at_mold(floor.add_mold("Lid", 1000))
+    lid = floor.at_new_mold("Lid")
     expect floor.start_job(10).status() == 201 and lid.start_job(10, press_id: 2).status() == 201
     before = (floor.everything(), lid.everything())
     replies = [

@@ -58,7 +58,7 @@ test "a blockage that can't have happened is refused" {
     expect outcome(floor.block(1)) == "409 already_blocked"
     expect outcome(floor.unblock(1, february(8))) == "422 ends_before_start"
 
-    expect floor.add_mold("Lid", 1000) == 2
+    expect floor.add_mold("Lid").int_at("id") == 2
     expect floor.tom.post("/molds/2/blockages/1/unblock", `{}`).status() == 404
     expect floor.ann.post("/molds/2/runs", run_body(10, 4)).status() == 201
 

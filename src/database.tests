@@ -78,7 +78,7 @@ test "the database lets no record be erased, and no run be rewritten" {
 
 test "the database lets no blockage be moved from under a run" {
   with_plant(floor => {
-    expect floor.block(1, february(5)).status() == 201 and floor.add_mold("Lid", 1000) == 2
+    expect floor.block(1, february(5)).status() == 201 and floor.add_mold("Lid").int_at("id") == 2
     expect floor.run(10, 3, february(10)).status() == 201
     before = floor.everything()
 
@@ -130,7 +130,8 @@ fn small_edits(table: Literal) -> List<Sql> {
 
 // `small_edits` adds one to each foreign key, and that has to name a row.
 fn add_spare_mold_and_account(floor: Plant) {
-  _ = (floor.add_mold("Lid", 1000), plant.hire("bo", "operator"))
+  expect floor.add_mold("Lid").status() == 201
+  _ = plant.hire("bo", "operator")
 }
 
 // A statement that's merely malformed doesn't count.
@@ -178,7 +179,7 @@ test "the database keeps a record voided, with who voided it, when and why" {
 
 test "the database counts just the run's own mold and period, and nothing that's voided" {
   with_plant(floor => {
-    lid = floor.at_mold(floor.add_mold("Lid", 1000))
+    lid = floor.at_new_mold("Lid")
     opening = `{"opening":{"lifetime_shots":500,"shots_since_maintenance":100}}`
     replies = [
       floor.tom.patch("/molds/1", opening),
@@ -232,7 +233,7 @@ test "the database refuses a blockage of a cavity that the mold doesn't have" {
 
 test "the database refuses a second run with the same mold, press and start" {
   with_plant(floor => {
-    lid = floor.at_mold(floor.add_mold("Lid", 1000))
+    lid = floor.at_new_mold("Lid")
     others = [
       lid.run_on(1, 10, february(5)),
       floor.run_on(2, 10, february(5)),
@@ -267,7 +268,7 @@ fn insert_job(mold_id: Int, press_id: Int, planned_shots: Int, started_at: Text?
 
 test "the database lets a mold, and a press, have one running job" {
   with_plant(floor => {
-    expect floor.add_mold("Lid", 1000) == 2 and floor.start_job(10).status() == 201
+    expect floor.add_mold("Lid").int_at("id") == 2 and floor.start_job(10).status() == 201
     expect is_refused_by("one_job_on_a_mold", insert_job(1, 2, 10))
     expect is_refused_by("one_job_on_a_press", insert_job(2, 1, 10))
     expect refuser([insert_job(2, 2, 10)]) is none
@@ -348,7 +349,7 @@ test "the database keeps a job, and only lets it end once, with its own run or w
 
 test "the database lets no job's recorded_at change, even as the job ends" {
   with_plant(floor => {
-    expect floor.add_mold("Lid", 1000) == 2 and floor.start_job(10).status() == 201
+    expect floor.add_mold("Lid").int_at("id") == 2 and floor.start_job(10).status() == 201
     expect refuser([insert_job(2, 2, 10)]) is none  // An older build saves no recorded_at.
     for id in [1, 2] {
       expect is_refused_by(
@@ -571,7 +572,7 @@ test "the database lets no mold be deleted, even to put another in its place" {
     )
 
     expect floor.mold().int_at("cavities") == 4 and floor.shots() == (900, 50_100)
-    expect floor.add_mold("Lid", 1000) == 2
+    expect floor.add_mold("Lid").int_at("id") == 2
     expect is_refused_by("mold_is_kept", "delete from mold where id = 2")
   })
 }
@@ -582,7 +583,7 @@ test "no statement takes a mold's opening shots or its cavities from under its r
   with_plant(floor => {
     opening = `{"opening":{"lifetime_shots":500,"shots_since_maintenance":0}}`
     expect floor.tom.patch("/molds/1", opening).status() == 200
-    expect floor.add_mold("Lid", 1000) == 2 and floor.run(100).status() == 201
+    expect floor.add_mold("Lid").int_at("id") == 2 and floor.run(100).status() == 201
     before = floor.everything()
 
     removals: [Sql] = ["delete from mold where id = 1", "update mold set id = 99 where id = 1"]

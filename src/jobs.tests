@@ -32,7 +32,7 @@ test "a job starts now, in its sender's name, and is listed" {
 
 test "a start is refused for the first reason that applies" {
   with_plant(floor => {
-    lid = floor.at_mold(floor.add_mold("Lid", 1000))
+    lid = floor.at_new_mold("Lid")
     expect floor.start_job(0).status() == 400 and floor.start_job(1_000_000_001).status() == 400
     expect floor.at_mold(9).start_job(1).status() == 404
     expect floor.start_job(400).status() == 201
@@ -66,7 +66,7 @@ test "a mold that's past its limit needs a release for the excess and for the jo
 
 test "held shots aren't wear, and don't move a mold in the report" {
   with_plant(floor => {
-    lid = floor.at_mold(floor.add_mold("Lid", 1000))
+    lid = floor.at_new_mold("Lid")
     expect lid.run(1).status() == 201 and floor.start_job(1000).status() == 201
     expect floor.shots() == (0, 0) and floor.mold().int_at("shots_to_limit") == 1000
     expect floor.held_and_free() == (1000, 0) and lid.held_and_free() == (0, 999)
@@ -79,7 +79,7 @@ test "held shots aren't wear, and don't move a mold in the report" {
 
 test "of two jobs that start at once on one press, one runs" {
   with_plant(floor => {
-    expect floor.add_mold("Lid", 1000) == 2
+    expect floor.add_mold("Lid").int_at("id") == 2
     replies = race(() => floor.start_job(400), () => floor.at_mold(2).start_job(400))
     expect replies.map(outcome).sorted() == ["201", "409 press_busy"]
     expect ids(floor.ann.get("/jobs")) == [1]
@@ -135,7 +135,7 @@ test "nothing is dated from a running job's start on, and a microsecond earlier 
 
 test "a job holds nothing in an earlier period, or on another mold" {
   with_plant_in_june(floor => {
-    lid = floor.at_mold(floor.add_mold("Lid", 1000))
+    lid = floor.at_new_mold("Lid")
     expect floor.maintain(june(8)).status() == 201 and floor.start_job(1000).status() == 201
     expect floor.sue.post("/molds/1/runs", run_body(1000, 4, june(6))).status() == 201
     refused = floor.run(1, 4, june(8))
@@ -192,7 +192,7 @@ test "a job holds its shots until anyone finishes it, and that logs its run" {
 
 test "a job's starter, a supervisor or the toolroom cancels it, which frees all that it held" {
   with_plant_in_june(floor => {
-    lid = floor.at_mold(floor.add_mold("Lid", 1000))
+    lid = floor.at_new_mold("Lid")
     expect floor.start_job(400).status() == 201 and lid.start_job(400, press_id: 2).status() == 201
     expect ids(floor.ann.get("/jobs")) == [1, 2]
     bo = hire("bo", "operator")
@@ -327,7 +327,7 @@ test "a job that races a loss of room either doesn't start, or can be finished" 
 
 test "a running job fixes its mold's details, as a run does" {
   with_plant_in_june(floor => {
-    lid = floor.at_mold(floor.add_mold("Lid", 1000))
+    lid = floor.at_new_mold("Lid")
     expect floor.start_job(400).status() == 201 and lid.run(1).status() == 201
     opening = `{"opening":{"lifetime_shots":900,"shots_since_maintenance":900}}`
     for change in [opening, `{"cavities":8}`, `{"tracked_from":"2026-01-01T00:00:00Z"}`] {
@@ -343,7 +343,7 @@ test "a running job fixes its mold's details, as a run does" {
 
 test "a job that's entered late has the start that it was given, and so does its run" {
   with_plant_in_june(floor => {
-    job = floor.start_job_at("2026-06-01T10:00:00+02:00", 400)
+    job = floor.start_job(400, from: "2026-06-01T10:00:00+02:00")
     expect job.status() == 201 and job.text_at("started_at") == june(8)
     expect job.is_time_near("recorded_at", 0s) and floor.held_and_free() == (400, 600)
 
@@ -359,36 +359,36 @@ test "a job that's entered late has the start that it was given, and so does its
 test "a job's start is from when its mold was first tracked until now, before any other refusal" {
   with_plant_in_june(floor => {
     for is_busy in [false, true] {
-      if is_busy { expect floor.start_job_at(june(0), 400).status() == 201 }
+      if is_busy { expect floor.start_job(400, from: june(0)).status() == 201 }
       for press_id in [1, 9] {
-        tomorrow = floor.start_job_at("2027-03-02T09:00:00Z", 400, press_id)
+        tomorrow = floor.start_job(400, press_id, from: "2027-03-02T09:00:00Z")
         expect outcome(tomorrow) == "422 in_the_future"
-        untracked = floor.start_job_at("2026-05-31T23:59:59Z", 400, press_id)
+        untracked = floor.start_job(400, press_id, from: "2026-05-31T23:59:59Z")
         expect outcome(untracked) == "422 before_tracking"
       }
     }
 
-    expect floor.start_job_at("08:00", 400).status() == 400
+    expect floor.start_job(400, from: "08:00").status() == 400
   })
 }
 
 test "a late job's other refusals keep their order, even if it starts before the job in its way" {
   with_plant_in_june(floor => {
-    lid = floor.add_june_mold("Lid")
-    history = [floor.maintain(june(7)), lid.maintain(june(7)), floor.start_job_at(june(8), 400)]
+    lid = floor.at_new_mold("Lid")
+    history = [floor.maintain(june(7)), lid.maintain(june(7)), floor.start_job(400, from: june(8))]
     expect history.all(reply => reply.status() == 201)
     for start in [june(6), june(7), june(9)] {
-      expect outcome(floor.start_job_at(start, 5000, press_id: 9)) == "422 unknown_press"
-      expect outcome(floor.start_job_at(start, 5000)) == "409 mold_busy"
-      expect outcome(lid.start_job_at(start, 5000)) == "409 press_busy"
-      expect outcome(lid.start_job_at(start, 5000, press_id: 2)) == "409 over_limit"
+      expect outcome(floor.start_job(5000, press_id: 9, from: start)) == "422 unknown_press"
+      expect outcome(floor.start_job(5000, from: start)) == "409 mold_busy"
+      expect outcome(lid.start_job(5000, from: start)) == "409 press_busy"
+      expect outcome(lid.start_job(5000, press_id: 2, from: start)) == "409 over_limit"
     }
   })
 }
 
 test "a late job keeps its mold busy from the start that it was given" {
   with_plant_in_june(floor => {
-    expect floor.start_job_at(june(8), 400).status() == 201
+    expect floor.start_job(400, from: june(8)).status() == 201
     for reply in [
       floor.run(100, 4, june(8)),
       floor.run(100, 4, june(9)),
@@ -408,16 +408,17 @@ test "a late job keeps its mold busy from the start that it was given" {
 test "a late job has to fit beside its period's runs, whether they start before it or after" {
   with_plant_in_june(floor => {
     expect floor.run(900, 4, june(each(6, 10))).status() == 201
-    refused = floor.start_job_at(june(8), 400)
+    refused = floor.start_job(400, from: june(8))
     expect outcome(refused) == "409 over_limit" and refused.text_at("error").ends_with("by 300")
-    expect floor.start_job_at(june(8), 100).status() == 201 and floor.held_and_free() == (100, 0)
+    expect floor.start_job(100, from: june(8)).status() == 201 and floor.held_and_free() == (100, 0)
   })
 }
 
 test "a run with a later start stands, and is corrected once the job has ended" {
   with_plant_in_june(floor => {
     expect floor.run(300, 4, june(10)).status() == 201
-    expect floor.start_job_at(june(8), 400).status() == 201 and floor.held_and_free() == (400, 300)
+    expect floor.start_job(400, from: june(8)).status() == 201
+      and floor.held_and_free() == (400, 300)
     expect outcome(floor.correct_run(1, 200, 800)) == "409 mold_busy"
     expect floor.finish_job(1, 400).status() == 201 and floor.shots() == (700, 700)
     expect floor.correct_run(1, 200, 800).status() == 201
@@ -433,11 +434,11 @@ fn expect_cavities_changed(reply: Reply, at: Str) {
 test "a job can't start before a blocking, so the shots before that are logged as a run" {
   with_plant_in_june(floor => {
     expect floor.block(3, june(9)).status() == 201
-    expect_cavities_changed(floor.start_job_at(june(8), 400), june(9))
+    expect_cavities_changed(floor.start_job(400, from: june(8)), june(9))
     expect floor.held_and_free() == (0, 1000) and ids(floor.ann.get("/molds/1/jobs")).is_empty()
 
     expect floor.run(100, 4, june(8)).status() == 201
-    expect floor.start_job_at(june(9), 300).status() == 201
+    expect floor.start_job(300, from: june(9)).status() == 201
     expect floor.finish_job(1, 300, 900).status() == 201 and floor.shots() == (400, 400)
   })
 }
@@ -445,14 +446,14 @@ test "a job can't start before a blocking, so the shots before that are logged a
 test "nor before an unblocking, unless its blockage is voided or another mold's" {
   with_plant_in_june(floor => {
     expect floor.block(3, june(2), until: june(9)).status() == 201
-    expect floor.add_june_mold("Lid").block(3, june(10)).status() == 201
+    expect floor.at_new_mold("Lid").block(3, june(10)).status() == 201
     for hour in [1, 8] {
-      expect_cavities_changed(floor.start_job_at(june(hour), 400), june(9))
+      expect_cavities_changed(floor.start_job(400, from: june(hour)), june(9))
     }
 
-    expect outcome(floor.start_job_at(june(8), 1001)) == "409 over_limit"
+    expect outcome(floor.start_job(1001, from: june(8))) == "409 over_limit"
     expect void_as(floor.tom, "blockages/1").status() == 200
-    expect floor.start_job_at(june(8), 400).status() == 201
+    expect floor.start_job(400, from: june(8)).status() == 201
   })
 }
 
@@ -460,15 +461,15 @@ test "a change of cavities is the last reason to refuse a start" {
   with_plant_in_june(floor => {
     history = [floor.maintain(june(7)), floor.run(1, 4, june(8)), floor.block(3, june(9))]
     expect history.all(reply => reply.status() == 201)
-    expect outcome(floor.start_job_at(june(6), 400)) == "403 before_maintenance"
-    expect outcome(floor.start_job_at(june(8), 400)) == "409 duplicate_run"
-    expect_cavities_changed(floor.start_job_at(june(7), 400), june(9))
+    expect outcome(floor.start_job(400, from: june(6))) == "403 before_maintenance"
+    expect outcome(floor.start_job(400, from: june(8))) == "409 duplicate_run"
+    expect_cavities_changed(floor.start_job(400, from: june(7)), june(9))
   })
 }
 
 test "of a late job and a blocking after its start that race, one is saved" {
   with_plant_in_june(floor => {
-    replies = race(() => floor.start_job_at(june(8), 400), () => floor.block(3))
+    replies = race(() => floor.start_job(400, from: june(8)), () => floor.block(3))
     expect replies.map(outcome)
       == if replies[0].status() == 201 {
         ["201", "409 mold_busy"]
@@ -484,7 +485,7 @@ test "running jobs are listed by their starts, and a mold's jobs by when they we
     first = floor.ann.post("/molds/1/jobs", `{"press_id":1,"planned_shots":400,"started_at":null}`)
     expect first.text_at("recorded_at") == first.text_at("started_at")
     for i, name in ["Lid", "Tub"] {
-      expect floor.add_june_mold(name).start_job_at(june(8), 400, press_id: 2 + i).status() == 201
+      expect floor.at_new_mold(name).start_job(400, press_id: 2 + i, from: june(8)).status() == 201
     }
 
     expect ids(floor.ann.get("/jobs")) == [2, 3, 1]
@@ -496,15 +497,15 @@ test "running jobs are listed by their starts, and a mold's jobs by when they we
     }
 
     expect cancel_as(floor.ann, 1).status() == 200
-    expect floor.start_job_at(june(7), 400).status() == 201
+    expect floor.start_job(400, from: june(7)).status() == 201
     expect ids(floor.ann.get("/molds/1/jobs")) == [4, 1]
   })
 }
 
 test "another mold's run is logged on a job's press, and a job of nothing but scrap is wear" {
   with_plant_in_june(floor => {
-    expect floor.start_job_at(june(8), 400).status() == 201
-    expect floor.add_june_mold("Lid").run(100).status() == 201
+    expect floor.start_job(400, from: june(8)).status() == 201
+    expect floor.at_new_mold("Lid").run(100).status() == 201
     scrapped = `{"shots":50,"good_parts":0,"scrap_parts":200}`
     expect floor.ann.post("/molds/1/jobs/1/finish", scrapped).status() == 201
     expect floor.shots() == (50, 50)
@@ -518,23 +519,24 @@ test "nobody starts a job before the last maintenance, where its shots would mis
     before = floor.everything()
     for shift in [floor, Plant { ..floor, ann: floor.sue }] {
       for start in [june(6), june(8), "2026-06-01T09:59:59.999999Z"] {
-        expect outcome(shift.start_job_at(start, 400)) == "403 before_maintenance"
+        expect outcome(shift.start_job(400, from: start)) == "403 before_maintenance"
       }
     }
 
     expect floor.everything() == before
-    expect floor.start_job_at(june(10), 400).status() == 201 and floor.held_and_free() == (400, 600)
+    expect floor.start_job(400, from: june(10)).status() == 201
+      and floor.held_and_free() == (400, 600)
     expect cancel_as(floor.ann, 1).status() == 200
 
     expect void_as(floor.tom, "maintenance/2").status() == 200
-    expect floor.start_job_at(june(9), 400).status() == 201
+    expect floor.start_job(400, from: june(9)).status() == 201
     expect floor.finish_job(2, 400).status() == 201 and floor.shots() == (400, 400)
   })
 }
 
 test "of a late job and a maintenance after its start that race, one is saved" {
   with_plant_in_june(floor => {
-    replies = race(() => floor.start_job_at(june(8), 400), () => floor.maintain())
+    replies = race(() => floor.start_job(400, from: june(8)), () => floor.maintain())
     expect replies.map(outcome)
       == if replies[0].status() == 201 {
         ["201", "409 mold_busy"]
@@ -547,25 +549,25 @@ test "of a late job and a maintenance after its start that race, one is saved" {
 test "a job whose run is already on record is refused, since it could never be finished" {
   with_plant_in_june(floor => {
     expect floor.run_on(1, 300, june(8)).status() == 201
-    refused = floor.start_job_at("2026-06-01T10:00:00+02:00", 400)
+    refused = floor.start_job(400, from: "2026-06-01T10:00:00+02:00")
     expect outcome(refused) == "409 duplicate_run" and refused.text_at("error").ends_with("run 1")
     expect floor.held_and_free() == (0, 700)
 
     // On another press it's another run, and the first can't be moved into its way.
-    expect floor.start_job_at(june(8), 400, press_id: 2).status() == 201
+    expect floor.start_job(400, press_id: 2, from: june(8)).status() == 201
     expect outcome(floor.correct_run(1, 300, 1200, press_id: 2)) == "409 mold_busy"
     expect floor.finish_job(1, 400).status() == 201
-    expect outcome(floor.start_job_at(june(8), 100, press_id: 2)) == "409 duplicate_run"
+    expect outcome(floor.start_job(100, press_id: 2, from: june(8))) == "409 duplicate_run"
 
     expect void_as(floor.sue, "runs/1").status() == 200
-    expect floor.start_job_at(june(8), 400).status() == 201
+    expect floor.start_job(400, from: june(8)).status() == 201
     expect floor.finish_job(2, 400).status() == 201 and floor.shots() == (800, 800)
   })
 }
 
 test "of a late job and its own run that are entered at once, one counts" {
   with_plant_in_june(floor => {
-    replies = race(() => floor.start_job_at(june(8), 400), () => floor.run(400, 4, june(8)))
+    replies = race(() => floor.start_job(400, from: june(8)), () => floor.run(400, 4, june(8)))
     if replies[0].status() == 201 {
       expect outcome(replies[1]) == "409 mold_busy" and floor.finish_job(1, 400).status() == 201
     } else {

@@ -101,7 +101,8 @@ fn Model.jobs_under_way_on(self, day: Int) -> List<Int> {
   })
 }
 
-fn add_mold(floor: Plant, name: Str) -> Model {
+// Registers a mold whose cavities and opening counts are drawn, and returns its model.
+fn some_mold(floor: Plant, name: Str) -> Model {
   (cavities, opening_count) = (2 + Sim.below(3), 300 * Sim.below(5))
   opening_lifetime = opening_count + 5000 * Sim.below(2)
   opening = json.object()
@@ -305,10 +306,7 @@ fn void_event(edit model: Model, floor: Plant, kind: Str) {
 
 fn start_job(edit model: Model, floor: Plant, day: Int, busy_presses: [Int]) {
   (press, planned) = (1 + Sim.below(2), 100 * (1 + Sim.below(8)))
-  reply = match as_sent(day) {
-    some(start) => floor.start_job_at(start, planned, press)
-    none => floor.start_job(planned, press)
-  }
+  reply = floor.start_job(planned, press, from: as_sent(day))
 
   // Its parts could never add up unless the same cavities were open throughout.
   if reply.status() == 201 {
@@ -454,7 +452,7 @@ test "the server agrees with a plain model" (_seed: sim.Seed) {
   set_time_limit(5m)
   with_plant(floor => {
     idle = Model { id: 1, cavities: 4, opening_lifetime: 0, opening_count: 0 }
-    var models = [idle, add_mold(floor, "Lid"), add_mold(floor, "Tub")]
+    var models = [idle, some_mold(floor, "Lid"), some_mold(floor, "Tub")]
     for today in first_step..first_step + 125 {
       at = 1 + Sim.below(2)
       at_mold = floor.at_mold(models[at].id)

@@ -63,7 +63,7 @@ test "a run from before the last maintenance takes a supervisor, and has to fit 
 
 test "an operator's late run isn't held up by voided maintenance, or by another mold's" {
   with_plant(floor => {
-    lid = floor.at_mold(floor.add_mold("Lid", 1000))
+    lid = floor.at_new_mold("Lid")
     expect floor.maintain(february(10)).status() == 201
     expect lid.run(100, started_at: february(5)).status() == 201
     expect outcome(floor.run(100, started_at: february(5))) == "403 before_maintenance"
@@ -85,7 +85,7 @@ test "records keep their order if the clock goes back" {
 
 // Enters a job late and finishes it. Returns its `ended_at`.
 fn Plant.work_from(self, started_at: Str, shots: Int, press_id: Int = 1) -> Text {
-  id = @start_job_at(started_at, shots, press_id).int_at("id")
+  id = @start_job(shots, press_id, from: started_at).int_at("id")
   expect @finish_job(id, shots).status() == 201
   @ann.get("/molds/{@mold_id}/jobs").text_at("items.0.ended_at")
 }
@@ -138,12 +138,12 @@ test "a finished job is over when its mold's next one starts, whichever was ente
 test "a job isn't cut short by one that's voided, cancelled, running or on another mold" {
   with_plant_in_june(floor => {
     ended_at = floor.work_from(june(8), 400)
-    _ = (floor.work_from(june(9), 100), floor.add_june_mold("Lid").work_from(june(10), 100))
+    _ = (floor.work_from(june(9), 100), floor.at_new_mold("Lid").work_from(june(10), 100))
     history = [
       void_as(floor.sue, "runs/2"),
-      floor.start_job_at(june(11), 100),
+      floor.start_job(100, from: june(11)),
       cancel_as(floor.ann, 4),
-      floor.start_job_at(june(14), 100),
+      floor.start_job(100, from: june(14)),
     ]
 
     expect history.all(reply => reply.status() is 200 | 201)
@@ -167,7 +167,7 @@ test "two jobs with the same start don't end each other, and the longer one is n
 
 test "neither a cancelled job nor a run that's logged directly keeps maintenance out" {
   with_plant_in_june(floor => {
-    expect floor.start_job_at(june(7), 400).status() == 201
+    expect floor.start_job(400, from: june(7)).status() == 201
     expect cancel_as(floor.ann, 1).status() == 200 and floor.run(400, 4, june(8)).status() == 201
     expect floor.maintain(june(8, 1)).status() == 201 and floor.shots() == (0, 400)
   })

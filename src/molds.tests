@@ -71,7 +71,7 @@ test "a mold's details can be corrected until other records rest on them" {
 
 test "one mold's records show in none of another's counts or lists" {
   with_plant(floor => {
-    molds = [floor, floor.at_mold(floor.add_mold("Lid", 1000))]
+    molds = [floor, floor.at_new_mold("Lid")]
     for i, busy in molds {
       idle = molds[1 - i]
       before = idle.everything()
@@ -81,25 +81,20 @@ test "one mold's records show in none of another's counts or lists" {
   })
 }
 
-fn Plant.register(self, name: Str) -> Reply {
-  body = json.object().put("name", name).put("cavities", 4).put("shot_limit", 1000)
-  @tom.post("/molds", body.finish())
-}
-
 fn Plant.rename(self, id: Int, name: Str) -> Reply {
   @tom.patch("/molds/{id}", json.object().put("name", name).finish())
 }
 
 test "no two molds have names that differ only in case, though they may look alike" {
   with_plant(floor => {
-    expect floor.register("Gießform").status() == 201
-    for refused in [floor.register("GIESSFORM"), floor.rename(1, "GIESSFORM")] {
-      expect refused.status() == 409 and refused.body == floor.register("Gießform").body
+    expect floor.add_mold("Gießform").status() == 201
+    for refused in [floor.add_mold("GIESSFORM"), floor.rename(1, "GIESSFORM")] {
+      expect refused.status() == 409 and refused.body == floor.add_mold("Gießform").body
     }
 
     expect floor.rename(2, "GIESSFORM").status() == 200
     for name in ["Öl", "Ol", "O\u{308}l", "Kır", "Kir"] {
-      expect floor.register(name).status() == 201
+      expect floor.add_mold(name).status() == 201
     }
   })
 }
@@ -108,8 +103,8 @@ test "of two molds that take one name at once, one gets it" {
   with_plant(floor => {
     is_rename = each(false, true)
     replies = race(
-      () => floor.register("ΔΙΣΚΟΣ 1"),
-      () => if is_rename { floor.rename(1, "Δισκος 1") } else { floor.register("Δισκος 1") },
+      () => floor.add_mold("ΔΙΣΚΟΣ 1"),
+      () => if is_rename { floor.rename(1, "Δισκος 1") } else { floor.add_mold("Δισκος 1") },
     )
 
     statuses = replies.map(reply => reply.status())
@@ -140,10 +135,10 @@ test "twins in an older database stay usable, and the name is taken until both a
 
     first = each(1, 2)
     for id in [first, 3 - first] {
-      for name in ["gießform", "giessform"] { expect floor.register(name).status() == 409 }
+      for name in ["gießform", "giessform"] { expect floor.add_mold(name).status() == 409 }
       expect floor.rename(id, "Gießform {id}").status() == 200
     }
 
-    expect floor.register("gießform").status() == 201
+    expect floor.add_mold("gießform").status() == 201
   })
 }

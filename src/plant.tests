@@ -32,7 +32,13 @@ pub fn hire(name: Str, role: Str) -> TestClient {
 }
 
 // Ann is account 2, Tom is 3 and Sue is 4. The methods act on one mold.
-pub data Plant { ann: TestClient, tom: TestClient, sue: TestClient, mold_id: Int = 1 }
+pub data Plant {
+  ann: TestClient,
+  tom: TestClient,
+  sue: TestClient,
+  mold_id: Int = 1,
+  tracked_from: Text = february(1),  // For the molds that a test adds.
+}
 
 // The same people, at work on another mold.
 pub fn Plant.at_mold(self, mold_id: Int) -> Plant { Plant { ..self, mold_id } }
@@ -55,7 +61,7 @@ pub fn set_up() -> Plant {
     expect plant.sue.post("/presses", press).status() == 201
   }
 
-  expect plant.add_mold("Cap", 1000) == 1
+  expect plant.add_mold("Cap").int_at("id") == 1
   plant
 }
 
@@ -67,31 +73,26 @@ pub fn june(hour: Int, minute: Int = 0) -> Text {
   "2026-06-01T{hour.zero_pad(2)}:{minute.zero_pad(2)}:00.000Z"
 }
 
-// Like `with_plant`, but mold 1 has been tracked since the start of that day.
+// Like `with_plant`, but its molds have been tracked since the start of that day.
 pub fn with_plant_in_june(scene: fn(Plant)) {
   with_plant(floor => {
     body = json.object().put("tracked_from", june(0)).finish()
     expect floor.tom.patch("/molds/1", body).status() == 200
-    scene(floor)
+    scene(Plant { ..floor, tracked_from: june(0) })
   })
 }
 
-pub fn Plant.add_mold(self, name: Str, shot_limit: Int) -> Int {
+// Tom registers a mold with four cavities.
+pub fn Plant.add_mold(self, name: Str, shot_limit: Int = 1000) -> Reply {
   body = json.object()
     .put("name", name)
     .put("cavities", 4)
     .put("shot_limit", shot_limit)
-    .put("tracked_from", february(1))
-  @tom.post("/molds", body.finish()).int_at("id")
+    .put("tracked_from", @tracked_from)
+  @tom.post("/molds", body.finish())
 }
 
-// Another mold that has been tracked since the start of the day in June.
-pub fn Plant.add_june_mold(self, name: Str) -> Plant {
-  id = @add_mold(name, 1000)
-  body = json.object().put("tracked_from", june(0)).finish()
-  expect @tom.patch("/molds/{id}", body).status() == 200
-  @at_mold(id)
-}
+pub fn Plant.at_new_mold(self, name: Str) -> Plant { @at_mold(@add_mold(name).int_at("id")) }
 
 pub fn Plant.mold(self) -> Reply { @ann.get("/molds/{@mold_id}") }
 
@@ -146,18 +147,14 @@ pub fn race(first: concurrent fn() -> Reply, second: concurrent fn() -> Reply) -
   }))
 }
 
-// Ann starts a job.
-pub fn Plant.start_job(self, planned_shots: Int, press_id: Int = 1) -> Reply {
-  body = json.object().put("press_id", press_id).put("planned_shots", planned_shots)
-  @ann.post("/molds/{@mold_id}/jobs", body.finish())
+// A body with a time in it, if there is one.
+fn timed(field: Str, time: Text?) -> json.Writer {
+  if time is some(text) { json.object().put(field, text) } else { json.object() }
 }
 
-// Ann enters one that's already under way.
-pub fn Plant.start_job_at(self, started_at: Str, planned_shots: Int, press_id: Int = 1) -> Reply {
-  body = json.object()
-    .put("press_id", press_id)
-    .put("planned_shots", planned_shots)
-    .put("started_at", started_at)
+// Ann starts a job. With `from`, she enters one that's already under way.
+pub fn Plant.start_job(self, planned_shots: Int, press_id: Int = 1, from: Text? = none) -> Reply {
+  body = timed("started_at", from).put("press_id", press_id).put("planned_shots", planned_shots)
   @ann.post("/molds/{@mold_id}/jobs", body.finish())
 }
 
@@ -208,11 +205,6 @@ pub fn correction_body(cavity: Int, from: Text? = none, until: Text?? = none) ->
 
 pub fn Plant.correct_blockage(self, id: Int, body: Str) -> Reply {
   @tom.post("/molds/{@mold_id}/blockages/{id}/correction", body)
-}
-
-// A body with a time in it, if there is one.
-fn timed(field: Str, time: Text?) -> json.Writer {
-  if time is some(text) { json.object().put(field, text) } else { json.object() }
 }
 
 pub fn Plant.unblock(self, id: Int, time: Text? = none) -> Reply {

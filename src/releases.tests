@@ -25,7 +25,7 @@ test "releases add up, and have to cover all of the excess" {
 
 test "a release is for one mold, and ends at its next maintenance" {
   with_plant(floor => {
-    expect floor.release(500).status() == 201 and floor.add_mold("Lid", 1000) == 2
+    expect floor.release(500).status() == 201 and floor.add_mold("Lid").int_at("id") == 2
     expect outcome(floor.ann.post("/molds/2/runs", run_body(1001))) == "409 over_limit"
 
     expect floor.maintain().status() == 201

@@ -14,7 +14,7 @@ fn names(page: Reply) -> List<Text> {
 test "molds are ranked by the shots left to their limits, whatever has been released" {
   with_plant(floor => {
     for (name, limit) in [("Lid", 300), ("Tub", 5000), ("Peg", 300)] {
-      _ = floor.add_mold(name, limit)
+      expect floor.add_mold(name, limit).status() == 201
     }
 
     expect floor.ann.post("/molds/3/runs", run_body(4500)).status() == 201

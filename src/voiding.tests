@@ -10,7 +10,7 @@ test "a voided run stays on record, and no longer counts" {
     expect floor.run(1000, started_at: february(10)).status() == 201
     expect void_as(floor.ann, "runs/1").status() == 403
     expect void_as(floor.sue, "runs/2").status() == 404
-    expect floor.add_mold("Lid", 1000) == 2
+    expect floor.add_mold("Lid").int_at("id") == 2
     expect floor.sue.post("/molds/2/runs/1/void", `{"reason":"typo"}`).status() == 404
 
     voided = void_as(floor.sue, "runs/1")

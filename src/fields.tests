@@ -3,7 +3,7 @@ import keys { FakeKeys }
 import sim
 import unicode
 import server/scenarios
-import ./plant { february, outcome, with_plant }
+import ./plant { february, outcome, with_plant, with_plant_in_june }
 
 with scenarios, Keys, KeyChecks = plant.fake_keys()
 
@@ -24,6 +24,23 @@ test "no record is dated in the future, or before its mold was tracked" {
       ]
 
       expect replies.all(reply => outcome(reply) == "422 {code}")
+    }
+  })
+}
+
+test "a name, a mold's cavities and a reason may reach their limits, and not pass them" {
+  with_plant_in_june(floor => {
+    for (size, cavities, status) in [(101, 10_000, 400), (100, 10_001, 400), (100, 10_000, 201)] {
+      mold = json.object()
+        .put("name", "ö".repeat(size))
+        .put("cavities", cavities)
+        .put("shot_limit", 1000)
+      expect floor.tom.post("/molds", mold.finish()).status() == status
+    }
+
+    for (reason, status) in [("ö".repeat(2000), 201), ("ö".repeat(2001), 400), (" ", 400)] {
+      release = json.object().put("extra_shots", 1).put("reason", reason)
+      expect floor.tom.post("/molds/1/releases", release.finish()).status() == status
     }
   })
 }

@@ -6,15 +6,11 @@ import server/test_db
 import ./database
 import ./main
 import ./plant {
-  Plant, cancel_as, correction_body, hire, june, outcome, race, run_body, void_as, with_plant,
+  Plant, cancel_as, correction_body, hire, ids, june, outcome, race, run_body, void_as, with_plant,
   with_plant_in_june,
 }
 
 with scenarios, Keys, KeyChecks = plant.fake_keys()
-
-fn ids(page: Reply) -> List<Int> {
-  List.filled_by(page.int_at("items.size"), i => page.int_at("items.{i}.id"))
-}
 
 test "a job starts now, in its sender's name, and is listed" {
   with_plant(floor => {
@@ -425,6 +421,19 @@ test "a run with a later start stands, and is corrected once the job has ended" 
   })
 }
 
+test "a mistyped later run that holds up a finish is voided, and logged again after it" {
+  with_plant_in_june(floor => {
+    expect floor.run(600, 4, june(10)).status() == 201
+    expect floor.start_job(400, from: june(8)).status() == 201
+    expect outcome(floor.finish_job(1, 450)) == "409 over_limit"
+
+    expect void_as(floor.sue, "runs/1").status() == 200
+    expect outcome(floor.run(60, 4, june(10))) == "409 mold_busy"
+    expect floor.finish_job(1, 450).status() == 201 and floor.run(60, 4, june(10)).status() == 201
+    expect floor.shots() == (510, 510)
+  })
+}
+
 fn expect_cavities_changed(reply: Reply, at: Str) {
   expect outcome(reply) == "409 cavities_changed"
   expect reply.text_at("error")
@@ -476,6 +485,18 @@ test "of a late job and a blocking after its start that race, one is saved" {
       } else {
         ["409 cavities_changed", "201"]
       }
+  })
+}
+
+test "a blocking may be dated inside a finished job, whose run keeps its cavities" {
+  with_plant_in_june(floor => {
+    expect floor.start_job(400, from: june(8)).status() == 201
+    expect floor.finish_job(1, 400).status() == 201
+    expect floor.block(3, june(8)).status() == 409 and floor.block(3, june(9)).status() == 201
+
+    expect floor.ann.get("/molds/1/runs").int_at("items.0.open_cavities") == 4
+    expect outcome(floor.correct_run(1, 400, 1300)) == "422 parts_mismatch"
+    expect floor.correct_run(1, 350, 1400).status() == 201
   })
 }
 

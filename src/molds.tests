@@ -93,7 +93,7 @@ test "no two molds have names that differ only in case, though they may look ali
     }
 
     expect floor.rename(2, "GIESSFORM").status() == 200
-    for name in ["Öl", "Ol", "O\u{308}l", "Kır", "Kir"] {
+    for name in ["Öl", "Ol", "O\u{308}l", "Kır", "Kir", "Δίσκος", "ΔΙΣΚΟΣ"] {
       expect floor.add_mold(name).status() == 201
     }
   })

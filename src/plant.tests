@@ -137,6 +137,10 @@ pub fn outcome(reply: Reply) -> Text {
   if status < 300 { "{status}" } else { "{status} {reply.text_at("code")}" }
 }
 
+pub fn ids(page: Reply) -> List<Int> {
+  List.filled_by(page.int_at("items.size"), i => page.int_at("items.{i}.id"))
+}
+
 // Sends two requests together, and returns their replies in order. The test runs once for each head
 // start that either may have, so that the other arrives in the middle of its transaction.
 pub fn race(first: concurrent fn() -> Reply, second: concurrent fn() -> Reply) -> List<Reply> {

@@ -8,7 +8,8 @@ import server/test_db
 import ./database
 import ./main
 import ./plant {
-  Plant, february, hire, june, outcome, race, run_body, void_as, with_plant, with_plant_in_june,
+  Plant, february, hire, ids, june, outcome, race, run_body, void_as, with_plant,
+  with_plant_in_june,
 }
 
 with scenarios, Keys, KeyChecks = plant.fake_keys()
@@ -64,6 +65,21 @@ test "a run may reach the limit, and not pass it" {
     expect floor.set_limit(800).status() == 201
     expect floor.mold().int_at("shots_to_limit") == -200
     expect outcome(floor.run(1)) == "409 over_limit"
+  })
+}
+
+test "runs are listed a hundred at a time, with the last to be recorded first" {
+  set_time_limit(5m)
+  with_plant_in_june(floor => {
+    recorded = List.filled_by(101, _ => floor.run(1).int_at("id"))
+    first = floor.ann.get("/molds/1/runs")
+    expect ids(first) == recorded[1..].reversed()
+
+    second = floor.ann.get("/molds/1/runs?after={first.text_at("next")}")
+    expect ids(second) == [recorded[0]] and json.parse(second.body).at("next").opt_text() is none
+    for query in ["limit=0", "limit=101", "after=nonsense"] {
+      expect floor.ann.get("/molds/1/runs?{query}").status() == 400
+    }
   })
 }
 
@@ -170,6 +186,18 @@ test "a refused run can be sent again under its key, and a retried release is gr
     }
 
     expect floor.mold().int_at("released_shots") == 100 and floor.shots() == (1100, 1100)
+  })
+}
+
+test "a key stands for one request, and belongs to its sender" {
+  with_plant_in_june(floor => {
+    ann = floor.ann.with_header("idempotency-key", "k")
+    expect ann.post("/molds/1/runs", run_body(100)).status() == 201
+    expect outcome(ann.post("/molds/1/runs", run_body(200))) == "409 key_reused"
+    expect floor.shots() == (100, 100)
+
+    bo = hire("bo", "operator").with_header("idempotency-key", "k")
+    expect bo.post("/molds/1/runs", run_body(100)).status() == 201 and floor.shots() == (200, 200)
   })
 }
 

@@ -1,7 +1,9 @@
 import keys { FakeKeys }
 import tasks
 import server/scenarios
-import ./plant { blockage_body, february, outcome, void_as, with_plant }
+import ./plant {
+  Plant, blockage_body, february, june, outcome, void_as, with_plant, with_plant_in_june,
+}
 
 with scenarios, Keys, KeyChecks = plant.fake_keys()
 
@@ -76,6 +78,36 @@ test "voiding maintenance brings back the shots that it had cleared" {
   })
 }
 
+// Its first period is past today's limit, and its second has a release that's unused.
+fn mold_with_a_lowered_limit(floor: Plant, name: Str) -> Plant {
+  mold = floor.at_mold(floor.add_mold(name, 2000).int_at("id"))
+  history = [
+    mold.run(1900, 4, june(6)),
+    mold.maintain(june(8)),
+    mold.set_limit(1000),
+    mold.run(900, 4, june(10)),
+    mold.release(200),
+  ]
+
+  expect history.all(reply => reply.status() == 201)
+  mold
+}
+
+test "maintenance can be replaced before it's voided, where it couldn't be put back afterwards" {
+  with_plant_in_june(floor => {
+    lid = mold_with_a_lowered_limit(floor, "Lid")
+    tub = mold_with_a_lowered_limit(floor, "Tub")
+
+    expect lid.maintain(june(8)).status() == 201
+    expect void_as(floor.tom, "maintenance/1", lid.mold_id).status() == 200
+    expect lid.shots() == (900, 2800) and lid.held_and_free() == (0, 300)
+
+    expect void_as(floor.tom, "maintenance/2", tub.mold_id).status() == 200
+    expect tub.maintain(june(8)).status() == 409
+    expect tub.shots() == (2800, 2800) and tub.held_and_free() == (0, -1600)
+  })
+}
+
 test "a voided release covers no more runs, and those that it covered stand" {
   with_plant(floor => {
     expect floor.release(5000).status() == 201 and floor.run(1100).status() == 201
@@ -117,7 +149,7 @@ test "whatever fails, a correction is saved whole or not at all, and its retry s
   set_time_limit(5m)
   with_plant(floor => {
     expect floor.run(100).status() == 201
-    keyed = plant.Plant { ..floor, sue: floor.sue.with_header("idempotency-key", "typo 1") }
+    keyed = Plant { ..floor, sue: floor.sue.with_header("idempotency-key", "typo 1") }
     reply = simulate(() => keyed.correct_run(1, 90, 360))
     shots = floor.shots()
     expect shots == (90, 90) or (shots == (100, 100) and reply.end is not :status(201))

@@ -1,6 +1,6 @@
 #!/usr/bin/env python3
 """Runs two copies of the built program on one database: races between them, the largest inputs,
-and a restart."""
+a restart, and a start with no usable ADMIN_TOKEN."""
 import json
 import os
 import secrets
@@ -54,6 +54,14 @@ def stop_all():
         server = servers.pop()
         server.kill()
         server.wait()
+
+
+def start_without_a_usable_admin_token():
+    settings = {name: value for name, value in os.environ.items() if name != "ADMIN_TOKEN"}
+    for token in [{}, {"ADMIN_TOKEN": ADMIN[:15]}]:
+        ended = subprocess.run(
+            [os.environ["PROGRAM"]], env={**settings, **token}, capture_output=True, text=True, timeout=60)
+        assert ended.returncode == 2 and "ADMIN_TOKEN" in ended.stderr, ended
 
 
 def hire(role):
@@ -217,6 +225,7 @@ def send_the_largest_inputs(operator, toolmaker, supervisor):
 
 
 try:
+    start_without_a_usable_admin_token()
     start(0)
     start(1)
     operators = [hire("operator") for _ in range(4)]

@@ -1,67 +1,9 @@
 // The tables, and the rules that the database keeps whichever program writes to it.
+part database/blockages, database/retired, database/runs, database/saved_in
+
 import server/db
 import server/db_rules
 import server/idempotency_sql
-
-// Each run since this blockage began still has the open cavities that it was accepted with. This
-// goes through the mold's blockings, unblockings and runs once, in order of time, since looking up
-// the blockages of each run is too slow. A running sum includes everything that ties with its row.
-const keeps_open_cavities: Literal = """
-  not exists (
-    select 1 from (
-      select events.open_cavities, sum(events.change) over (order by events.at) as blocked
-      from (
-        select started_at as at, 0 as change, open_cavities from run
-        where mold_id = new.mold_id and voided_at is null and started_at >= new.blocked_at
-        union all
-        select blocked_at, 1, null from blockage where mold_id = new.mold_id and voided_at is null
-        union all
-        select unblocked_at, -1, null from blockage
-        where mold_id = new.mold_id and voided_at is null and unblocked_at is not null) events) swept
-    where swept.open_cavities + swept.blocked <> (select cavities from mold where id = new.mold_id))
-  """
-
-// `keeps_open_cavities` has taken this one's place. It's kept for the steps that have run.
-const fits_runs: Literal = """
-  not exists (
-    select 1 from run join mold on mold.id = run.mold_id
-    where run.mold_id = new.mold_id and run.voided_at is null and run.started_at >= new.blocked_at
-      and run.open_cavities <> mold.cavities - (
-        select count(*) from blockage
-        where blockage.mold_id = run.mold_id and blockage.voided_at is null
-          and tstzrange(blockage.blocked_at, blockage.unblocked_at) @> run.started_at))
-  """
-
-const contradicts_a_run: Literal = "that would change the open cavities of an accepted run"
-
-// The new run's period is within the limit and its releases, or the run is a correction that adds
-// no shots. This is written apart from wear.stet, so that one slip doesn't get past both.
-const is_within_limit: Literal = """
-  exists (
-    select 1 from run mistake
-    where mistake.id = new.replaces_id and mistake.mold_id = new.mold_id
-      and mistake.started_at = new.started_at and mistake.voided_at is not null
-      and mistake.shots >= new.shots)
-  or exists (
-    select 1 from mold, (
-      select
-        (select max(done_at) from maintenance
-          where mold_id = new.mold_id and voided_at is null and done_at <= new.started_at) as begins,
-        (select min(done_at) from maintenance
-          where mold_id = new.mold_id and voided_at is null and done_at > new.started_at) as ends
-      ) period
-    where mold.id = new.mold_id
-      and case when period.begins is null then mold.opening_shots_since_maintenance else 0 end + (
-        select coalesce(sum(shots), 0) from run
-        where mold_id = new.mold_id and voided_at is null
-          and started_at >= coalesce(period.begins, '-infinity')
-          and started_at < coalesce(period.ends, 'infinity')
-      ) <= mold.shot_limit + (
-        select coalesce(sum(extra_shots), 0) from shot_release
-        where mold_id = new.mold_id and voided_at is null
-          and applies_at >= coalesce(period.begins, '-infinity')
-          and applies_at < coalesce(period.ends, 'infinity')))
-  """
 
 // A transaction's maintenance splits a period into pieces. If one were left short of releases while
 // another had some to spare, shots that were released once could be made twice. A release that only
@@ -118,30 +60,6 @@ const parts_no_release: Literal = """
   """
 
 const parts_a_release: Literal = "that time is between a release and the shots that it covers; void the release, and grant it again with their time as applies_at"
-
-const keeps_saved_in: Literal = "new.saved_in is not distinct from old.saved_in"
-
-// `parts_no_release` has taken this one's place. It's kept for the step that has run.
-const keeps_releases_with_runs: Literal = """
-  (select min(sides.to_spare) >= 0 or max(sides.to_spare) <= 0 from (
-    select (
-        select coalesce(sum(extra_shots), 0) from shot_release
-        where mold_id = new.mold_id and voided_at is null
-          and applies_at >= side.begins and applies_at < side.ends
-      ) - greatest(0, (
-        select coalesce(sum(shots), 0) from run
-        where mold_id = new.mold_id and voided_at is null
-          and started_at >= side.begins and started_at < side.ends
-      ) + case when side.begins = '-infinity' then mold.opening_shots_since_maintenance else 0 end
-        - mold.shot_limit) as to_spare
-    from mold, (
-      select coalesce(max(done_at), '-infinity') as begins, new.done_at as ends from maintenance
-      where mold_id = new.mold_id and voided_at is null and id <> new.id and done_at <= new.done_at
-      union all
-      select new.done_at, coalesce(min(done_at), 'infinity') from maintenance
-      where mold_id = new.mold_id and voided_at is null and done_at > new.done_at) side
-    where mold.id = new.mold_id) sides)
-  """
 
 // A running job's planned shots fit the mold's current period, and it started in that period.
 const keeps_held_shots: Literal = """
@@ -219,62 +137,10 @@ pub Migrations is db.Schema {
         create index limit_change_by_mold on limit_change (mold_id, id)
         """,
     ),
-    db.step(
-      "create_run",
-      """
-        create table run (
-          id bigserial primary key,
-          mold_id bigint not null references mold,
-          press_id bigint not null references press,
-          started_at timestamptz not null,
-          shots bigint not null check (shots > 0),
-          open_cavities bigint not null,
-          good_parts bigint not null check (good_parts >= 0),
-          scrap_parts bigint not null check (scrap_parts >= 0),
-          replaces_id bigint unique references run,
-          recorded_by bigint not null references account,
-          recorded_at timestamptz not null,
-          voided_at timestamptz,
-          voided_by bigint references account,
-          void_reason text,
-          check (num_nulls(voided_at, voided_by, void_reason) in (0, 3)),
-          constraint parts_reconcile check (good_parts + scrap_parts = shots * open_cavities));
-        create index run_by_mold on run (mold_id, id);
-        create index run_by_time on run (mold_id, started_at)
-        """,
-    ),
-    db.step(
-      "create_blockage",
-      """
-        create table blockage (
-          id bigserial primary key,
-          mold_id bigint not null references mold,
-          cavity bigint not null check (cavity > 0),
-          reason text not null,
-          blocked_at timestamptz not null,
-          unblocked_at timestamptz check (unblocked_at > blocked_at),
-          unblocked_by bigint references account,
-          recorded_by bigint not null references account,
-          recorded_at timestamptz not null,
-          voided_at timestamptz,
-          voided_by bigint references account,
-          void_reason text,
-          check (num_nulls(voided_at, voided_by, void_reason) in (0, 3)),
-          -- Ranges of one number stand in for `=`, which would need the btree_gist extension.
-          constraint blocked_once exclude using gist (
-            int8range(mold_id, mold_id, '[]') with &&,
-            int8range(cavity, cavity, '[]') with &&,
-            tstzrange(blocked_at, unblocked_at) with &&) where (voided_at is null));
-        create index blockage_by_mold on blockage (mold_id, id)
-        """,
-    ),
-    db_rules.on_insert("new_blockage_fits_runs", "blockage", fits_runs, message: contradicts_a_run),
-    db_rules.on_update(
-      "blockage_still_fits_runs",
-      "blockage",
-      fits_runs,
-      message: contradicts_a_run,
-    ),
+    create_run,
+    create_blockage,
+    new_blockage_fits_runs,
+    blockage_still_fits_runs,
     db.step(
       "create_maintenance",
       """
@@ -324,48 +190,15 @@ pub Migrations is db.Schema {
         """,
       message: "only the name can change while the mold has records that aren't voided",
     ),
-
-    // No route should be able to break the rest. They're a second check on the server's own, and
-    // also hold for an import or a statement that's typed by hand.
-    db_rules.on_insert(
-      "run_has_its_open_cavities",
-      "run",
-      """
-        new.open_cavities = (select cavities from mold where id = new.mold_id) - (
-          select count(*) from blockage
-          where mold_id = new.mold_id and voided_at is null and blocked_at <= new.started_at
-            and (unblocked_at is null or unblocked_at > new.started_at))
-        """,
-    ),
-    db_rules.on_insert("run_is_within_limit", "run", is_within_limit),
-    db_rules.on_update(
-      "run_is_only_voided",
-      "run",
-      """
-        old.voided_at is null
-          and (new.mold_id, new.press_id, new.started_at, new.shots, new.good_parts, new.scrap_parts)
-            = (old.mold_id, old.press_id, old.started_at, old.shots, old.good_parts, old.scrap_parts)
-        """,
-    ),
-    db_rules.on_delete("run_is_kept", "run", "false"),
-    db_rules.on_delete("blockage_is_kept", "blockage", "false"),
+    run_has_its_open_cavities,
+    run_is_within_limit,
+    run_is_only_voided,
+    run_is_kept,
+    blockage_is_kept,
     db_rules.on_delete("maintenance_is_kept", "maintenance", "false"),
     db_rules.on_delete("shot_release_is_kept", "shot_release", "false"),
     db_rules.on_delete("limit_change_is_kept", "limit_change", "false"),
-
-    // A blockage is only checked against the runs from where it now begins, so that mustn't move.
-    db_rules.on_update(
-      "blockage_is_only_ended_or_voided",
-      "blockage",
-      """
-        old.voided_at is null
-          and (new.id, new.mold_id, new.cavity, new.reason, new.blocked_at)
-            = (old.id, old.mold_id, old.cavity, old.reason, old.blocked_at)
-          and (new.recorded_by, new.recorded_at) = (old.recorded_by, old.recorded_at)
-          and (old.unblocked_at is null or (new.unblocked_at, new.unblocked_by)
-            is not distinct from (old.unblocked_at, old.unblocked_by))
-        """,
-    ),
+    blockage_is_only_ended_or_voided,
 
     // Nothing else that's on record is rewritten either, and a voiding is final.
     db_rules.on_update(
@@ -388,74 +221,15 @@ pub Migrations is db.Schema {
         """,
     ),
     db_rules.on_update("limit_change_is_final", "limit_change", "false"),
-
-    // These are the columns that run_is_only_voided leaves out.
-    db_rules.on_update(
-      "run_keeps_its_origin",
-      "run",
-      """
-        (new.id, new.open_cavities, new.replaces_id, new.recorded_by, new.recorded_at)
-          is not distinct from
-          (old.id, old.open_cavities, old.replaces_id, old.recorded_by, old.recorded_at)
-        """,
-    ),
-
-    // A correction may be let off the limit because it gives back its mistake's shots. If that was
-    // voided earlier, other runs may have used them since.
-    db_rules.on_insert(
-      "correction_voids_its_mistake",
-      "run",
-      """
-        new.replaces_id is null or exists (
-          select 1 from run mistake
-          where mistake.id = new.replaces_id and mistake.mold_id = new.mold_id
-            and mistake.started_at = new.started_at and mistake.voided_at = new.recorded_at)
-        """,
-    ),
-
-    // Open cavities are found by counting blockages, so one of any other cavity would hide parts.
-    db_rules.on_insert(
-      "blockage_is_of_a_real_cavity",
-      "blockage",
-      "new.cavity <= (select cavities from mold where id = new.mold_id)",
-    ),
-    db_rules.on_insert(
-      "maintenance_keeps_releases_with_runs",
-      "maintenance",
-      keeps_releases_with_runs,
-      message: parts_a_release,
-    ),
-    db_rules.on_insert(
-      "new_blockage_keeps_open_cavities",
-      "blockage",
-      keeps_open_cavities,
-      message: contradicts_a_run,
-    ),
-    db_rules.on_update(
-      "blockage_still_keeps_open_cavities",
-      "blockage",
-      keeps_open_cavities,
-      message: contradicts_a_run,
-    ),
-    db_rules.drop("new_blockage_fits_runs"),
-    db_rules.drop("blockage_still_fits_runs"),
-
-    // This can't be a unique index, since a database may already hold a run twice. That's also why
-    // a correction that keeps its press is let off.
-    db_rules.on_insert(
-      "run_is_entered_once",
-      "run",
-      """
-        not exists (
-          select 1 from run other
-          where other.mold_id = new.mold_id and other.press_id = new.press_id
-            and other.started_at = new.started_at and other.voided_at is null and other.id <> new.id)
-        or exists (
-          select 1 from run mistake
-          where mistake.id = new.replaces_id and mistake.mold_id = new.mold_id
-            and mistake.press_id = new.press_id)
-        """,
-    ),
+    run_keeps_its_origin,
+    correction_voids_its_mistake,
+    blockage_is_of_a_real_cavity,
+    maintenance_keeps_releases_with_runs,
+    new_blockage_keeps_open_cavities,
+    blockage_still_keeps_open_cavities,
+    drop_new_blockage_fits_runs,
+    drop_blockage_still_fits_runs,
+    run_is_entered_once,
     db.step(
       "create_job",
       """
@@ -526,17 +300,7 @@ pub Migrations is db.Schema {
       "index_job_by_time",
       "create index concurrently if not exists job_by_time on job (mold_id, started_at)",
     ),
-
-    // A rule sees the tables as they are at the commit, so `saved_in` tells it which rows are new.
-    // It's the id of the transaction that added the row, whatever the statement gave, and is null
-    // for a row from before these steps.
-    db.step(
-      "create_set_saved_in",
-      """
-        create function set_saved_in() returns trigger language plpgsql
-        as $$ begin new.saved_in := txid_current(); return new; end $$
-        """,
-    ),
+    create_set_saved_in,
     db.step(
       "add_maintenance_saved_in",
       """
@@ -544,13 +308,7 @@ pub Migrations is db.Schema {
         create trigger set_saved_in before insert on maintenance for each row execute function set_saved_in()
         """,
     ),
-    db.step(
-      "add_run_saved_in",
-      """
-        alter table run add column saved_in bigint;
-        create trigger set_saved_in before insert on run for each row execute function set_saved_in()
-        """,
-    ),
+    add_run_saved_in,
     db.step(
       "add_shot_release_saved_in",
       """
@@ -559,7 +317,7 @@ pub Migrations is db.Schema {
         """,
     ),
     db_rules.on_update("maintenance_keeps_its_saved_in", "maintenance", keeps_saved_in),
-    db_rules.on_update("run_keeps_its_saved_in", "run", keeps_saved_in),
+    run_keeps_its_saved_in,
     db_rules.on_update("shot_release_keeps_its_saved_in", "shot_release", keeps_saved_in),
     db_rules.on_insert(
       "maintenance_parts_no_release",
@@ -567,7 +325,7 @@ pub Migrations is db.Schema {
       parts_no_release,
       message: parts_a_release,
     ),
-    db_rules.drop("maintenance_keeps_releases_with_runs"),
+    drop_maintenance_keeps_releases_with_runs,
 
     // A foreign key would let a mold go if the same statement gave its id to another.
     db_rules.on_delete("mold_is_kept", "mold", "false"),

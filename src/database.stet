@@ -1,7 +1,19 @@
-// The tables, and the rules that the database keeps whichever program writes to it.
+// The tables, and the rules that the database keeps whichever program writes to it. Each table has
+// a file in database/, with all that holds for it today. This file has only the order of the steps.
+//
+// A few rules are all that refuses an honest request, which then gets 409. Those are about a
+// blockage that overlaps another or contradicts a run, maintenance that parts a release from its
+// shots, the details of a mold that's in use, and a name that's taken. No route should be able to
+// break any other. Those are a second check on the server's own, and a request that broke one would
+// get 500. Both kinds also hold for an import, or a statement that's typed by hand.
+part database/accounts
 part database/blockages
 part database/jobs
+part database/limit_changes
 part database/maintenance
+part database/molds
+part database/names
+part database/presses
 part database/releases
 part database/retired
 part database/runs
@@ -13,82 +25,25 @@ import server/idempotency_sql
 
 pub type Migrations {}
 
-// At startup the server runs any of these that it hasn't run before. To change a table, add a step
-// at the end, and never edit one that has run.
+// At startup the server runs any of these that it hasn't run before. To change a table, declare a
+// step in its file, and add it at the end here. Never edit or reorder a step that has run. When
+// you drop a rule, take its declaration to database/retired.stet.
 pub Migrations is db.Schema {
   steps = [
     // Another app has another id, so neither starts on the other's database.
     db.app_id("dffc1386d25fbe29"),
     idempotency_sql.create_table,
-    db.step(
-      "create_account",
-      """
-        create table account (
-          id bigserial primary key,
-          name text not null,
-          role text not null check (role in ('operator', 'toolroom', 'supervisor', 'admin')),
-          token_hash bytea unique,
-          constraint admin_token_is_a_setting check (role <> 'admin' or token_hash is null));
-        insert into account (name, role) values ('admin', 'admin')
-        """,
-    ),
-    db.step(
-      "create_press",
-      """
-        create table press (id bigserial primary key, name text not null);
-        create unique index press_name_taken on press (lower(name))
-        """,
-    ),
-    db.step(
-      "create_mold",
-      """
-        create table mold (
-          id bigserial primary key,
-          name text not null,
-          cavities bigint not null check (cavities > 0),
-          shot_limit bigint not null check (shot_limit > 0),
-          tracked_from timestamptz not null,
-          last_change_at timestamptz not null,
-          opening_lifetime_shots bigint not null,
-          opening_shots_since_maintenance bigint not null,
-          check (opening_shots_since_maintenance between 0 and opening_lifetime_shots));
-        create unique index mold_name_taken on mold (lower(name))
-        """,
-    ),
-    db.step(
-      "create_limit_change",
-      """
-        create table limit_change (
-          id bigserial primary key,
-          mold_id bigint not null references mold,
-          previous_limit bigint not null,
-          shot_limit bigint not null,
-          reason text not null,
-          recorded_by bigint not null references account,
-          recorded_at timestamptz not null);
-        create index limit_change_by_mold on limit_change (mold_id, id)
-        """,
-    ),
+    create_account,
+    create_press,
+    create_mold,
+    create_limit_change,
     create_run,
     create_blockage,
     new_blockage_fits_runs,
     blockage_still_fits_runs,
     create_maintenance,
     create_shot_release,
-    db_rules.on_update(
-      "mold_in_use_keeps_its_details",
-      "mold",
-      """
-        new.cavities = old.cavities and new.tracked_from = old.tracked_from
-          and new.opening_lifetime_shots = old.opening_lifetime_shots
-          and new.opening_shots_since_maintenance = old.opening_shots_since_maintenance
-        or not exists (select 1 from run where mold_id = new.id and voided_at is null)
-          and not exists (select 1 from blockage where mold_id = new.id and voided_at is null)
-          and not exists (select 1 from maintenance where mold_id = new.id and voided_at is null)
-          and not exists (select 1 from shot_release where mold_id = new.id and voided_at is null)
-        """,
-      message: "only the name can change while the mold has records that aren't voided",
-    ),
+    mold_in_use_keeps_its_details,
     run_has_its_open_cavities,
     run_is_within_limit,
     run_is_only_voided,
@@ -96,11 +51,11 @@ pub Migrations is db.Schema {
     blockage_is_kept,
     maintenance_is_kept,
     shot_release_is_kept,
-    db_rules.on_delete("limit_change_is_kept", "limit_change", "false"),
+    limit_change_is_kept,
     blockage_is_only_ended_or_voided,
     maintenance_is_only_voided,
     shot_release_is_only_voided,
-    db_rules.on_update("limit_change_is_final", "limit_change", "false"),
+    limit_change_is_final,
     run_keeps_its_origin,
     correction_voids_its_mistake,
     blockage_is_of_a_real_cavity,
@@ -111,17 +66,7 @@ pub Migrations is db.Schema {
     drop_blockage_still_fits_runs,
     run_is_entered_once,
     create_job,
-    db_rules.on_update(
-      "mold_with_a_job_keeps_its_details",
-      "mold",
-      """
-        new.cavities = old.cavities and new.tracked_from = old.tracked_from
-          and new.opening_lifetime_shots = old.opening_lifetime_shots
-          and new.opening_shots_since_maintenance = old.opening_shots_since_maintenance
-        or not exists (select 1 from job where mold_id = new.id and status = 'running')
-        """,
-      message: "only the name can change while the mold has records that aren't voided",
-    ),
+    mold_with_a_job_keeps_its_details,
     running_job_keeps_its_shots,
     job_is_kept,
     job_is_only_ended,
@@ -138,52 +83,10 @@ pub Migrations is db.Schema {
     shot_release_keeps_its_saved_in,
     maintenance_parts_no_release,
     drop_maintenance_keeps_releases_with_runs,
-
-    // A foreign key would let a mold go if the same statement gave its id to another.
-    db_rules.on_delete("mold_is_kept", "mold", "false"),
-    db_rules.on_update("mold_keeps_its_id", "mold", "new.id = old.id"),
-
-    // No two molds, and no two presses, have the same `name_key`. That can't be a unique index,
-    // since a database may already hold such a pair. Nor is it a rule, which would have every write
-    // to any mold take turns. Here only new names do, so that each sees the last.
-    db.step(
-      "create_refuse_taken_name",
-      """
-        create function name_key(name text) returns text language sql immutable
-        as $$ select replace(replace(lower(name), 'ß', 'ss'), 'ς', 'σ') $$;
-
-        create function refuse_taken_name() returns trigger language plpgsql
-        set search_path from current as $$
-        declare is_taken boolean;
-        begin
-          if new.name = old.name then return null; end if;
-          perform pg_advisory_xact_lock(tg_relid::bigint);
-          execute format(
-            'select exists (select 1 from %s where name_key(name) = name_key($1) and id <> $2)',
-            tg_relid::regclass) into is_taken using new.name, new.id;
-          if is_taken then
-            raise unique_violation using
-              constraint = tg_table_name || '_name_taken', message = 'that name is taken';
-          end if;
-          return null;
-        end $$
-        """,
-    ),
-    db.step(
-      "refuse_taken_mold_name",
-      """
-        create index mold_by_name_key on mold (name_key(name));
-        create trigger refuse_taken_name after insert or update of name on mold
-        for each row execute function refuse_taken_name()
-        """,
-    ),
-    db.step(
-      "refuse_taken_press_name",
-      """
-        create index press_by_name_key on press (name_key(name));
-        create trigger refuse_taken_name after insert or update of name on press
-        for each row execute function refuse_taken_name()
-        """,
-    ),
+    mold_is_kept,
+    mold_keeps_its_id,
+    create_refuse_taken_name,
+    refuse_taken_mold_name,
+    refuse_taken_press_name,
   ]
 }

@@ -1,50 +1,17 @@
 import keys { FakeKeys }
 import sim
 import sql
-import server/db { Schema }
 import server/scenarios
 import server/test_db
-import ./main
+import ./by_hand {
+  insert_blockage, insert_job, insert_maintenance, insert_release, insert_run,
+  is_refused_as_parting, is_refused_by, refuser,
+}
 import ./plant {
   Plant, february, june, outcome, void_as, with_plant, with_plant_in_june, with_records,
 }
 
 with scenarios, Keys, KeyChecks = plant.fake_keys()
-
-// Sends statements straight to the scene's database, in one transaction. Returns what refused them,
-// if anything did.
-fn refuser(statements: [Sql]) -> Text? {
-  with db.Pool = db.new_pool(), db.Db = test_db.of_scene() {
-    db.transaction(tx => {
-      for statement in statements { _ = tx.execute(db.unchecked(statement)) }
-    }) catch e {
-      return "{e.detail()}"
-    }
-  }
-
-  none
-}
-
-fn is_refused_by(rule: Str, statement: Sql) -> Bool {
-  refuser([statement]) is some(why) and why.contains(rule)
-}
-
-fn insert_run(
-  shots: Int,
-  open_cavities: Int,
-  good_parts: Int,
-  started_at: Text? = none,
-  replaces_id: Int? = none,
-) -> Sql {
-  """
-    insert into run (
-      mold_id, press_id, started_at, shots, open_cavities, good_parts, scrap_parts,
-      replaces_id, recorded_by, recorded_at)
-    values (
-      1, 1, coalesce({started_at}::text::timestamptz, now()), {shots}, {open_cavities},
-      {good_parts}, 0, {replaces_id}, 2, now())
-    """
-}
 
 test "the database refuses a run that breaks a rule, whoever sends it" {
   with_plant(floor => {
@@ -220,10 +187,7 @@ test "the database doesn't let a run that was voided earlier excuse a new one fr
 test "the database refuses a blockage of a cavity that the mold doesn't have" {
   with_plant(_ => {
     for cavity in [4, 5] {
-      insert: Sql = """
-        insert into blockage (mold_id, cavity, reason, blocked_at, recorded_by, recorded_at)
-        values (1, {cavity}, 'flash', now(), 3, now())
-        """
+      insert = insert_blockage(1, cavity, february(5))
       expect is_refused_by("blockage_is_of_a_real_cavity", insert) == (cavity == 5)
     }
 
@@ -259,13 +223,6 @@ test "the database refuses a second run with the same mold, press and start" {
   })
 }
 
-fn insert_job(mold_id: Int, press_id: Int, planned_shots: Int, started_at: Text? = none) -> Sql {
-  """
-    insert into job (mold_id, press_id, planned_shots, started_at, started_by)
-    values ({mold_id}, {press_id}, {planned_shots}, coalesce({started_at}::text::timestamptz, now()), 2)
-    """
-}
-
 test "the database lets a mold, and a press, have one running job" {
   with_plant(floor => {
     expect floor.add_mold("Lid").int_at("id") == 2 and floor.start_job(10).status() == 201
@@ -297,11 +254,7 @@ test "the database lets nothing take a running job's shots, whoever sends it" {
     }
 
     for done_at in [february(5), "2027-04-01Z"] {
-      maintain: Sql = """
-        insert into maintenance (mold_id, work, done_at, recorded_by, recorded_at)
-        values (1, 'cleaned', {done_at}::text::timestamptz, 3, now())
-        """
-      expect is_refused_by(rule, maintain)
+      expect is_refused_by(rule, insert_maintenance([done_at]))
     }
 
     expect floor.finish_job(2, 400).status() == 201
@@ -364,24 +317,6 @@ test "the database lets no job's recorded_at change, even as the job ends" {
 
     expect is_refused_by("job_keeps_its_recorded_at", "update job set recorded_at = null")
   })
-}
-
-fn is_refused_as_parting(statements: [Sql]) -> Bool {
-  refuser(statements) is some(why) and why.contains("void the release")
-}
-
-fn insert_maintenance(times: [Text]) -> Sql {
-  """
-    insert into maintenance (mold_id, work, done_at, recorded_by, recorded_at)
-    select 1, 'cleaned', unnest({times}::text[])::timestamptz, 3, now()
-    """
-}
-
-fn insert_release(extra_shots: Int, applies_at: Text) -> Sql {
-  """
-    insert into shot_release (mold_id, extra_shots, reason, applies_at, recorded_by, recorded_at)
-    values (1, {extra_shots}, 'rush order', {applies_at}::text::timestamptz, 3, now())
-    """
 }
 
 // A release of 300 at 10:00 covers a run of 1300 at 06:00.
@@ -472,34 +407,6 @@ test "a mold that's past its limit takes an import that leaves its releases as t
       insert_release(300, june(10)),
       insert_run(1200, 4, 4800, june(11)),
     ]) is none
-  })
-}
-
-// The migrations of the last program whose records had no `saved_in`, and a mold that it left.
-const steps_before_saved_in = 42
-
-const a_used_release: Sql = """
-  insert into press (name) values ('P1');
-  insert into mold (
-    name, cavities, shot_limit, tracked_from, last_change_at,
-    opening_lifetime_shots, opening_shots_since_maintenance)
-  values ('Cap', 4, 1000, '2026-06-01Z', now(), 900, 900);
-  insert into shot_release (mold_id, extra_shots, reason, applies_at, recorded_by, recorded_at)
-  values (1, 300, 'rush order', '2026-06-01 10:00Z', 1, now());
-  insert into run (
-    mold_id, press_id, started_at, shots, open_cavities, good_parts, scrap_parts,
-    recorded_by, recorded_at)
-  values (1, 1, '2026-06-01 06:00Z', 400, 4, 1600, 0, 1, now())
-  """
-
-test "an import can't part a release in an older database from its shots either" {
-  older = Migrations.steps[..steps_before_saved_in]
-  test_db.run(main.main, older, inserts: [a_used_release], () => {
-    floor = plant.hire_staff()
-    parting = insert_maintenance([june(8), june(9)])
-    expect is_refused_as_parting([parting])
-    expect is_refused_as_parting([parting, insert_run(1300, 4, 5200, june(11))])
-    expect void_as(floor.tom, "releases/1").status() == 200 and refuser([parting]) is none
   })
 }
 

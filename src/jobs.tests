@@ -1,10 +1,6 @@
 import keys { FakeKeys }
 import time
-import server/db { Schema }
 import server/scenarios { Reply }
-import server/test_db
-import ./database
-import ./main
 import ./plant {
   Plant, cancel_as, correction_body, hire, ids, june, outcome, race, run_body, void_as, with_plant,
   with_plant_in_june,
@@ -596,107 +592,5 @@ test "of a late job and its own run that are entered at once, one counts" {
     }
 
     expect floor.shots() == (400, 400)
-  })
-}
-
-// The migrations of the last program that had no jobs, and a mold that it left.
-const steps_before_jobs = 34
-
-const a_released_mold: Sql = """
-  insert into press (name) values ('P1');
-  insert into mold (
-    name, cavities, shot_limit, tracked_from, last_change_at,
-    opening_lifetime_shots, opening_shots_since_maintenance)
-  values ('Cap', 4, 1000, '2026-06-01Z', now(), 0, 0);
-  insert into run (
-    mold_id, press_id, started_at, shots, open_cavities, good_parts, scrap_parts,
-    recorded_by, recorded_at)
-  values (1, 1, '2026-06-01 06:00Z', 900, 4, 3600, 0, 1, now());
-  insert into shot_release (mold_id, extra_shots, reason, applies_at, recorded_by, recorded_at)
-  values (1, 300, 'rush order', '2026-06-01 07:00Z', 1, now())
-  """
-
-test "a mold in a database from before jobs holds nothing, and can start one" {
-  older = database.Migrations.steps[..steps_before_jobs]
-  test_db.run(main.main, older, inserts: [a_released_mold], () => {
-    floor = plant.hire_staff()
-    expect floor.held_and_free() == (0, 400) and ids(floor.ann.get("/molds/1/jobs")).is_empty()
-    expect floor.start_job(400).status() == 201 and floor.finish_job(1, 400).status() == 201
-  })
-}
-
-// The migrations of the last program whose jobs had no `recorded_at`, and the jobs that it left.
-const steps_before_recorded_at = 40
-
-const a_job_of_each_status: Sql = """
-  insert into job (
-    mold_id, press_id, planned_shots, started_at, started_by,
-    status, ended_at, ended_by, run_id, cancel_reason)
-  values
-    (1, 1, 900, '2026-06-01 06:00Z', 1, 'finished', '2026-06-01 07:00Z', 1, 1, null),
-    (1, 1, 400, '2026-06-01 08:00Z', 1, 'cancelled', '2026-06-01 09:00Z', 1, null, 'no resin'),
-    (1, 1, 400, '2026-06-01 10:00Z', 1, 'running', null, null, null, null)
-  """
-
-test "the jobs in an older database were recorded as they started, and a running one can end" {
-  older = database.Migrations.steps[..steps_before_recorded_at]
-  test_db.run(main.main, older, inserts: [a_released_mold, a_job_of_each_status], () => {
-    floor = plant.hire_staff()
-    listed = floor.ann.get("/molds/1/jobs")
-    for i, hour in [10, 8, 6] {
-      expect listed.text_at("items.{i}.started_at") == june(hour)
-      expect listed.text_at("items.{i}.recorded_at") == june(hour)
-    }
-
-    expect floor.ann.get("/jobs").text_at("items.0.recorded_at") == june(10)
-    if each(false, true) {
-      expect cancel_as(floor.tom, 3).text_at("recorded_at") == june(10)
-    } else {
-      expect floor.finish_job(3, 400).status() == 201
-    }
-
-    expect floor.ann.get("/molds/1/jobs").text_at("items.0.recorded_at") == june(10)
-    expect outcome(floor.finish_job(3, 400)) == "409 job_ended"
-  })
-}
-
-// The migrations of the last program that let a job run through a blocking, or maintenance be dated
-// inside one, and a mold of each kind that it left.
-const steps_that_let_jobs_span = 42
-
-const two_spanning_jobs: Sql = """
-  insert into press (name) values ('P1');
-  insert into mold (
-    name, cavities, shot_limit, tracked_from, last_change_at,
-    opening_lifetime_shots, opening_shots_since_maintenance)
-  values ('Gießform', 4, 1000, '2026-06-01Z', now(), 0, 0),
-    ('GIESSFORM', 4, 1000, '2026-06-01Z', now(), 0, 0);
-  insert into run (
-    mold_id, press_id, started_at, shots, open_cavities, good_parts, scrap_parts,
-    recorded_by, recorded_at)
-  values (1, 1, '2026-06-01 08:00Z', 1000, 4, 4000, 0, 1, now());
-  insert into job (
-    mold_id, press_id, planned_shots, started_at, started_by, status, ended_at, ended_by, run_id)
-  values (1, 1, 1000, '2026-06-01 08:00Z', 1, 'finished', now(), 1, 1),
-    (2, 1, 400, '2026-06-01 08:00Z', 1, 'running', null, null, null);
-  insert into maintenance (mold_id, work, done_at, recorded_by, recorded_at)
-  values (1, 'cleaned', '2026-06-01 08:01Z', 1, now());
-  insert into blockage (mold_id, cavity, reason, blocked_at, recorded_by, recorded_at)
-  values (2, 3, 'flash', '2026-06-01 09:00Z', 1, now())
-  """
-
-test "in an older database, maintenance inside a job stands, and a job across a blocking finishes" {
-  older = database.Migrations.steps[..steps_that_let_jobs_span]
-  test_db.run(main.main, older, inserts: [two_spanning_jobs], () => {
-    wiped = plant.hire_staff()
-    expect wiped.shots() == (0, 1000) and wiped.run(100).status() == 201
-
-    // Its run has the cavities that were open at its start.
-    blocked = wiped.at_mold(2)
-    expect outcome(blocked.correct_blockage(1, correction_body(2))) == "409 mold_busy"
-    expect outcome(blocked.unblock(1, june(10))) == "409 mold_busy"
-    expect outcome(blocked.unblock(1, june(7))) == "422 ends_before_start"
-    expect outcome(blocked.finish_job(2, 400, 1200)) == "422 parts_mismatch"
-    expect blocked.finish_job(2, 400, 1600).status() == 201
   })
 }

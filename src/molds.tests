@@ -1,9 +1,5 @@
 import keys { FakeKeys }
-import server/db { Schema }
 import server/scenarios { Reply }
-import server/test_db
-import ./database
-import ./main
 import ./plant { Plant, hire, race, void_as, with_plant, with_server }
 
 with scenarios, Keys, KeyChecks = plant.fake_keys()
@@ -81,18 +77,14 @@ test "one mold's records show in none of another's counts or lists" {
   })
 }
 
-fn Plant.rename(self, id: Int, name: Str) -> Reply {
-  @tom.patch("/molds/{id}", json.object().put("name", name).finish())
-}
-
 test "no two molds have names that differ only in case, though they may look alike" {
   with_plant(floor => {
     expect floor.add_mold("Gießform").status() == 201
-    for refused in [floor.add_mold("GIESSFORM"), floor.rename(1, "GIESSFORM")] {
+    for refused in [floor.add_mold("GIESSFORM"), floor.rename_mold(1, "GIESSFORM")] {
       expect refused.status() == 409 and refused.body == floor.add_mold("Gießform").body
     }
 
-    expect floor.rename(2, "GIESSFORM").status() == 200
+    expect floor.rename_mold(2, "GIESSFORM").status() == 200
     for name in ["Öl", "Ol", "O\u{308}l", "Kır", "Kir", "Δίσκος", "ΔΙΣΚΟΣ"] {
       expect floor.add_mold(name).status() == 201
     }
@@ -104,41 +96,10 @@ test "of two molds that take one name at once, one gets it" {
     is_rename = each(false, true)
     replies = race(
       () => floor.add_mold("ΔΙΣΚΟΣ 1"),
-      () => if is_rename { floor.rename(1, "Δισκος 1") } else { floor.add_mold("Δισκος 1") },
+      () => if is_rename { floor.rename_mold(1, "Δισκος 1") } else { floor.add_mold("Δισκος 1") },
     )
 
     statuses = replies.map(reply => reply.status())
     expect statuses == [201, 409] or statuses == [409, if is_rename { 200 } else { 201 }]
-  })
-}
-
-// The migrations of the last program that allowed such names, and the pairs that it left.
-const steps_that_allowed_twins = 42
-
-const twins: Sql = """
-  insert into press (name) values ('ΟΔΟΣ'), ('οδος');
-  insert into mold (
-    name, cavities, shot_limit, tracked_from, last_change_at,
-    opening_lifetime_shots, opening_shots_since_maintenance)
-  select unnest(array['Gießform', 'GIESSFORM']), 4, 1000, '2026-06-01Z', now(), 0, 0
-  """
-
-test "twins in an older database stay usable, and the name is taken until both are renamed" {
-  older = database.Migrations.steps[..steps_that_allowed_twins]
-  test_db.run(main.main, older, inserts: [twins], () => {
-    floor = plant.hire_staff()
-    for id in [1, 2] {
-      expect floor.tom.patch("/molds/{id}", `{"tracked_from":"2026-01-01T00:00:00Z"}`).status()
-        == 200
-      expect floor.at_mold(id).run_on(id, 100, plant.june(8)).status() == 201
-    }
-
-    first = each(1, 2)
-    for id in [first, 3 - first] {
-      for name in ["gießform", "giessform"] { expect floor.add_mold(name).status() == 409 }
-      expect floor.rename(id, "Gießform {id}").status() == 200
-    }
-
-    expect floor.add_mold("gießform").status() == 201
   })
 }

@@ -94,6 +94,10 @@ pub fn Plant.add_mold(self, name: Str, shot_limit: Int = 1000) -> Reply {
 
 pub fn Plant.at_new_mold(self, name: Str) -> Plant { @at_mold(@add_mold(name).int_at("id")) }
 
+pub fn Plant.rename_mold(self, id: Int, name: Str) -> Reply {
+  @tom.patch("/molds/{id}", json.object().put("name", name).finish())
+}
+
 pub fn Plant.mold(self) -> Reply { @ann.get("/molds/{@mold_id}") }
 
 pub fn Plant.set_limit(self, shot_limit: Int) -> Reply {

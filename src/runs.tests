@@ -2,11 +2,7 @@ import json
 import keys { FakeKeys }
 import tasks
 import time
-import server/db { Schema }
 import server/scenarios { Reply }
-import server/test_db
-import ./database
-import ./main
 import ./plant {
   Plant, february, hire, ids, june, outcome, race, run_body, void_as, with_plant,
   with_plant_in_june,
@@ -240,32 +236,6 @@ test "a run that two operators enter at once is counted once, if they give its s
     expect floor.shots() == (450, 450)
     for shift in [floor, next_shift] { expect shift.run(100).status() == 201 }
     expect floor.shots() == (650, 650)
-  })
-}
-
-// The migrations of the last program that accepted a run twice, and a pair that it left.
-const steps_that_allowed_pairs = 33
-
-const a_pair: Sql = """
-  insert into press (name) values ('P1');
-  insert into mold (
-    name, cavities, shot_limit, tracked_from, last_change_at,
-    opening_lifetime_shots, opening_shots_since_maintenance)
-  values ('Cap', 4, 1000, '2026-06-01Z', now(), 0, 0);
-  insert into run (
-    mold_id, press_id, started_at, shots, open_cavities, good_parts, scrap_parts,
-    recorded_by, recorded_at)
-  select 1, 1, '2026-06-01 06:00Z', 450, 4, 1800, 0, 1, now() from generate_series(1, 2)
-  """
-
-test "a pair of runs in an older database counts until one is voided, and can be corrected" {
-  older = database.Migrations.steps[..steps_that_allowed_pairs]
-  test_db.run(main.main, older, inserts: [a_pair], () => {
-    floor = plant.hire_staff()
-    expect floor.shots() == (900, 900)
-    expect outcome(floor.run_on(1, 450, june(6))) == "409 duplicate_run"
-    expect floor.correct_run(1, 400, 1600).status() == 201 and floor.shots() == (850, 850)
-    expect void_as(floor.sue, "runs/2").status() == 200 and floor.shots() == (400, 400)
   })
 }
 

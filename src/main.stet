@@ -73,22 +73,19 @@ claim before runs.insert(_, _, mold, entry, run) inside db.change {
 // it's a correction that adds no shots.
 claim before runs.insert(_, _, mold, entry, run) inside db.change {
   last wear.in_period_of(_, mold, entry.started_at) returned so_far
-    and (so_far.shots_since_maintenance
-          + run.counts.shots
-          + (if entry.finishes_job { 0 } else { so_far.held_shots })
-        <= mold.shot_limit + so_far.released_shots
-      or run.counts.shots <= (entry.replaces?.shots else 0))
+    and (runs.fits(run.counts.shots, entry.origin, mold, so_far)
+      or runs.adds_no_shots(run.counts.shots, entry.origin))
 }
 
 // No other run was found with its press and start, or else it's a correction that keeps its press.
 claim before runs.insert(_, _, mold, entry) inside db.change {
   last runs.find_entered(_, mold, entry.press_id, entry.started_at) returned none
-    or entry.replaces?.press_id == some(entry.press_id)
+    or runs.keeps_its_press(entry)
 }
 
 // A correction takes the place of a run from the same moment, which its transaction has voided.
 claim before runs.insert(_, _, mold, entry) inside db.change {
-  if entry.replaces is some(mistake) {
+  if entry.origin is :correction(mistake) {
     last voiding.void<runs.Run>(_, _, _, mold) returned mistake
       and mistake.started_at == entry.started_at
   }
@@ -108,7 +105,7 @@ claim before runs.insert inside runs.accept_and_save {
 // While a job is running, a run or a maintenance is only saved with an earlier time, apart from
 // the job's own run, which has its press and start.
 claim before runs.insert(_, _, mold, entry) {
-  if entry.finishes_job {
+  if entry.origin is :job {
     mold.job is some(job) and entry.press_id == job.press_id and entry.started_at == job.started_at
   } else {
     if mold.job is some(job) { entry.started_at < job.started_at }

@@ -68,8 +68,7 @@ fn log_run(logger: RunLogger, edit tx: Tx, mold_id: Int, new: NewRun) -> Created
       and entry.press_id == new.press_id
       and entry.recorded_by == logger.id
       and entry.started_at == (new.started_at else mold.now)
-      and entry.replaces is none
-      and not entry.finishes_job
+      and entry.origin is :logged
       and has_counts(run, new.shots, new.good_parts, new.scrap_parts)
   }
 
@@ -98,6 +97,7 @@ fn log_run(logger: RunLogger, edit tx: Tx, mold_id: Int, new: NewRun) -> Created
     started_at,
     counts: Counts { shots: new.shots, good_parts: new.good_parts, scrap_parts: new.scrap_parts },
     recorded_by: logger.id,
+    origin: :logged,
   }))
 }
 
@@ -114,7 +114,7 @@ pub fn log_for_job(
     started_at: job.started_at,
     counts,
     recorded_by: logger.id,
-    finishes_job: true,
+    origin: :job,
   })
 }
 
@@ -146,8 +146,7 @@ fn correct_run(
       and has_counts(run, new.shots, new.good_parts, new.scrap_parts)
       and last voiding.void<Run>(_, _, id, mold, supervisor.id, new.reason) returned mistake
       and entry.started_at == mistake.started_at
-      and entry.replaces == some(mistake)
-      and not entry.finishes_job
+      and entry.origin == :correction(mistake)
   }
 
   claim succeeds == (insert returned _)
@@ -160,19 +159,44 @@ fn correct_run(
     started_at: mistake.started_at,
     counts: Counts { shots: new.shots, good_parts: new.good_parts, scrap_parts: new.scrap_parts },
     recorded_by: supervisor.id,
-    replaces: mistake,
+    origin: :correction(mistake),
   }))
 }
 
+// A run that's still to be judged.
 pub data Entry {
   press_id: Int,
   started_at: Moment,
   counts: Counts,
   recorded_by: Id<Accounts>,
-  replaces: Run? = none,
-  finishes_job: Bool = false,  // The mold's running job made it, so the held shots are its own.
+  origin: Origin,
 }
 
+pub type Origin =
+  | logged
+  | correction(mistake: Run)  // The mistake has just been voided.
+  | job                       // The mold's running job made it.
+
+// The claims here and in main.stet share these three. The code mustn't, or one slip would change
+// both.
+
+// The period has room for these shots, beside any that are held for another run.
+pub spec fn fits(shots: Int, origin: Origin, mold: LockedMold, so_far: Wear) -> Bool {
+  held_for_another = if origin is :job { 0 } else { so_far.held_shots }
+  so_far.shots_since_maintenance + shots + held_for_another
+    <= mold.shot_limit + so_far.released_shots
+}
+
+pub spec fn adds_no_shots(shots: Int, origin: Origin) -> Bool {
+  origin is :correction(mistake) and shots <= mistake.shots
+}
+
+pub spec fn keeps_its_press(entry: Entry) -> Bool {
+  entry.origin is :correction(mistake) and mistake.press_id == entry.press_id
+}
+
+// The claims here say that no run is refused without cause. Those in main.stet say that none is
+// saved that shouldn't be.
 fn accept_and_save(
   edit tx: Tx,
   runs: sql.Writable<Runs, sql.Everyone>,
@@ -185,13 +209,13 @@ fn accept_and_save(
   // A run that's dated from a running job's start on, or is already on record, is refused before
   // its counts are judged, and no other is.
   spec is_under_a_job =
-    not entry.finishes_job and mold.job is some(job) and job.started_at <= entry.started_at
+    entry.origin is not :job and mold.job is some(job) and job.started_at <= entry.started_at
   claim if is_under_a_job { blockages.open_cavities never called }
 
-  spec keeps_its_press = entry.replaces?.press_id == some(entry.press_id)
   claim if require_press returned _ and not is_under_a_job {
     (blockages.open_cavities called)
-      == (keeps_its_press or find_entered(_, mold, entry.press_id, entry.started_at) returned none)
+      == (keeps_its_press(entry)
+        or find_entered(_, mold, entry.press_id, entry.started_at) returned none)
   }
 
   // Once its facts have been read, a run that adds up and fits isn't refused.
@@ -199,28 +223,19 @@ fn accept_and_save(
     or not (last blockages.open_cavities returned open
       and entry.counts.good_parts + entry.counts.scrap_parts == entry.counts.shots * open
       and last wear.in_period_of returned so_far
-      and so_far.shots_since_maintenance
-          + entry.counts.shots
-          + (if entry.finishes_job { 0 } else { so_far.held_shots })
-        <= mold.shot_limit + so_far.released_shots)
-
-  // And no other is saved, unless it's a correction that adds no shots.
-  claim before insert(_, _, _, _, run) {
-    last wear.in_period_of(_, mold, entry.started_at) returned so_far
-      and (so_far.shots_since_maintenance
-            + run.counts.shots
-            + (if entry.finishes_job { 0 } else { so_far.held_shots })
-          <= mold.shot_limit + so_far.released_shots
-        or run.counts.shots <= (entry.replaces?.shots else 0))
-  }
+      and fits(entry.counts.shots, entry.origin, mold, so_far))
 
   require_press(edit tx, entry.press_id)
-  if not entry.finishes_job { mold.require_no_job_at(entry.started_at) }
+  if entry.origin is not :job { mold.require_no_job_at(entry.started_at) }
   refuse_duplicate(edit tx, mold, entry)
   open_cavities = blockages.open_cavities(edit tx, mold, entry.started_at)
   period = wear.in_period_of(edit tx, mold, entry.started_at)
-  so_far = Wear { ..period, held_shots: if entry.finishes_job { 0 } else { period.held_shots } }
-  replaced_shots = entry.replaces?.shots else 0
+  (so_far, replaced_shots) = match entry.origin {
+    :logged => (period, 0)
+    :correction(mistake) => (period, mistake.shots)
+    :job => (Wear { ..period, held_shots: 0 }, 0)  // The held shots are its own.
+  }
+
   run = rules.accept(entry.counts, open_cavities, so_far, replaced_shots) catch refusal {
     fail explain(refusal, so_far.held_shots)
   }
@@ -236,6 +251,7 @@ fn insert(
   entry: Entry,
   run: Accepted,
 ) -> Run {
+  replaces_id = if entry.origin is :correction(mistake) { some(mistake.id) } else { none }
   row.required(tx.execute_one<Run>("""
     insert into {runs} (
       mold_id, press_id, started_at, shots, open_cavities, good_parts, scrap_parts,
@@ -243,14 +259,14 @@ fn insert(
     values (
       {mold.id}, {entry.press_id}, {entry.started_at}, {run.counts.shots}, {run.open_cavities},
       {run.counts.good_parts}, {run.counts.scrap_parts},
-      {entry.replaces?.id}, {entry.recorded_by}, {mold.now})
+      {replaces_id}, {entry.recorded_by}, {mold.now})
     returning *
     """))
 }
 
 fn refuse_duplicate(edit tx: Tx, mold: LockedMold, entry: Entry) {
   // An older database may hold a run twice, and either can still be corrected on its own press.
-  if entry.replaces?.press_id == some(entry.press_id) { return }
+  if entry.origin is :correction(mistake) and mistake.press_id == entry.press_id { return }
 
   require_not_entered(edit tx, mold, entry.press_id, entry.started_at)
 }

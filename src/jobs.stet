@@ -238,35 +238,3 @@ fn cancel_job(caller: JobCanceller, edit tx: Tx, mold_id: Int, id: Int, given: C
     where id = {job.id} returning {job_columns}
     """))
 }
-
-// The finished jobs whose run still counts, or has a correction that does. A correction can itself
-// be corrected.
-fn counted_jobs() -> sql.Rows<Jobs> {
-  access.job_history().where("""
-    status = 'finished' and exists (
-      with recursive version as (
-        select run.id, run.voided_at from {access.run_history()} where run.id = job.run_id
-        union
-        select run.id, run.voided_at from {access.run_history()}
-        join version on run.replaces_id = version.id)
-      select 1 from version where version.voided_at is null)
-    """)
-}
-
-// A job that's entered late may be finished long after its press stopped. So it lasts until its
-// `ended_at`, or until the mold's next job starts if that's sooner.
-pub data Span is Row { id: Int, started_at: Moment, ends_at: Moment }
-
-// The last counted job to start before `time`, which is the only one that can last beyond it. Jobs
-// with the same start don't end each other, and this gives the longest of them.
-pub fn last_finished_before(edit tx: Tx, mold: LockedMold, time: Moment) -> Span? {
-  claim never uses Db.write
-
-  tx.one<Span>("""
-    select id, started_at, least(ended_at, (
-      select started_at from {counted_jobs()} where mold_id = {mold.id} and started_at >= {time}
-      order by started_at limit 1)) as ends_at
-    from {counted_jobs()} where mold_id = {mold.id} and started_at < {time}
-    order by started_at desc, ended_at desc limit 1
-    """)
-}

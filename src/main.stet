@@ -118,7 +118,7 @@ claim before maintenance.insert(_, _, mold, _, done_at) {
 
 // Nor is maintenance saved with a time by which the last finished job before it wasn't over.
 claim before maintenance.insert(_, _, mold, _, done_at) inside db.change {
-  last jobs.last_finished_before(_, mold, done_at) returned found
+  last maintenance.last_finished_before(_, mold, done_at) returned found
     and (if found is some(job) { job.ends_at <= done_at })
 }
 

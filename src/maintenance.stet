@@ -3,15 +3,14 @@
 import error
 import json { Json }
 import sql { Row }
-import server/db { Page, Tx }
+import server/db { Db, Page, Tx }
 import server/http { Created, SignedIn }
 import server/row
 import server/row_ids { Id }
 import server/tables
 import server/verbs { Verbs }
-import ./access { LockedMold, Maintenances, Toolroom }
+import ./access { Jobs, LockedMold, Maintenances, Toolroom }
 import ./fields { Paging, Reason }
-import ./jobs
 import ./voiding { Voiding }
 import ./wear
 
@@ -64,7 +63,7 @@ fn record_maintenance(
   claim never uses tables.Shared.rows except [
     access.lock_mold,
     Toolroom.maintenances,
-    jobs.last_finished_before,
+    last_finished_before,
     wear.protect_held_shots,
   ]
 
@@ -80,18 +79,53 @@ fn record_maintenance(
   mold = access.lock_mold(edit tx, mold_id)
   done_at = mold.time_of(new.done_at)
   mold.require_no_job_at(done_at)
+  require_no_finished_job_at(edit tx, mold, done_at)
+  saved = insert(edit tx, toolroom, mold, new.work, done_at)
+  wear.protect_held_shots(edit tx, mold)  // A release that the job needs may now have ended.
+  Created(saved)
+}
 
-  // All of a job's shots count at its start, so this would clear those that were still to be made.
-  if jobs.last_finished_before(edit tx, mold, done_at) is some(job) and done_at < job.ends_at {
+// All of a job's shots count at its start, so maintenance inside it would clear those that were
+// still to be made.
+fn require_no_finished_job_at(edit tx: Tx, mold: LockedMold, time: Moment) {
+  if last_finished_before(edit tx, mold, time) is some(job) and time < job.ends_at {
     fail error.conflict(
       "that time is inside job {job.id}, which ran from {job.started_at} until {job.ends_at}",
       code: "during_job",
     )
   }
+}
 
-  saved = insert(edit tx, toolroom, mold, new.work, done_at)
-  wear.protect_held_shots(edit tx, mold)  // A release that the job needs may now have ended.
-  Created(saved)
+// A job that's entered late may be finished long after its press stopped. So it lasts until its
+// `ended_at`, or until the mold's next job starts if that's sooner.
+data Span is Row { id: Int, started_at: Moment, ends_at: Moment }
+
+// The last counted job to start before `time`, which is the only one that can last beyond it. Jobs
+// with the same start don't end each other, and this gives the longest of them.
+fn last_finished_before(edit tx: Tx, mold: LockedMold, time: Moment) -> Span? {
+  claim never uses Db.write
+
+  tx.one<Span>("""
+    select id, started_at, least(ended_at, (
+      select started_at from {counted_jobs()} where mold_id = {mold.id} and started_at >= {time}
+      order by started_at limit 1)) as ends_at
+    from {counted_jobs()} where mold_id = {mold.id} and started_at < {time}
+    order by started_at desc, ended_at desc limit 1
+    """)
+}
+
+// The finished jobs whose run still counts, or has a correction that does. A correction can itself
+// be corrected.
+fn counted_jobs() -> sql.Rows<Jobs> {
+  access.job_history().where("""
+    status = 'finished' and exists (
+      with recursive version as (
+        select run.id, run.voided_at from {access.run_history()} where run.id = job.run_id
+        union
+        select run.id, run.voided_at from {access.run_history()}
+        join version on run.replaces_id = version.id)
+      select 1 from version where version.voided_at is null)
+    """)
 }
 
 fn insert(

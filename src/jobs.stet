@@ -104,8 +104,8 @@ fn start_job(logger: RunLogger, edit tx: Tx, mold_id: Int, new: NewJob) -> Creat
       and (if found is some(changed_at) { changed_at <= started_at })
   }
 
-  // Once its shots are found to fit, only those three things stop it, and the first two only if it
-  // gives a start.
+  // Once its shots are found to fit, it's only refused if the cavities have changed since its
+  // start, or it gives a start that's before the last maintenance or that a run already has.
   claim insert called
     or not (rules.hold returned _
       and (new.started_at is none
@@ -131,12 +131,14 @@ fn start_job(logger: RunLogger, edit tx: Tx, mold_id: Int, new: NewJob) -> Creat
     )
   }
 
-  // Nothing on record is as late as `mold.now`, so a job that starts now is past both of these.
+  // No route dates a record as late as `mold.now`, so a job that starts now is past both of these.
+  // If maintenance was typed in by hand with a later time, the database refuses the job.
   if new.started_at is not none {
     require_current_period(edit tx, mold, started_at)
     runs.require_not_entered(edit tx, mold, new.press_id, started_at)  // Or it could never finish.
   }
 
+  // This is asked of every job, since nothing else would catch a later blockage that was typed in.
   require_same_cavities(edit tx, mold, started_at)
   Created(insert(edit tx, logger, mold, new, started_at))
 }

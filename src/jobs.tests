@@ -1,6 +1,7 @@
 import keys { FakeKeys }
 import time
 import server/scenarios { Reply }
+import ./by_hand { insert_blockage, refuser }
 import ./plant {
   Plant, cancel_as, correction_body, hire, ids, june, outcome, race, run_body, void_as, with_plant,
   with_plant_in_june,
@@ -448,7 +449,7 @@ test "a job can't start before a blocking, so the shots before that are logged a
   })
 }
 
-test "nor before an unblocking, unless its blockage is voided or another mold's" {
+test "a job can't start before an unblocking, unless its blockage is voided or another mold's" {
   with_plant_in_june(floor => {
     expect floor.block(3, june(2), until: june(9)).status() == 201
     expect floor.at_new_mold("Lid").block(3, june(10)).status() == 201
@@ -459,6 +460,14 @@ test "nor before an unblocking, unless its blockage is voided or another mold's"
     expect outcome(floor.start_job(1001, from: june(8))) == "409 over_limit"
     expect void_as(floor.tom, "blockages/1").status() == 200
     expect floor.start_job(400, from: june(8)).status() == 201
+  })
+}
+
+test "a job that gives no start can't begin before a blocking that was typed in by hand" {
+  with_plant(floor => {
+    tomorrow = "2027-03-02T09:00:00.000Z"
+    expect refuser([insert_blockage(1, 3, tomorrow)]) is none
+    expect_cavities_changed(floor.start_job(400), tomorrow)
   })
 }
 

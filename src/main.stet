@@ -3,6 +3,8 @@
 // and wear.stet adds up the shots. Most other modules have the routes for one kind of record.
 //
 // What must never happen, and what stops it:
+//
+// Runs and the limit
 // - A run's parts don't add up. `rules.accept` refuses it, and so does the database, which also
 //   refuses a blockage that would contradict it later.
 // - A run passes the limit with no release. `rules.accept` refuses it under the mold's lock, and
@@ -11,29 +13,35 @@
 //   `runs.accept_and_save` refuses it under the mold's lock, and the database checks again.
 // - A release is used twice. The database refuses maintenance that's dated between a release and
 //   the shots that it covers, however many rows the transaction adds.
+//
+// Jobs
+// - A mold or a press has two running jobs, or a job makes two runs. jobs.stet looks under their
+//   locks, and the database has a unique index for each, and lets a job end once.
 // - A job is refused as over the limit within its plan. `rules.accept` keeps other runs off its
 //   shots, `wear.protect_held_shots` undoes any other write that takes them, and the database
 //   checks again, and fixes the mold's details.
-// - A mold or a press has two running jobs, or a job makes two runs. jobs.stet looks under their
-//   locks, and the database has a unique index for each, and lets a job end once.
-// - Lifetime shots are lost. They're a mold's opening count and its runs. The database won't let a
-//   mold be deleted or replaced, or a run be deleted or rewritten, and maintenance.stet claims that
-//   it writes to no run.
-// - Maintenance clears the shots of a job that wasn't over by then.
-//   `maintenance.record_maintenance` refuses it under the mold's lock.
-// - A record is rewritten, or a voiding is undone. The database refuses both.
+// - A job can't be finished, because its run is already on record. `jobs.start_job` refuses it,
+//   and while it runs no other run can be given its start.
 // - A job is dated before the last maintenance, so that its shots miss today's limit.
 //   `jobs.start_job` refuses it under the mold's lock, and the database checks again.
 // - A job runs through a blocking or an unblocking, so that its true parts don't add up.
 //   `jobs.start_job` refuses a start before one, and while it runs none can be dated from then on.
-// - A job can't be finished, because its run is already on record. `jobs.start_job` refuses it,
-//   and while it runs no other run can be given its start.
+// - Maintenance clears the shots of a job that wasn't over by then.
+//   `maintenance.require_no_finished_job_at` refuses it under the mold's lock.
 // - A job hides that it was entered late. Its `recorded_at` is the server's own time, which the
 //   database won't let change.
+//
+// The records
+// - Lifetime shots are lost. They're a mold's opening count and its runs. The database won't let a
+//   mold be deleted or replaced, or a run be deleted or rewritten, and maintenance.stet claims that
+//   it writes to no run.
+// - A record is rewritten, or a voiding is undone. The database refuses both.
 // - A correction moves a blockage's beginning or end without being asked to. blockages.stet claims
 //   that it keeps whichever it isn't given.
 // - One mold's wear is split over two records whose names differ only in case. The database refuses
 //   the second name.
+//
+// Roles
 // - Someone does another role's job. Rows can only be written through a caller's type in
 //   access.stet, and access.tests tries each route.
 //

@@ -1,5 +1,7 @@
 // Who is calling, and which rows they may reach. A statement takes each table from one of these
-// functions, so a handler can only write what its caller's role allows.
+// functions, so a handler can only write what its caller's role allows. A mold's records can only
+// be written under its lock, which is in mold_lock.stet.
+part mold_lock
 
 import error
 import json { Json }
@@ -15,7 +17,7 @@ import ./fields { Cavities, Shots }
 
 // ## Callers
 
-// The library knows a role by its position here. Roles aren't ranks: each has its own jobs.
+// The library knows a role by its position here. Roles aren't ranks: each has its own duties.
 pub type Role = operator | toolroom | supervisor | admin
 pub Role is Json
 pub Role is Row
@@ -176,61 +178,9 @@ pub fn require_mold(id: Int) {
 }
 
 // ## A mold's records
-// All writes to one mold's records take turns, so what one has checked is still true when it
-// commits. Each function that gives those rows for writing asks for the lock.
+// Each function that gives these rows for writing asks for proof that the mold is locked.
 //
 // Only a table's "history" has its voided records, so no count can include one by mistake.
-
-pub check LockedMold {
-  pub id: Int,
-  pub cavities: Cavities,
-  pub shot_limit: Shots,
-  pub tracked_from: Moment,
-  pub now: Moment,  // Later than any earlier change to this mold, even if the clock has gone back.
-  pub job: RunningJob?,
-}
-
-pub data RunningJob is Row { id: Int, press_id: Int, started_at: Moment, started_by: Int }
-
-data MoldAtLock is Row { cavities: Cavities, shot_limit: Shots, tracked_from: Moment, now: Moment }
-
-// Waits for the mold's other writers, and holds them off until the transaction ends.
-pub fn lock_mold(edit tx: Tx, id: Int) -> LockedMold {
-  MoldAtLock { cavities, shot_limit, tracked_from, now } = error.found(
-    tx.execute_one<MoldAtLock>("""
-      update {Molds.rows()}
-      set last_change_at = greatest(now(), last_change_at + interval '1 microsecond')
-      where id = {id}
-      returning cavities, shot_limit, tracked_from, last_change_at as now
-      """)
-  )
-
-  // The statement above can't read this, as it sees other tables as they were before it waited.
-  job = tx.one<RunningJob>("select * from {running_jobs()} where mold_id = {id}")
-  LockedMold { id, cavities, shot_limit, tracked_from, now, job }
-}
-
-// A running job has the mold to itself from its start on.
-pub fn LockedMold.require_no_job_at(self, time: Moment) {
-  claim fails == (@job is some(job) and job.started_at <= time)
-
-  if @job is some(job) and time >= job.started_at {
-    fail error.conflict("the mold is busy with job {job.id}", code: "mold_busy")
-  }
-}
-
-// When something happened to the mold. What came before `tracked_from` is in its opening counts.
-pub fn LockedMold.time_of(self, given: Moment?) -> Moment {
-  claim succeeds == (@tracked_from <= (given else @now) <= @now)
-  claim if succeeds { result == (given else @now) }
-
-  time = fields.past_or_now(given, @now)
-  if time < @tracked_from {
-    fail error.new(422, "the mold is only tracked from {@tracked_from}", code: "before_tracking")
-  }
-
-  time
-}
 
 pub type LimitChanges {}
 LimitChanges is tables.Shared { name = "limit_change" }
@@ -258,6 +208,11 @@ pub fn run_history() -> sql.Rows<Runs> { Runs.rows().read_only() }
 pub fn runs() -> sql.Rows<Runs> { run_history().where("voided_at is null") }
 
 pub fn RunLogger.runs(self, mold: LockedMold) -> sql.Writable<Runs, sql.Everyone> {
+  Runs.rows().restrict_to("mold_id = {mold.id}")
+}
+
+// For corrections. An operator who could void a run could make room under the limit.
+pub fn Supervisor.runs(self, mold: LockedMold) -> sql.Writable<Runs, sql.Everyone> {
   Runs.rows().restrict_to("mold_id = {mold.id}")
 }
 
@@ -304,11 +259,6 @@ pub fn releases() -> sql.Rows<Releases> { release_history().where("voided_at is 
 
 pub fn Toolroom.releases(self, mold: LockedMold) -> sql.Writable<Releases, sql.Everyone> {
   Releases.rows().restrict_to("mold_id = {mold.id}")
-}
-
-// For corrections. An operator who could void a run could make room under the limit.
-pub fn Supervisor.runs(self, mold: LockedMold) -> sql.Writable<Runs, sql.Everyone> {
-  Runs.rows().restrict_to("mold_id = {mold.id}")
 }
 
 pub type Jobs {}

@@ -9,8 +9,8 @@ import ./plant {
 
 with scenarios, Keys, KeyChecks = plant.fake_keys()
 
-test "each job is open to its roles and no others" {
-  jobs = [
+test "each route is open to its roles and no others" {
+  routes = [
     ("POST /presses", "supervisor"),
     ("PATCH /presses/1", "supervisor"),
     ("POST /molds", "toolroom"),
@@ -43,7 +43,7 @@ test "each job is open to its roles and no others" {
       ("supervisor", floor.sue),
       ("admin", admin()),
     ]
-    for (route, allowed) in jobs {
+    for (route, allowed) in routes {
       (method, rest) = route.cut(' ')
       path = rest else panic("a route has a path")
       expect anonymous().call(method, path, "").status() == 401
@@ -120,7 +120,7 @@ fn set_up_shift(name: Str) -> Customer {
 }
 
 // This finds each route by itself, so it also covers any that's added later.
-test "no route lets a role change what isn't its job" {
+test "no route lets a role change what only another may" {
   set_time_limit(5m)
   access_test.run(
     scene => with_records(_ => scene()),

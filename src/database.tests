@@ -342,7 +342,7 @@ test "an import of maintenance can't part a release from its shots, however many
   })
 }
 
-test "nor can it by using savepoints, by giving ids of its own, or by using the release itself" {
+test "an import can't part a release by using savepoints, ids of its own, or the release itself" {
   with_a_used_release(floor => {
     in_savepoints: Sql = """
       do $$ begin

@@ -1,6 +1,7 @@
-// A register of mold wear, on Postgres. Any number of copies can share the database. database.stet
-// has the tables, access.stet says who may do what, rules.stet decides whether a run is accepted,
-// and wear.stet adds up the shots. Most other modules have the routes for one kind of record.
+// A register of mold wear, on Postgres. Any number of copies can share the database. database/
+// has the tables, access.stet says who may do what, mold_lock.stet has a mold's writes take turns,
+// rules.stet decides whether a run is accepted, and wear.stet adds up the shots. Most other modules
+// have the routes for one kind of record.
 //
 // What must never happen, and what stops it:
 //
@@ -42,7 +43,7 @@
 //   the second name.
 //
 // Roles
-// - Someone does another role's job. Rows can only be written through a caller's type in
+// - Someone does what only another role may. Rows can only be written through a caller's type in
 //   access.stet, and access.tests tries each route.
 //
 // The claims below hold for every route, including any that's added later. They stop at the SQL,

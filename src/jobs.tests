@@ -336,6 +336,15 @@ test "a late job keeps its mold busy from the start that it was given" {
   })
 }
 
+test "an unblocking is judged by its own time, even if its blockage began just as a job started" {
+  with_plant_in_june(floor => {
+    expect floor.block(3, june(8)).status() == 201
+    expect floor.start_job(400, from: june(8)).status() == 201
+    expect outcome(floor.unblock(1, june(9))) == "409 mold_busy"
+    expect outcome(floor.unblock(1, june(7))) == "422 ends_before_start"
+  })
+}
+
 test "a run with a later start stands, and is corrected once the job has ended" {
   with_plant_in_june(floor => {
     expect floor.run(300, 4, june(10)).status() == 201

@@ -212,7 +212,7 @@ fn settle_blockage(
 
   next.blockages.push(blockage)
 
-  // An unblocking dates only the end. The beginning may be on record from after a late job's start.
+  // An unblocking dates only the end. That matters if a job started just as the blockage began.
   is_unblocking = replaces_id == some(blockage.id)
   if (not is_unblocking and model.is_busy_on(blockage.from)) or model.is_busy_on(blockage.until) {
     expect outcome(reply) == "409 mold_busy"

@@ -1,6 +1,6 @@
 // Runs generated histories of two molds on the real server and on a plain model, which is written
-// from SPEC.md and NOTES.md and calls none of the server's code. Events come in any order over a
-// few days, so there are many ties and late entries.
+// from SPEC.md, README.md and NOTES.md and calls none of the server's code. Events come in any
+// order over a few days, so there are many ties and late entries.
 import json { Json }
 import keys { FakeKeys }
 import sim
